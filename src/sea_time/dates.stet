@@ -1,0 +1,49 @@
+// Calendar days, and periods of them.
+
+pub module
+
+import json { Json }
+import time
+
+// A calendar day, counted from 1970. It's read and written as 2027-01-08.
+pub type Day = distinct Int where -719_528 <= it <= 2_932_896
+
+pub const earliest_day: Day = -719_528  // 0000-01-01
+pub const latest_day: Day = 2_932_896   // 9999-12-31
+
+pub Day is Shown {
+  fn text(self) -> Text { "{@date()}" }
+}
+
+pub Day is FromText {
+  misfit = "must be a date such as 2027-01-08"
+
+  fn read(text: Str) -> Day? { Day.from_date(try time.Date.parse(text)) }
+}
+
+pub fn Day.from_date(date: time.Date) -> Day { Day(date.day_number()) }
+
+pub fn Day.date(self) -> time.Date { time.Date.from_day_number(Int(self)) }
+
+// A run of days, which includes both of its ends.
+pub data Period { from: Day, to: Day } where from <= to, "can't end before it starts"
+
+pub Period is Json
+
+pub Period is Shown {
+  fn text(self) -> Text { "{@from} to {@to}" }
+}
+
+pub fn Period.has(self, day: Day) -> Bool { @from <= day <= @to }
+
+pub fn Period.day_count(self) -> Int { Int(@to) - Int(@from) + 1 }
+
+// Returns the period of this many months that ends on `day`. The 12 months that end on 2027-01-08
+// start on 2026-01-09.
+pub fn months_ending(day: Day, months: Int) -> Period {
+  require months >= 1
+  claim result.to == day
+
+  before = day.date().plus_months(-months) else return Period { from: earliest_day, to: day }
+  Period { from: Day.from_date(before) + 1, to: day }
+}

@@ -1,0 +1,26 @@
+import ./samples { day, period }
+
+test "a day reads back from its text" (any_day: Day) { expect Day.read("{any_day}") == any_day }
+
+test "only real dates are read" {
+  expect Day.read(each("2027-02-29", "2027-1-8", "8 Jan 2027", "")) is none
+}
+
+test "a period includes both of its ends" {
+  expect period("2024-02-01", "2024-03-01").day_count() == 30
+  expect period("2024-02-01", "2024-02-01").day_count() == 1
+}
+
+test "recent months start the day after the same date" {
+  expect months_ending(day("2027-01-08"), 60) == period("2022-01-09", "2027-01-08")
+}
+
+test "if that month has no such date, they start on the first of the next" {
+  expect months_ending(day("2027-03-31"), 1).from == day("2027-03-01")
+  expect months_ending(day("2028-02-29"), 12).from == day("2027-03-01")
+}
+
+test "months that reach back past the calendar cover all of it" {
+  expect months_ending(day("2027-01-08"), each(30_000, Int.max_value()))
+    == period("0000-01-01", "2027-01-08")
+}
