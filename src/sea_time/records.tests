@@ -1,0 +1,125 @@
+import ./samples { day }
+
+const cadet: Berth = Berth { ship: "Aurora", gross_tonnage: 5000, waters: "ocean", rank: "cadet" }
+const mate: Berth = Berth { ..cadet, rank: "mate" }
+
+// These tests are set in March 2026.
+fn march(number: Int) -> Day { day("2026-03-01") + Day(number - 1) }
+
+fn days(from: Int, to: Int) -> Period { Period { from: march(from), to: march(to) } }
+
+fn join(on: Int, berth: Berth) -> Event {
+  Berth { ship, gross_tonnage, waters, rank } = berth
+  :join(Join { on: march(on), ship, gross_tonnage, waters, rank })
+}
+
+fn promote(on: Int, rank: Str) -> Event { :promotion(Promotion { on: march(on), rank }) }
+
+fn leave(on: Int) -> Event { :leave(Leave { on: march(on) }) }
+
+fn stretch(from: Int, to: Int, take activity: Activity) -> Stretch {
+  Stretch { period: days(from, to), activity }
+}
+
+fn folded(take events: List<Event>) -> List<Stretch> {
+  Record { seafarer: "Ana", events }.career(march(31)).stretches
+}
+
+test "a promotion or new waters start on their day, however the events are listed" {
+  coastal: Event = :waters(NewWaters { on: march(15), waters: "coastal" })
+  events: List<Event> = [join(1, cadet), promote(10, "mate"), coastal, leave(20)]
+  expect folded(each(events, events.reversed())) == [
+    stretch(1, 9, :sea(cadet)),
+    stretch(10, 14, :sea(mate)),
+    stretch(15, 20, :sea(Berth { ..mate, waters: "coastal" })),
+  ]
+}
+
+test "a yard stay takes the place of days at sea, and outlasts a promotion or a shorter stay" {
+  expect folded([
+    join(1, cadet),
+    :yard(days(5, 12)),
+    promote(8, "mate"),
+    :yard(days(8, 9)),
+    leave(20),
+  ])
+    == [
+      stretch(1, 4, :sea(cadet)),
+      stretch(5, 7, :yard(cadet)),
+      stretch(8, 12, :yard(mate)),
+      stretch(13, 20, :sea(mate)),
+    ]
+}
+
+test "a yard stay doesn't follow the seafarer ashore or to another ship" {
+  other = Berth { ..cadet, ship: "Borealis" }
+  expect folded([join(1, cadet), :yard(days(1, 25)), leave(5), join(5, other), leave(9)])
+    == [stretch(1, 5, :yard(cadet)), stretch(5, 9, :sea(other))]
+}
+
+test "a voyage that hasn't ended runs through today" {
+  expect folded([join(20, cadet)]) == [stretch(20, 31, :sea(cadet))]
+  expect folded([join(40, cadet)]) == []
+}
+
+test "a missing join or leave is refused" {
+  expect folded([join(1, cadet), join(9, mate)]) fails :still_aboard(_, "Aurora")
+  event = each(leave(9), promote(9, "mate"), Event.yard(days(9, 10)))
+  expect folded([event]) fails :not_aboard(_)
+  expect folded([join(1, cadet), leave(5), event]) fails :not_aboard(_)
+}
+
+test "training and certificates are read from JSON" {
+  text = `
+    {"seafarer": "Ana", "events": [
+    {"event": "training", "course": "radar", "from": "2026-03-02", "to": "2026-03-06"},
+    {"event": "certificate", "name": "Watch", "issued": "2026-03-10", "expires": "2026-03-20"},
+    {"event": "certificate", "name": "Rating", "issued": "2026-03-10"}]}
+    `
+  career = json.decode_strict<Record>(text).career(march(31))
+  expect career.stretches == [stretch(2, 6, :training("radar"))]
+  expect [9, 10, 20, 21].map(number => career.holds("Watch", march(number)))
+    == [false, true, true, false]
+  expect career.holds("Rating", latest_day)
+}
+
+type Step = next_day | promote(Bool) | yard(Length) | split_overnight | split_same_day
+type Length = Int where 0 <= it <= 4
+
+test "a voyage has one activity for each day, as a diary would, wherever it's split" (
+  steps: List<Step>,
+) {
+  var events: List<Event> = [join(1, cadet)], diary = List<Activity>()
+  var berth = copy cadet, yard_days = Set<Int>()
+  for step in steps {
+    today = diary.size + 1
+    match step {
+      :next_day => {}
+      :promote(is_mate) => {
+        berth.rank = if is_mate { "mate" } else { "cadet" }
+        events.push(promote(today, berth.rank))
+      }
+      :yard(length) => {
+        events.push(:yard(days(today, today + length)))
+        for number in today..=today + length { yard_days.add(number) }
+      }
+      :split_overnight => events.extend([leave(today), join(today + 1, berth)])
+      :split_same_day => events.extend([leave(today), join(today, berth)])
+    }
+
+    if step is :next_day | :split_overnight {
+      diary.push(if yard_days.has(today) { :yard(berth) } else { :sea(berth) })
+    }
+  }
+
+  diary.push(if yard_days.has(diary.size + 1) { :yard(berth) } else { :sea(berth) })
+  events.push(leave(diary.size))
+
+  var found = List<Activity>()
+  for Stretch { period, activity } in folded(events) {
+    expect period.from == march(found.size + 1)
+    found.grow_by(period.day_count(), activity)
+  }
+
+  expect found == diary
+}
