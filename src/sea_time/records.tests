@@ -1,12 +1,4 @@
-import ./samples { day }
-
-const cadet: Berth = Berth { ship: "Aurora", gross_tonnage: 5000, waters: "ocean", rank: "cadet" }
-const mate: Berth = Berth { ..cadet, rank: "mate" }
-
-// These tests are set in March 2026.
-fn march(number: Int) -> Day { day("2026-03-01") + Day(number - 1) }
-
-fn days(from: Int, to: Int) -> Period { Period { from: march(from), to: march(to) } }
+import ./samples { cadet, days, march, mate, stretch }
 
 fn join(on: Int, berth: Berth) -> Event {
   Berth { ship, gross_tonnage, waters, rank } = berth
@@ -16,10 +8,6 @@ fn join(on: Int, berth: Berth) -> Event {
 fn promote(on: Int, rank: Str) -> Event { :promotion(Promotion { on: march(on), rank }) }
 
 fn leave(on: Int) -> Event { :leave(Leave { on: march(on) }) }
-
-fn stretch(from: Int, to: Int, take activity: Activity) -> Stretch {
-  Stretch { period: days(from, to), activity }
-}
 
 fn folded(take events: List<Event>) -> List<Stretch> {
   Record { seafarer: "Ana", events }.career(march(31)).stretches

@@ -1,9 +1,53 @@
 // Short ways to write the values that the library's tests share.
 import ./amounts { Rate }
+import ./careers { Activity, Berth, Holding, Stretch }
 import ./dates { Day, Period }
+import ./requirements { BerthFilter, Credit }
 
 pub fn day(text: Str) -> Day { Day.read(text) else panic("not a date") }
 
 pub fn period(from: Str, to: Str) -> Period { Period { from: day(from), to: day(to) } }
 
 pub fn rate(text: Str) -> Rate { Rate.read(text) else panic("not a rate") }
+
+// Days are counted from here where the date doesn't matter. Day 1 is 2026-03-01.
+pub fn march(number: Int) -> Day { day("2026-03-01") + Day(number - 1) }
+
+pub fn days(from: Int, to: Int) -> Period { Period { from: march(from), to: march(to) } }
+
+pub fn stretch(from: Int, to: Int, take activity: Activity) -> Stretch {
+  Stretch { period: days(from, to), activity }
+}
+
+pub fn watch_held(from: Int, to: Int) -> Holding {
+  Holding { certificate: "Watch", period: days(from, to) }
+}
+
+pub const cadet: Berth = Berth {
+  ship: "Aurora",
+  gross_tonnage: 5000,
+  waters: "ocean",
+  rank: "cadet",
+}
+
+pub const mate: Berth = Berth { ..cadet, rank: "mate" }
+
+pub const at_sea: Credit = Credit { name: "at sea", service: :sea(BerthFilter {}) }
+
+pub const as_mate: Credit = Credit {
+  name: "as mate",
+  service: :sea(BerthFilter { ranks: ["mate"] }),
+  holding: "Watch",
+}
+
+pub const in_yard: Credit = Credit {
+  name: "in yard",
+  service: :yard(BerthFilter {}),
+  rate: rate("1/2"),
+}
+
+pub const on_course: Credit = Credit {
+  name: "on course",
+  service: :training(["radar"]),
+  rate: rate("2/3"),
+}
