@@ -1,6 +1,6 @@
 // A slow model of the spec that shares no logic with the library, and small worlds to try it on.
 import ./careers { Activity, Career }
-import ./requirements { Credit }
+import ./requirements { Credit, Route }
 import ./samples { as_mate, at_sea, cadet, in_yard, mate, on_course, rate, stretch, watch_held }
 
 // There are so few days that entries often overlap.
@@ -65,4 +65,43 @@ pub fn sixths_earned(rules: [Rule], entries: [Entry], from: Int, to: Int) -> Int
   }
 
   total
+}
+
+type NeededDays = Int where 0 <= it <= 12
+type MinDays = Int where 0 <= it <= 2
+
+// A route. It accepts each of `rules`, and `featured`, of which it needs `min_days`.
+pub data Plan {
+  days: NeededDays,
+  rules: List<Rule>,
+  featured: Rule,
+  min_days: MinDays,
+  is_within_a_month: Bool,
+  needs_watch: Bool,
+}
+
+pub fn Plan.route(self) -> Route {
+  Route {
+    name: "route",
+    days: @days,
+    credits: @rules.map(rule => rule.credit())
+      + [Credit { ..@featured.credit(), min_days: @min_days }],
+    within_months: if @is_within_a_month { 1 } else { none },
+    prerequisites: if @needs_watch { ["Watch"] } else { [] },
+  }
+}
+
+// The first day of the month that ends on a day. March is days 1 to 31, April is 32 to 61, and May
+// is 62 to 92. April has no 31st to match May's.
+fn a_month_back(day: Int) -> Int {
+  1 + day - if day <= 31 { 28 } else if 62 <= day <= 91 { 30 } else { 31 }
+}
+
+pub fn qualifies(plans: [Plan], entries: [Entry], day: Int) -> Bool {
+  plans.is_empty() or plans.any(plan => {
+    from = if plan.is_within_a_month { a_month_back(day) } else { 1 }
+    sixths_earned(plan.rules + [plan.featured], entries, from, day) >= 6 * plan.days
+      and sixths_earned([plan.featured], entries, from, day) >= 6 * plan.min_days
+      and (not plan.needs_watch or was(entries, :holding_watch, day))
+  })
 }

@@ -1,0 +1,69 @@
+// Which certificates can be kept or sought.
+
+pub module
+
+import ./careers { Career }
+import ./dates { Day, latest_day }
+import ./progress { Progress, Tracker, meets }
+import ./requirements { Certificate, Route }
+
+pub spec fn meets_any(routes: [Route], career: Career, day: Day) -> Bool {
+  routes.size == 0 or any route in routes { meets(route, career, day) }
+}
+
+pub spec fn was_issued(certificate: Certificate, career: Career, day: Day) -> Bool {
+  any holding in career.holdings {
+    holding.certificate == certificate.name and holding.period.from <= day
+  }
+}
+
+// The day in each case is the last on which the certificate is valid.
+pub type Tenure = never_held | held_for_life | held_through(Day) | expired(Day)
+
+pub data Standing { certificate: Text, tenure: Tenure, routes: List<Progress> }
+
+// Returns whether the certificate can be sought or, once it has been issued, kept.
+pub fn Standing.qualifies(self) -> Bool {
+  @routes.is_empty() or @routes.any(route => route.is_met())
+}
+
+pub fn assess(certificate: Certificate, career: Career, day: Day) -> Standing {
+  claim result.qualifies() == meets_any(open_routes(certificate, career, day), career, day)
+
+  Standing {
+    certificate: certificate.name,
+    tenure: tenure(certificate, career, day),
+    routes: open_routes(certificate, career, day)
+      .map(route => Tracker(route, career).progress(day)),
+  }
+}
+
+// Returns the routes that the seafarer is judged by on this day.
+pub fn open_routes(certificate: Certificate, career: Career, day: Day) -> List<Route> {
+  claim result
+    == if was_issued(certificate, career, day) { certificate.keep } else { certificate.seek }
+
+  if tenure(certificate, career, day) is :never_held { certificate.seek } else { certificate.keep }
+}
+
+fn tenure(certificate: Certificate, career: Career, day: Day) -> Tenure {
+  issues = career.holdings.filter(
+    holding => holding.certificate == certificate.name and holding.period.from <= day
+  )
+  last_day = issues.map(holding => holding.period.to).max() else return :never_held
+  if last_day == latest_day {
+    :held_for_life
+  } else if last_day >= day {
+    :held_through(last_day)
+  } else {
+    :expired(last_day)
+  }
+}
+
+// Returns whether a certificate that's held on `day` will lack the service to be kept when it
+// expires, unless more is recorded. Someone who qualifies today may not if they wait.
+pub fn is_short_at_expiry(certificate: Certificate, career: Career, day: Day) -> Bool {
+  :held_through(last_day) = tenure(certificate, career, day) else return false
+  routes = assess(certificate, career, last_day).routes
+  not routes.is_empty() and not routes.any(route => route.has_enough_service())
+}
