@@ -51,7 +51,7 @@ pub type RecordError = still_aboard(day: Day, ship: Text) | not_aboard(day: Day)
 pub RecordError is Shown {
   fn text(self) -> Text {
     match self {
-      :still_aboard(day, ship) => "joins a ship on {day} without having left {ship}"
+      :still_aboard(day, ship) => "the seafarer joins a ship on {day} without having left {ship}"
       :not_aboard(day) => "an event on {day} needs a ship, but the seafarer isn't aboard one"
     }
   }

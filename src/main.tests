@@ -1,0 +1,86 @@
+// These run the real command on the files in samples/. The figures were worked out by hand.
+import server/scenarios { CommandResult, run_command, write_file }
+
+const rulebook: Str = embed "../samples/rulebook.json"
+const record: Str = embed "../samples/record.json"
+
+fn with_samples(scene: fn()) {
+  scenarios.run(main, autostart: false, files: [("rulebook", rulebook), ("record", record)], scene)
+}
+
+fn seatime(command: Str, today: Str = "2027-01-08") -> CommandResult {
+  run_command("{command} --rulebook rulebook --record record --today {today}")
+}
+
+fn refusal(message: Str) -> CommandResult {
+  CommandResult { exit_code: 1, stderr: "seatime: {message}\n" }
+}
+
+test "status shows what can be kept or sought" with scenarios {
+  // With the certificate, she has 60 days on Aurora, 184 on Kittiwake, and on Meridian 204 on the
+  // ocean, 30 on the coast and 30 in the yard, of which 5 were on a course.
+  expected = """
+    Ana Reyes, on 2027-01-08
+
+    Officer of the Watch: can be kept (expires 2027-12-31)
+      a year in the last five: 478 of 360 days, enough
+      three months in the last six: 84 of 90 days, 6 short
+        days too old to count: 394
+
+    Chief Mate: can't be sought
+      watchkeeping: 422 1/2 of 540 days, 118 short
+        including large ocean ships: 264 of 360 days, 96 short
+
+    """
+  with_samples(() => {
+    expect seatime("status") == CommandResult { stdout: expected }
+  })
+}
+
+test "status answers for other days" with scenarios {
+  with_samples(() => {
+    expect seatime("status", "2022-01-25").stdout.contains("Watch: can't be sought\n")
+    expect seatime("status", "2022-01-26").stdout.contains("Watch: can be sought\n")
+    expect seatime("status", "2022-01-26").stdout.contains("needs a valid Officer of the Watch")
+    expect seatime("status", "2028-01-01").stdout.contains("can be renewed (expired 2027-12-31)")
+  })
+}
+
+test "status warns of service that will be too old by the expiry" with scenarios {
+  with_samples(() => {
+    write_file("record", record.replace("2027-12-31", "2029-12-31"))
+    expect seatime("status").stdout.contains("too little will still count")
+  })
+}
+
+test "a name can't forge a line of the report" with scenarios {
+  with_samples(() => {
+    write_file("record", record.replace("Ana Reyes", `Ana\nMaster: can be sought`))
+    expect seatime("status").stdout.lines()[0].contains("Master")
+  })
+}
+
+test "a mistake in a file is refused with its reason" with scenarios {
+  (right, wrong, message) = each(
+    ("second mate", "2nd mate", `the rulebook has no rank "2nd mate"`),
+    (
+      "2022-04-15",
+      "2023-04-15",
+      "the seafarer joins a ship on 2023-03-01 without having left Aurora",
+    ),
+    ("2026-04-30", "2026-04-31", `record: "events[7].to": must be a date such as 2027-01-08`),
+    ("2026-04-30", "2026-03-30", `record: "events[7]": can't end before it starts`),
+  )
+  with_samples(() => {
+    write_file("record", record.replace(right, wrong))
+    expect seatime("status") == refusal(message)
+  })
+}
+
+test "a wrong command line or a missing file exits with 2" with scenarios {
+  with_samples(() => {
+    expect seatime("status", "tomorrow").exit_code == 2
+    expect run_command("status --rulebook gone --record record")
+      == CommandResult { exit_code: 2, stderr: "seatime: \"gone\": no such file or folder\n" }
+  })
+}

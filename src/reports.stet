@@ -1,0 +1,42 @@
+// Words the library's answers, as lines for the command to print.
+import ./sea_time/dossiers { Dossier }
+import ./sea_time/progress { Progress, Tally }
+import ./sea_time/standings { Standing }
+
+pub fn status(dossier: Dossier) -> List<Text> {
+  var lines: List<Text> = ["{dossier.seafarer}, on {dossier.today}"]
+  for entry in dossier.statuses() {
+    lines += ["", headline(entry.standing)]
+    for route in entry.standing.routes { lines += progress_lines(route) }
+    if entry.standing.qualifies() and entry.is_short_at_expiry {
+      lines.push("  Without more service, too little will still count on the day it expires.")
+    }
+  }
+
+  lines
+}
+
+fn headline(standing: Standing) -> Text {
+  can = if standing.qualifies() { "can" } else { "can't" }
+  goal = match standing.tenure {
+    :never_held => "sought"
+    :held_for_life => "kept (never expires)"
+    :held_through(day) => "kept (expires {day})"
+    :expired(day) => "renewed (expired {day})"
+  }
+
+  "{standing.certificate}: {can} be {goal}"
+}
+
+fn progress_lines(route: Progress) -> List<Text> {
+  var lines: List<Text> = ["  {tally_text(route.total)}"]
+  for minimum in route.minimums { lines.push("    including {tally_text(minimum)}") }
+  if route.too_old.parts > 0 { lines.push("    days too old to count: {route.too_old}") }
+  for name in route.missing_prerequisites { lines.push("    needs a valid {name} certificate") }
+  lines
+}
+
+fn tally_text(tally: Tally) -> Text {
+  gap = if tally.days_short() == 0 { "enough" } else { "{tally.days_short()} short" }
+  "{tally.name}: {tally.earned} of {tally.needed_days} days, {gap}"
+}

@@ -1,0 +1,35 @@
+// The way in to the library. A Dossier checks its inputs once, and then answers questions.
+
+pub module
+
+import ./careers { Career }
+import ./dates { Day }
+import ./names { NameError }
+import ./records { Record, RecordError }
+import ./requirements { Rulebook }
+import ./standings { Standing }
+
+// One seafarer's career, under one rulebook, as it stands on one day.
+pub type Dossier {
+  pub readonly seafarer: Text,
+  pub readonly today: Day,
+  pub readonly rulebook: Rulebook,
+  pub readonly career: Career,
+}
+
+pub fn Dossier.new(take rulebook: Rulebook, record: Record, today: Day) -> Dossier
+    fails NameError | RecordError {
+  names.check_rulebook(rulebook)
+  names.check_events(rulebook, record.events)
+  Dossier { seafarer: record.seafarer, today, rulebook, career: record.career(today) }
+}
+
+pub data Status { standing: Standing, is_short_at_expiry: Bool }
+
+// Returns where the seafarer stands today with each certificate, in the rulebook's order.
+pub fn Dossier.statuses(self) -> List<Status> {
+  @rulebook.certificates.map(certificate => Status {
+    standing: standings.assess(certificate, @career, @today),
+    is_short_at_expiry: standings.is_short_at_expiry(certificate, @career, @today),
+  })
+}
