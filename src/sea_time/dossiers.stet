@@ -21,7 +21,12 @@ pub fn Dossier.new(take rulebook: Rulebook, record: Record, today: Day) -> Dossi
     fails NameError | RecordError {
   names.check_rulebook(rulebook)
   names.check_events(rulebook, record.events)
-  Dossier { seafarer: record.seafarer, today, rulebook, career: record.career(today) }
+  Dossier {
+    seafarer: record.seafarer,
+    today,
+    rulebook,
+    career: records.career_of(record.events, today),
+  }
 }
 
 pub data Status { standing: Standing, is_short_at_expiry: Bool }

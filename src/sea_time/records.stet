@@ -59,9 +59,9 @@ pub RecordError is Shown {
 
 // Folds the events in order of date, and those of one day in the order that they're listed. A
 // voyage that hasn't ended runs through `today`.
-pub fn Record.career(self, today: Day) -> Career fails RecordError {
+pub fn career_of(events: [Event], today: Day) -> Career fails RecordError {
   var fold = Fold {}
-  for event in @events.sorted_by(event => event.day()) { fold.apply(event) }
+  for event in events.sorted_by(event => event.day()) { fold.apply(event) }
   if fold.posting is some(posting) { fold.add_stretches(posting, Int(posting.left else today)) }
   fold.career
 }

@@ -9,9 +9,7 @@ fn promote(on: Int, rank: Str) -> Event { :promotion(Promotion { on: march(on), 
 
 fn leave(on: Int) -> Event { :leave(Leave { on: march(on) }) }
 
-fn folded(take events: List<Event>) -> List<Stretch> {
-  Record { seafarer: "Ana", events }.career(march(31)).stretches
-}
+fn folded(events: [Event]) -> List<Stretch> { career_of(events, march(31)).stretches }
 
 test "a promotion or new waters start on their day, however the events are listed" {
   coastal: Event = :waters(NewWaters { on: march(15), waters: "coastal" })
@@ -64,7 +62,7 @@ test "training and certificates are read from JSON" {
     {"event": "certificate", "name": "Watch", "issued": "2026-03-10", "expires": "2026-03-20"},
     {"event": "certificate", "name": "Rating", "issued": "2026-03-10"}]}
     `
-  career = json.decode_strict<Record>(text).career(march(31))
+  career = career_of(json.decode_strict<Record>(text).events, march(31))
   expect career.stretches == [stretch(2, 6, :training("radar"))]
   expect [9, 10, 20, 21].map(number => career.holds("Watch", march(number)))
     == [false, true, true, false]

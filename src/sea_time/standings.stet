@@ -23,8 +23,11 @@ pub type Tenure = never_held | held_for_life | held_through(Day) | expired(Day)
 pub data Standing { certificate: Text, tenure: Tenure, routes: List<Progress> }
 
 // Returns whether the certificate can be sought or, once it has been issued, kept.
-pub fn Standing.qualifies(self) -> Bool {
-  @routes.is_empty() or @routes.any(route => route.is_met())
+pub fn Standing.qualifies(self) -> Bool { is_enough(@routes) }
+
+// A certificate with no routes asks for nothing.
+internal fn is_enough(routes: [Progress]) -> Bool {
+  routes.is_empty() or routes.any(route => route.is_met())
 }
 
 pub fn assess(certificate: Certificate, career: Career, day: Day) -> Standing {

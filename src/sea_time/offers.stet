@@ -1,0 +1,145 @@
+// What an offered contract would do for a certificate.
+
+pub module
+
+import json { Json }
+import ./amounts { Service }
+import ./careers { Career, GrossTonnage }
+import ./dates { Day, Period }
+import ./progress { Tracker }
+import ./records { Event, Join, Leave }
+import ./requirements { Certificate, Route }
+import ./standings { Standing, assess, meets_any, open_routes }
+
+pub data Contract {
+  ship: Text,
+  gross_tonnage: GrossTonnage,
+  waters: Text,
+  rank: Text,
+  period: Period,
+  yard_stays: List<Period> = [],
+}
+  where yard_stays.all(stay => period.has(stay.from)),
+    "a yard stay has to start during the contract"
+
+pub Contract is Json
+
+// Returns what serving the contract would add to a record.
+pub fn Contract.events(self) -> List<Event> {
+  Contract { ship, gross_tonnage, waters, rank, period, yard_stays } = self
+  var events: List<Event> = [:join(Join { on: period.from, ship, gross_tonnage, waters, rank })]
+  for stay in yard_stays { events.push(:yard(stay)) }
+  events.push(:leave(Leave { on: period.to }))
+  events
+}
+
+// Nobody can serve both a contract and a voyage that overlaps it, so counting both would mislead.
+pub type Clash { pub ship: Text, pub period: Period }
+
+pub Clash is Shown {
+  fn text(self) -> Text { "the contract overlaps service aboard {@ship}, {@period}" }
+}
+
+// Returns the career as it would be after the contract, which may share its first or last day with
+// another voyage.
+pub fn Contract.add_to(self, career: Career) -> Career fails Clash {
+  for stretch in career.stretches {
+    :sea(berth) | :yard(berth) = stretch.activity else continue
+    if stretch.period.from < @period.to and @period.from < stretch.period.to {
+      fail Clash { ship: berth.ship, period: stretch.period }
+    }
+  }
+
+  voyage = records.career_of(@events(), @period.to) catch _ {
+    panic("a contract's events all fall between its join and its leave")
+  }
+
+  Career { ..career, stretches: career.stretches + voyage.stretches }
+}
+
+// Old service keeps dropping out during a contract, so it's judged on its last day.
+pub type Verdict =
+  | not_needed              // They'd qualify then without it.
+  | closes_gap(from: Day)   // They'd qualify on each day from this one to its end.
+  | qualifies_only(Period)  // They'd qualify for a while, last on these days, but not at its end.
+  | falls_short
+
+// `without` and `with_contract` are both as of the contract's last day.
+pub data Outlook { verdict: Verdict, without: Standing, with_contract: Standing }
+
+// Returns what the contract adds to the route at this position.
+pub fn Outlook.added(self, route: Size) -> Service {
+  total = @with_contract.routes[route].total.earned
+  Service { parts: total.parts - @without.routes[route].total.earned.parts }
+}
+
+// Compares a career with `extended`, which adds a contract that runs for `period`.
+pub fn outlook(
+  certificate: Certificate,
+  career: Career,
+  extended: Career,
+  period: Period,
+) -> Outlook {
+  spec qualifies_without = meets_any(open_routes(certificate, career, period.to), career, period.to)
+  spec routes = open_routes(certificate, extended, period.to)
+
+  claim (result.verdict is :not_needed) == qualifies_without
+  claim (result.verdict is :closes_gap(_))
+    == (not qualifies_without and meets_any(routes, extended, period.to))
+  claim match result.verdict {
+    :not_needed => true
+    :closes_gap(from) => is_last_run(from, period.to, routes, extended, period)
+    :qualifies_only(run) => is_last_run(run.from, run.to, routes, extended, period)
+    :falls_short => every day in period.from..=period.to { not meets_any(routes, extended, day) }
+  }
+
+  without = assess(certificate, career, period.to)
+  verdict: Verdict = if without.qualifies() {
+    :not_needed
+  } else {
+    match last_qualifying_run(open_routes(certificate, extended, period.to), extended, period) {
+      some(run) if run.to == period.to => :closes_gap(run.from)
+      some(run) => :qualifies_only(run)
+      none => :falls_short
+    }
+  }
+
+  Outlook { verdict, without, with_contract: assess(certificate, extended, period.to) }
+}
+
+// Within `period`, they qualify on each of `from..=to`, but not the day before or on any day after.
+pub spec fn is_last_run(
+  from: Day,
+  to: Day,
+  routes: [Route],
+  career: Career,
+  period: Period,
+) -> Bool {
+  period.from <= from <= to <= period.to and every day in period.from..=period.to {
+    if Int(day) >= Int(from) - 1 { meets_any(routes, career, day) == (from <= day <= to) }
+  }
+}
+
+// Totals can fall as well as rise, so this tries each day and can't bisect.
+fn last_qualifying_run(routes: [Route], career: Career, period: Period) -> Period? {
+  claim match result {
+    some(run) => is_last_run(run.from, run.to, routes, career, period)
+    none => every day in period.from..=period.to { not meets_any(routes, career, day) }
+  }
+
+  trackers = routes.map(route => Tracker(route, career))
+  var run: Period? = none
+  for day in period.from..=period.to {
+    invariant match run {
+      some(latest) => period.from < day
+        and is_last_run(latest.from, latest.to, routes, career, Period { ..period, to: day - 1 })
+      none => every past in period.from..day { not meets_any(routes, career, past) }
+    }
+
+    if not standings.is_enough(trackers.map(tracker => tracker.progress(day))) { continue }
+    from = if run is some(earlier) and earlier.to + 1 == day { earlier.from } else { day }
+    run = Period { from, to: day }
+  }
+
+  run
+}
