@@ -8,6 +8,7 @@ import time
 import ./reports
 import ./sea_time/dates { Day }
 import ./sea_time/dossiers { Dossier }
+import ./sea_time/offers { Contract }
 import ./sea_time/records { Record }
 import ./sea_time/requirements { Rulebook }
 
@@ -20,7 +21,8 @@ data Options {
 }
 
 type Command =
-  | status  // show which certificates can be kept or sought
+  | status                     // show which certificates can be kept or sought
+  | offer(contract: cli.File)  // show what a contract would add
 
 Options is cli.Cli { today as "--today DATE", command as "COMMAND" }
 
@@ -40,6 +42,7 @@ fn answer(options: Options) -> List<Text> {
   dossier = Dossier(load<Rulebook>(options.rulebook), load<Record>(options.record), today)
   match options.command {
     :status => reports.status(dossier)
+    :offer(contract) => reports.offer(dossier, load<Contract>(contract))
   }
 }
 

@@ -3,9 +3,15 @@ import server/scenarios { CommandResult, run_command, write_file }
 
 const rulebook: Str = embed "../samples/rulebook.json"
 const record: Str = embed "../samples/record.json"
+const contract: Str = embed "../samples/contract.json"
 
 fn with_samples(scene: fn()) {
-  scenarios.run(main, autostart: false, files: [("rulebook", rulebook), ("record", record)], scene)
+  scenarios.run(
+    main,
+    autostart: false,
+    files: [("rulebook", rulebook), ("record", record), ("contract", contract)],
+    scene,
+  )
 }
 
 fn seatime(command: Str, today: Str = "2027-01-08") -> CommandResult {
@@ -50,6 +56,60 @@ test "status warns of service that will be too old by the expiry" with scenarios
   with_samples(() => {
     write_file("record", record.replace("2027-12-31", "2029-12-31"))
     expect seatime("status").stdout.contains("too little will still count")
+  })
+}
+
+test "offer shows what a contract would add" with scenarios {
+  // It has 198 days at sea and 14 in the yard. By its end, the 60 days on Aurora are too old.
+  expected = """
+    Ana Reyes, as second mate of Polaris, 2027-02-01 to 2027-08-31
+    The totals are for the contract's last day.
+
+    Officer of the Watch: qualifies without the contract
+      a year in the last five: 616 of 360 days, enough
+        days too old to count: 60
+        days added by the contract: 198
+      three months in the last six: 170 of 90 days, enough
+        days too old to count: 506
+        days added by the contract: 170
+
+    Chief Mate: the contract closes the gap, from 2027-08-04
+      watchkeeping: 567 1/2 of 540 days, enough
+        including large ocean ships: 402 of 360 days, enough
+        days too old to count: 60
+        days added by the contract: 205
+
+    """
+  with_samples(() => {
+    expect seatime("offer contract") == CommandResult { stdout: expected }
+  })
+}
+
+test "offer says when a contract is too short, or outlasts a certificate" with scenarios {
+  (end, expected) = each(
+    ("2027-08-03", "Chief Mate: the contract doesn't close the gap"),
+    ("2028-01-01", "Chief Mate: qualifies from 2027-08-04 to 2027-12-31, but not when"),
+    ("2028-01-01", "It isn't valid after 2027-12-31"),
+  )
+  with_samples(() => {
+    write_file("contract", contract.replace("2027-08-31", end))
+    expect seatime("offer contract").stdout.contains(expected)
+  })
+}
+
+test "a contract that can't be served is refused" with scenarios {
+  (right, wrong, message) = each(
+    ("ocean", "deep sea", `the rulebook has no waters "deep sea"`),
+    (
+      "2027-02-01",
+      "2026-09-29",
+      "the contract overlaps service aboard Meridian, 2026-09-01 to 2026-09-30",
+    ),
+    ("2027-05", "2028-05", "contract: a yard stay has to start during the contract"),
+  )
+  with_samples(() => {
+    write_file("contract", contract.replace(right, wrong))
+    expect seatime("offer contract") == refusal(message)
   })
 }
 

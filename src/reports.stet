@@ -1,5 +1,6 @@
 // Words the library's answers, as lines for the command to print.
 import ./sea_time/dossiers { Dossier }
+import ./sea_time/offers { Contract, Verdict }
 import ./sea_time/progress { Progress, Tally }
 import ./sea_time/standings { Standing }
 
@@ -26,6 +27,36 @@ fn headline(standing: Standing) -> Text {
   }
 
   "{standing.certificate}: {can} be {goal}"
+}
+
+pub fn offer(dossier: Dossier, contract: Contract) -> List<Text> {
+  var lines: List<Text> = [
+    "{dossier.seafarer}, as {contract.rank} of {contract.ship}, {contract.period}",
+    "The totals are for the contract's last day.",
+  ]
+  for outlook in dossier.try_offer(contract) {
+    standing = outlook.with_contract
+    lines += ["", "{standing.certificate}: {verdict_text(outlook.verdict)}"]
+    for at, route in standing.routes {
+      lines += progress_lines(route)
+      lines.push("    days added by the contract: {outlook.added(at)}")
+    }
+
+    if standing.tenure is :expired(day) {
+      lines.push("  It isn't valid after {day}, so later service that needs it isn't counted.")
+    }
+  }
+
+  lines
+}
+
+fn verdict_text(verdict: Verdict) -> Text {
+  match verdict {
+    :not_needed => "qualifies without the contract"
+    :closes_gap(day) => "the contract closes the gap, from {day}"
+    :qualifies_only(period) => "qualifies from {period}, but not when the contract ends"
+    :falls_short => "the contract doesn't close the gap"
+  }
 }
 
 fn progress_lines(route: Progress) -> List<Text> {

@@ -5,6 +5,7 @@ pub module
 import ./careers { Career }
 import ./dates { Day }
 import ./names { NameError }
+import ./offers { Clash, Contract, Outlook }
 import ./records { Record, RecordError }
 import ./requirements { Rulebook }
 import ./standings { Standing }
@@ -37,4 +38,13 @@ pub fn Dossier.statuses(self) -> List<Status> {
     standing: standings.assess(certificate, @career, @today),
     is_short_at_expiry: standings.is_short_at_expiry(certificate, @career, @today),
   })
+}
+
+// Returns what the contract would do for each certificate, in the rulebook's order.
+pub fn Dossier.try_offer(self, contract: Contract) -> List<Outlook> fails NameError | Clash {
+  names.check_events(@rulebook, contract.events())
+  extended = contract.add_to(@career)
+  @rulebook.certificates.map(
+    certificate => offers.outlook(certificate, @career, extended, contract.period)
+  )
 }
