@@ -21,8 +21,9 @@ data Options {
 }
 
 type Command =
-  | status                     // show which certificates can be kept or sought
-  | offer(contract: cli.File)  // show what a contract would add
+  | status                      // show which certificates can be kept or sought
+  | offer(contract: cli.File)   // show what a contract would add
+  | explain(certificate: Text)  // show what each stretch earned toward a certificate
 
 Options is cli.Cli { today as "--today DATE", command as "COMMAND" }
 
@@ -43,6 +44,7 @@ fn answer(options: Options) -> List<Text> {
   match options.command {
     :status => reports.status(dossier)
     :offer(contract) => reports.offer(dossier, load<Contract>(contract))
+    :explain(certificate) => reports.explain(dossier, certificate)
   }
 }
 

@@ -113,6 +113,45 @@ test "a contract that can't be served is refused" with scenarios {
   })
 }
 
+test "explain accounts for every day served" with scenarios {
+  expected = """
+    Ana Reyes, on 2027-03-01
+
+    Chief Mate: watchkeeping
+      2021-02-01 to 2022-01-31, cadet of Aurora (24000 GT), ocean
+        365 days of a kind that isn't accepted
+      2022-02-01 to 2022-02-14, third mate of Aurora (24000 GT), ocean
+        14 days without a valid Officer of the Watch certificate
+      2022-02-15 to 2022-03-01, third mate of Aurora (24000 GT), ocean
+        15 days too old to count
+      2022-03-02 to 2022-04-15, third mate of Aurora (24000 GT), ocean
+        45 days x 1 = 45 (large ocean ships)
+      2023-03-01 to 2023-08-31, third mate of Kittiwake (1600 GT), coastal
+        184 days x 2/3 = 122 2/3 (other seagoing ships)
+      2026-01-10 to 2026-03-31, third mate of Meridian (41000 GT), ocean
+        81 days x 1 = 81 (large ocean ships)
+      2026-04-01 to 2026-04-12, third mate of Meridian (41000 GT), in the yard
+        12 days x 1/2 = 6 (in the yard)
+      2026-04-13 to 2026-04-17, bridge simulator
+        5 days x 2/3 = 3 1/3 (simulator)
+      2026-04-13 to 2026-04-17, third mate of Meridian (41000 GT), in the yard
+        5 days counted on another line
+      2026-04-18 to 2026-04-30, third mate of Meridian (41000 GT), in the yard
+        13 days x 1/2 = 6 1/2 (in the yard)
+      2026-05-01 to 2026-05-31, third mate of Meridian (41000 GT), ocean
+        31 days x 1 = 31 (large ocean ships)
+      2026-06-01 to 2026-08-31, second mate of Meridian (41000 GT), ocean
+        92 days x 1 = 92 (large ocean ships)
+      2026-09-01 to 2026-09-30, second mate of Meridian (41000 GT), coastal
+        30 days x 2/3 = 20 (other seagoing ships)
+
+    """
+  with_samples(() => {
+    expect seatime("explain 'Chief Mate'", "2027-03-01") == CommandResult { stdout: expected }
+    expect seatime("explain Master") == refusal(`the rulebook has no certificate "Master"`)
+  })
+}
+
 test "a name can't forge a line of the report" with scenarios {
   with_samples(() => {
     write_file("record", record.replace("Ana Reyes", `Ana\nMaster: can be sought`))

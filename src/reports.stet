@@ -1,8 +1,10 @@
 // Words the library's answers, as lines for the command to print.
+import ./sea_time/careers { Activity }
 import ./sea_time/dossiers { Dossier }
 import ./sea_time/offers { Contract, Verdict }
 import ./sea_time/progress { Progress, Tally }
 import ./sea_time/standings { Standing }
+import ./sea_time/statements { Line }
 
 pub fn status(dossier: Dossier) -> List<Text> {
   var lines: List<Text> = ["{dossier.seafarer}, on {dossier.today}"]
@@ -70,4 +72,37 @@ fn progress_lines(route: Progress) -> List<Text> {
 fn tally_text(tally: Tally) -> Text {
   gap = if tally.days_short() == 0 { "enough" } else { "{tally.days_short()} short" }
   "{tally.name}: {tally.earned} of {tally.needed_days} days, {gap}"
+}
+
+pub fn explain(dossier: Dossier, certificate: Str) -> List<Text> {
+  var lines: List<Text> = ["{dossier.seafarer}, on {dossier.today}"]
+  statements = dossier.statements(certificate)
+  if statements.is_empty() { lines += ["", "{certificate}: no service is needed"] }
+  for statement in statements {
+    lines += ["", "{certificate}: {statement.route}"]
+    for line in statement.lines {
+      lines += ["  {line.period}, {activity_text(line.activity)}", "    {outcome_text(line)}"]
+    }
+  }
+
+  lines
+}
+
+fn activity_text(activity: Activity) -> Text {
+  match activity {
+    :sea(berth) => "{berth.rank} of {berth.ship} ({berth.gross_tonnage} GT), {berth.waters}"
+    :yard(berth) => "{berth.rank} of {berth.ship} ({berth.gross_tonnage} GT), in the yard"
+    :training(course) => course
+  }
+}
+
+fn outcome_text(line: Line) -> Text {
+  days = line.period.day_count().with_noun("day", "days")
+  match line.outcome {
+    :credited(credit, rate) => "{days} x {rate} = {line.earned()} ({credit})"
+    :not_accepted => "{days} of a kind that isn't accepted"
+    :uncertified(needed) => "{days} without a valid {needed} certificate"
+    :too_old => "{days} too old to count"
+    :counted_elsewhere => "{days} counted on another line"
+  }
 }

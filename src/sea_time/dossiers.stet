@@ -9,6 +9,7 @@ import ./offers { Clash, Contract, Outlook }
 import ./records { Record, RecordError }
 import ./requirements { Rulebook }
 import ./standings { Standing }
+import ./statements { Statement }
 
 // One seafarer's career, under one rulebook, as it stands on one day.
 pub type Dossier {
@@ -47,4 +48,12 @@ pub fn Dossier.try_offer(self, contract: Contract) -> List<Outlook> fails NameEr
   @rulebook.certificates.map(
     certificate => offers.outlook(certificate, @career, extended, contract.period)
   )
+}
+
+// Explains today's total for each route to keeping or seeking the certificate with this name.
+pub fn Dossier.statements(self, name: Str) -> List<Statement> fails NameError {
+  certificate = @rulebook.certificates.first_where(certificate => certificate.name == name)
+    else fail :unknown(:certificate, name)
+  standings.open_routes(certificate, @career, @today)
+    .map(route => Statement(route, @career, @today))
 }

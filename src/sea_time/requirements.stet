@@ -4,7 +4,8 @@ pub module
 
 import json { Json }
 import ./amounts { Rate, full_rate }
-import ./careers { Activity, Berth, GrossTonnage }
+import ./careers { Activity, Berth, Career, GrossTonnage }
+import ./dates { Day }
 
 // The first three lists have every name that may be used, so that a misspelled one is noticed.
 pub data Rulebook {
@@ -54,6 +55,11 @@ pub type MonthCount = Int where it >= 1
 
 // An empty list could be meant as "any" or as "none", so it's refused.
 pub type Names = List<Text> where not it.is_empty(), "can't be empty"
+
+// Returns the certificate that this credit needs, if it wasn't held on the day.
+pub fn Credit.missing_certificate(self, career: Career, day: Day) -> Str? {
+  if @holding is some(needed) and not career.holds(needed, day) { needed } else { none }
+}
 
 pub fn ServiceKind.accepts(self, activity: Activity) -> Bool {
   match self {

@@ -1,0 +1,79 @@
+// Explains a route's total: what each stretch earned, or why it earned nothing.
+
+pub module
+
+import ./amounts { Rate, Service }
+import ./careers { Activity, Career }
+import ./dates { Day, Period }
+import ./ledgers { Ledger }
+import ./progress { counted_period }
+import ./requirements { Credit, Route }
+
+pub data Statement { route: Text, lines: List<Line> }
+
+// A run of days with the same activity and the same outcome.
+pub data Line { period: Period, activity: Activity, outcome: Outcome }
+
+pub type Outcome =
+  | credited(credit: Text, rate: Rate)
+  | not_accepted
+  | uncertified(needed: Text)
+  | too_old
+  | counted_elsewhere  // Another line has these days, at a rate that's at least as good.
+
+pub fn Line.earned(self) -> Service {
+  :credited(_, rate) = @outcome else return Service { parts: 0 }
+  Service { parts: @period.day_count() * rate.parts }
+}
+
+// Lists the days served through `today`, in order of date.
+pub fn Statement.new(route: Route, career: Career, today: Day) -> Statement {
+  ledger = Ledger(route.credits, career)
+  counted = counted_period(route, today)
+  var lines = List<Line>(), credited_days = Set<Day>()
+  for stretch in career.stretches {
+    for day in stretch.period.from..=min(stretch.period.to, today) {
+      period = Period { from: day, to: day }
+      var outcome = best_credit(route.credits, stretch.activity, career, day)
+      if outcome is :credited(_, rate) {
+        if not counted.has(day) {
+          outcome = :too_old
+        } else if credited_days.has(day) or rate.parts < ledger.total(period).parts {
+          outcome = :counted_elsewhere
+        } else {
+          credited_days.add(day)
+        }
+      }
+
+      add_or_merge(edit lines, Line { period, activity: stretch.activity, outcome })
+    }
+  }
+
+  Statement { route: route.name, lines: lines.sorted_by(line => line.period.from) }
+}
+
+// Returns what a day of this activity would earn if it were recent, and had no rival.
+fn best_credit(credits: [Credit], activity: Activity, career: Career, day: Day) -> Outcome {
+  var best: Outcome = :not_accepted
+  for credit in credits {
+    if not credit.service.accepts(activity) { continue }
+    if credit.missing_certificate(career, day) is some(needed) {
+      if best is :not_accepted { best = :uncertified(needed) }
+    } else if not (best is :credited(_, rate) and rate.parts >= credit.rate.parts) {
+      best = :credited(credit.name, credit.rate)
+    }
+  }
+
+  best
+}
+
+fn add_or_merge(edit lines: List<Line>, take line: Line) {
+  if edit lines.last() is some(last)
+      and last.period.to + 1 == line.period.from
+      and last.activity == line.activity
+      and last.outcome == line.outcome {
+    last.period.to = line.period.to
+  } else {
+    lines.push(line)
+  }
+}
