@@ -97,6 +97,17 @@ test "offer says when a contract is too short, or outlasts a certificate" with s
   })
 }
 
+test "offer says whether a contract leaves enough service to renew at the expiry" with scenarios {
+  (expiry, expected) = each(
+    ("2029-12-31", "enough will count with the contract, but not without"),
+    ("2031-12-31", "too little will still count"),
+  )
+  with_samples(() => {
+    write_file("record", record.replace("2027-12-31", expiry))
+    expect seatime("offer contract").stdout.contains(expected)
+  })
+}
+
 test "a contract that can't be served is refused" with scenarios {
   (right, wrong, message) = each(
     ("ocean", "deep sea", `the rulebook has no waters "deep sea"`),

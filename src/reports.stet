@@ -6,14 +6,15 @@ import ./sea_time/progress { Progress, Tally }
 import ./sea_time/standings { Standing }
 import ./sea_time/statements { Line }
 
+const expiry_warning: Str =
+  "  Without more service, too little will still count on the day it expires."
+
 pub fn status(dossier: Dossier) -> List<Text> {
   var lines: List<Text> = ["{dossier.seafarer}, on {dossier.today}"]
-  for entry in dossier.statuses() {
-    lines += ["", headline(entry.standing)]
-    for route in entry.standing.routes { lines += progress_lines(route) }
-    if entry.standing.qualifies() and entry.is_short_at_expiry {
-      lines.push("  Without more service, too little will still count on the day it expires.")
-    }
+  for standing in dossier.status() {
+    lines += ["", headline(standing)]
+    for route in standing.routes { lines += progress_lines(route) }
+    if standing.qualifies() and standing.is_short_at_expiry { lines.push(expiry_warning) }
   }
 
   lines
@@ -46,6 +47,10 @@ pub fn offer(dossier: Dossier, contract: Contract) -> List<Text> {
 
     if standing.tenure is :expired(day) {
       lines.push("  It isn't valid after {day}, so later service that needs it isn't counted.")
+    } else if standing.qualifies() and standing.is_short_at_expiry {
+      lines.push(expiry_warning)
+    } else if outlook.without.is_short_at_expiry and not standing.is_short_at_expiry {
+      lines.push("  On the day it expires, enough will count with the contract, but not without.")
     }
   }
 

@@ -31,14 +31,9 @@ pub fn Dossier.new(take rulebook: Rulebook, record: Record, today: Day) -> Dossi
   }
 }
 
-pub data Status { standing: Standing, is_short_at_expiry: Bool }
-
 // Returns where the seafarer stands today with each certificate, in the rulebook's order.
-pub fn Dossier.statuses(self) -> List<Status> {
-  @rulebook.certificates.map(certificate => Status {
-    standing: standings.assess(certificate, @career, @today),
-    is_short_at_expiry: standings.is_short_at_expiry(certificate, @career, @today),
-  })
+pub fn Dossier.status(self) -> List<Standing> {
+  @rulebook.certificates.map(certificate => standings.assess(certificate, @career, @today))
 }
 
 // Returns what the contract would do for each certificate, in the rulebook's order.

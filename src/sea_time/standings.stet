@@ -20,7 +20,13 @@ pub spec fn was_issued(certificate: Certificate, career: Career, day: Day) -> Bo
 // The day in each case is the last on which the certificate is valid.
 pub type Tenure = never_held | held_for_life | held_through(Day) | expired(Day)
 
-pub data Standing { certificate: Text, tenure: Tenure, routes: List<Progress> }
+pub data Standing {
+  certificate: Text,
+  tenure: Tenure,
+  routes: List<Progress>,
+  // It's held, but unless more service is recorded, too little will count on the day it expires.
+  is_short_at_expiry: Bool,
+}
 
 // Returns whether the certificate can be sought or, once it has been issued, kept.
 pub fn Standing.qualifies(self) -> Bool { is_enough(@routes) }
@@ -33,12 +39,19 @@ internal fn is_enough(routes: [Progress]) -> Bool {
 pub fn assess(certificate: Certificate, career: Career, day: Day) -> Standing {
   claim result.qualifies() == meets_any(open_routes(certificate, career, day), career, day)
 
+  held = tenure(certificate, career, day)
+  trackers = open_routes(certificate, career, day).map(route => Tracker(route, career))
   Standing {
     certificate: certificate.name,
-    tenure: tenure(certificate, career, day),
-    routes: open_routes(certificate, career, day)
-      .map(route => Tracker(route, career).progress(day)),
+    tenure: held,
+    routes: trackers.map(tracker => tracker.progress(day)),
+    is_short_at_expiry: held is :held_through(last_day) and lacks_service(trackers, last_day),
   }
+}
+
+fn lacks_service(trackers: [Tracker], day: Day) -> Bool {
+  not trackers.is_empty()
+    and trackers.all(tracker => not tracker.progress(day).has_enough_service())
 }
 
 // Returns the routes that the seafarer is judged by on this day.
@@ -61,12 +74,4 @@ fn tenure(certificate: Certificate, career: Career, day: Day) -> Tenure {
   } else {
     :expired(last_day)
   }
-}
-
-// Returns whether a certificate that's held on `day` will lack the service to be kept when it
-// expires, unless more is recorded. Someone who qualifies today may not if they wait.
-pub fn is_short_at_expiry(certificate: Certificate, career: Career, day: Day) -> Bool {
-  :held_through(last_day) = tenure(certificate, career, day) else return false
-  routes = assess(certificate, career, last_day).routes
-  not routes.is_empty() and not routes.any(route => route.has_enough_service())
 }
