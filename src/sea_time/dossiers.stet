@@ -8,7 +8,7 @@ import ./names { NameError }
 import ./offers { Clash, Contract, Outlook }
 import ./records { Record, RecordError }
 import ./requirements { Rulebook }
-import ./standings { Standing }
+import ./standings { Standing, qualifies_for }
 import ./statements { Statement }
 
 // One seafarer's career, under one rulebook, as it stands on one day.
@@ -33,11 +33,25 @@ pub fn Dossier.new(take rulebook: Rulebook, record: Record, today: Day) -> Dossi
 
 // Returns where the seafarer stands today with each certificate, in the rulebook's order.
 pub fn Dossier.status(self) -> List<Standing> {
+  claim result.size == @rulebook.certificates.size
+  claim every at, certificate in @rulebook.certificates {
+    result[at].certificate == certificate.name
+      and result[at].qualifies() == qualifies_for(certificate, @career, @today)
+  }
+
   @rulebook.certificates.map(certificate => standings.assess(certificate, @career, @today))
 }
 
 // Returns what the contract would do for each certificate, in the rulebook's order.
 pub fn Dossier.try_offer(self, contract: Contract) -> List<Outlook> fails NameError | Clash {
+  claim if succeeds {
+    result.size == @rulebook.certificates.size and every at, certificate in @rulebook.certificates {
+      (result[at].verdict is :closes_gap(_))
+        == (qualifies_for(certificate, contract.add_to(@career), contract.period.to)
+          and not qualifies_for(certificate, @career, contract.period.to))
+    }
+  }
+
   names.check_events(@rulebook, contract.events())
   extended = contract.add_to(@career)
   @rulebook.certificates.map(

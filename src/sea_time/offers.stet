@@ -9,7 +9,7 @@ import ./dates { Day, Period }
 import ./progress { Tracker }
 import ./records { Event, Join, Leave }
 import ./requirements { Certificate, Route }
-import ./standings { Standing, assess, meets_any, open_routes }
+import ./standings { Standing, assess, meets_any, open_routes, qualifies_for }
 
 pub data Contract {
   ship: Text,
@@ -80,7 +80,7 @@ pub fn outlook(
   extended: Career,
   period: Period,
 ) -> Outlook {
-  spec qualifies_without = meets_any(open_routes(certificate, career, period.to), career, period.to)
+  spec qualifies_without = qualifies_for(certificate, career, period.to)
   spec routes = open_routes(certificate, extended, period.to)
 
   claim (result.verdict is :not_needed) == qualifies_without

@@ -7,6 +7,11 @@ import ./dates { Day, latest_day }
 import ./progress { Progress, Tracker, meets }
 import ./requirements { Certificate, Route }
 
+pub spec fn qualifies_for(certificate: Certificate, career: Career, day: Day) -> Bool {
+  routes = if was_issued(certificate, career, day) { certificate.keep } else { certificate.seek }
+  meets_any(routes, career, day)
+}
+
 pub spec fn meets_any(routes: [Route], career: Career, day: Day) -> Bool {
   routes.size == 0 or any route in routes { meets(route, career, day) }
 }
@@ -37,7 +42,7 @@ internal fn is_enough(routes: [Progress]) -> Bool {
 }
 
 pub fn assess(certificate: Certificate, career: Career, day: Day) -> Standing {
-  claim result.qualifies() == meets_any(open_routes(certificate, career, day), career, day)
+  claim result.qualifies() == qualifies_for(certificate, career, day)
 
   held = tenure(certificate, career, day)
   trackers = open_routes(certificate, career, day).map(route => Tracker(route, career))
