@@ -15,3 +15,17 @@
 5. Part days are totaled before any rounding, so splitting a voyage changes nothing.
 6. I'm told that I qualify exactly when I meet the requirements.
 7. A contract is said to close the gap only if I'd qualify on its last day with it, and wouldn't without it.
+
+## Other rules
+- Events are taken in order of date, and those of one day in the order listed.
+- Joining a ship without having left the last is refused. So is a promotion, a change of waters, a leave or the start of a yard stay while ashore.
+- A voyage with no leave runs through today. Events dated later are plans: they don't change today's totals, but an offer and the warning about expiry assume that they happen.
+- The day of a promotion or a change of waters belongs to the new rank or waters, and so does the day of leaving and rejoining one ship. The day of changing ships earns the better of the two.
+- A day in the yard isn't a day at sea. A yard stay goes on if the seafarer rejoins that ship before it ends.
+- Training may overlap anything.
+- The 12 months that end on 2027-01-08 start on 2026-01-09. If the earlier month has no such date, they start on the first of the next.
+- A rate that can't be held exactly, such as 1/17, is refused and never rounded. Any denominator up to 16 works, and so do 24 and four decimal places.
+- Totals print as exact fractions. A gap is in days at the full rate, rounded up.
+- A day that fits two credits counts once in the route's total, but toward the `min_days` of both.
+- A contract is refused if it overlaps a stretch aboard, unless one ends on the day that the other starts. Its days are at sea apart from the yard stays that it lists itself.
+- An offer assumes no new certificate or renewal that the record doesn't have.

@@ -1,3 +1,101 @@
 # Sea Time Toward Promotion
 
-A library that folds a seafarer's voyages into qualifying service for each certificate, and a small command that drives it.
+A library that folds a seafarer's voyages into qualifying service for each certificate, by rank, vessel size and waters, and tests what an offered contract would add. A small command drives it.
+
+## The command
+
+`stet build` writes it to tmp/main.
+
+```sh
+seatime() { tmp/main "$@" --rulebook samples/rulebook.json --record samples/record.json --today 2027-01-08; }
+
+seatime status                       # which certificates can be kept or sought
+seatime offer samples/contract.json  # whether a contract would close the gap, and when
+seatime explain "Chief Mate"         # what each stretch earned, or why it earned nothing
+```
+
+The first two end like this:
+
+```text
+Chief Mate: can't be sought
+  watchkeeping: 422 1/2 of 540 days, 118 short
+    including large ocean ships: 264 of 360 days, 96 short
+
+Chief Mate: the contract closes the gap, from 2027-08-04
+  watchkeeping: 567 1/2 of 540 days, enough
+    including large ocean ships: 402 of 360 days, enough
+    days too old to count: 60
+    days added by the contract: 205
+```
+
+It exits with 0 whatever the answer is, with 1 if it refuses what a file says or a certificate's name, and with 2 for a wrong command line or a file that can't be read.
+
+## The files
+
+All three are JSON, and samples/ has one of each. The sample requirements are made up, and aren't any flag state's. Every range of dates or tonnages includes both of its ends. An unknown field is refused, and so is a rank, waters, course or certificate that the rulebook doesn't list.
+
+**The rulebook** lists the `ranks`, `waters`, `courses` and `certificates`. A certificate has routes to `seek` it and routes to `keep` it. Any one route is enough, and an empty list asks for nothing.
+
+| A route has | |
+|-|-|
+| `name`, `days` | What it's called, and the total that it needs |
+| `credits` | The kinds of service that it accepts |
+| `within_months` | Optional. Older service is dropped |
+| `prerequisites` | Optional. Certificates that have to be valid on the day of applying. To have service count only while one is held, give its credits `holding` too |
+
+| A credit has | |
+|-|-|
+| `name`, `service` | The service is `{"training": [courses]}`, `{"sea": filter}` or `{"yard": filter}`. A filter may give `ranks`, `waters`, `min_gross_tonnage` and `max_gross_tonnage` |
+| `rate` | Optional. The share of a day that a day earns, such as `"2/3"` or `0.75`, if it isn't 1 |
+| `holding` | Optional. A day counts only if this certificate was valid on it |
+| `min_days` | Optional. The total has to include this many days of this kind, at its rate. "360 days, at most 60 of them ashore" is a `min_days` of 300 at sea |
+
+**The record** has the `seafarer` and their `events`.
+
+| `event` | Its fields |
+|-|-|
+| `join` | `on`, `ship`, `gross_tonnage`, `waters`, `rank` |
+| `promotion` | `on`, `rank` |
+| `waters` | `on`, `waters` |
+| `yard` | `from`, `to` |
+| `leave` | `on` |
+| `training` | `course`, `from`, `to` |
+| `certificate` | `name`, `issued`, and `expires` unless it never does. A renewal is another such event |
+
+**A contract** has a `ship`, `gross_tonnage`, `waters`, `rank`, `period` and any planned `yard_stays`.
+
+## The library
+
+It's in src/sea_time/, and uses no files or clock. Start from a `Dossier`, as this module in src/ would:
+
+```stet
+import ./sea_time/dates { Day }
+import ./sea_time/dossiers { Dossier }
+import ./sea_time/offers { Contract }
+import ./sea_time/records { Record }
+import ./sea_time/requirements { Rulebook }
+
+pub fn is_worth_signing(rulebook: Rulebook, record: Record, offer: Contract, today: Day) -> Bool {
+  dossier = Dossier(rulebook, record, today)
+  dossier.try_offer(offer).any(outlook => outlook.verdict is :closes_gap(_))
+}
+```
+
+## What's proved, and what's only tested
+
+Given a seafarer's stretches of service and the dates of their certificates, these are proved:
+
+- A day earns the best rate among the credits that accept it, once, and nothing if none does. So a total is never more than the calendar days served.
+- A credit that needs a certificate earns only on days when that was valid.
+- A route's total is the exact sum over the days that it counts, which end on the day asked about. Splitting a stretch changes no total, and adding one never lowers it.
+- A seafarer qualifies exactly when they meet some route's total, minimums and prerequisites, or there are no routes to meet.
+- A contract closes the gap exactly when they'd qualify on its last day with it and wouldn't without it, and they'd qualify on each of its days from the date given.
+
+These are only tested:
+
+- Folding a record's events or a contract into stretches, including that leaving and rejoining a ship changes no day.
+- Whether a credit accepts a rank, tonnage, waters or course, and the date before which service is too old.
+- Reading the files and their rates, and checking names.
+- The days that a contract adds, the warnings about expiry, the lines of `explain`, and the wording of every report.
+
+The tests also compare totals and verdicts with a slow model, on generated careers.
