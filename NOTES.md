@@ -19,7 +19,7 @@
 ## Other rules
 - Events are taken in order of date, and those of one day in the order listed.
 - Joining a ship without having left the last is refused. So is a promotion, a change of waters, a leave or the start of a yard stay while ashore.
-- A voyage with no leave runs through today. Events dated later are plans: they don't change today's totals, but an offer and the warning about expiry assume that they happen.
+- A voyage with no leave runs through today, or up to its last event if that is later. Events dated after today are plans: they don't change today's totals, but an offer and the warning about expiry assume that they happen.
 - The day of a promotion or a change of waters belongs to the new rank or waters, and so does the day of leaving and rejoining one ship. The day of changing ships earns the better of the two.
 - A day in the yard isn't a day at sea. A yard stay goes on if the seafarer rejoins that ship before it ends.
 - Training may overlap anything.
@@ -29,3 +29,4 @@
 - A day that fits two credits counts once in the route's total, but toward the `min_days` of both.
 - A contract is refused if it overlaps a stretch aboard, unless one ends on the day that the other starts. Its days are at sea apart from the yard stays that it lists itself.
 - An offer assumes no new certificate or renewal that the record doesn't have.
+- A contract that starts before today is judged as if it had been served from its start.
