@@ -92,9 +92,10 @@ pub fn Plan.route(self) -> Route {
 }
 
 // The first day of the month that ends on a day. March is days 1 to 31, April is 32 to 61, and May
-// is 62 to 92. April has no 31st to match May's.
+// is 62 to 92. February has no 29th, 30th or 31st to match March's, and April has no 31st.
 fn a_month_back(day: Int) -> Int {
-  1 + day - if day <= 31 { 28 } else if 62 <= day <= 91 { 30 } else { 31 }
+  if day <= 31 { return min(day - 27, 1) }
+  if day <= 61 { day - 30 } else { min(day - 29, 62) }
 }
 
 pub fn qualifies(plans: [Plan], entries: [Entry], day: Int) -> Bool {

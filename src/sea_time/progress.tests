@@ -14,7 +14,7 @@ test "half a day short is short" {
 test "service is dropped a day at a time as it grows too old" {
   route = Route { ..route_of(10, [at_sea]), within_months: 1 }
   tracker = Tracker(route, Career { stretches: [stretch(1, 10, :sea(cadet))] })
-  expect tracker.progress(march(31)).is_met()
+  expect tracker.progress(march(each(29, 30, 31))).is_met()
 
   first_of_april = tracker.progress(march(32))
   expect not first_of_april.is_met()
