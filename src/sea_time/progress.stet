@@ -73,9 +73,13 @@ type Minimum { credit: Credit, ledger: Ledger }
 pub fn Tracker.new(route: Route, career: Career) -> Tracker {
   claim result.route == route and result.career == career
 
-  minimums = route.credits
-    .filter(credit => credit.min_days > 0)
-    .map(credit => Minimum { credit, ledger: Ledger([credit], career) })
+  var minimums = List<Minimum>()
+  for credit in route.credits {
+    if credit.min_days > 0 {
+      minimums.push(Minimum { credit, ledger: Ledger([credit], career) })
+    }
+  }
+
   Tracker { route, career, total: Ledger(route.credits, career), minimums }
 }
 
