@@ -111,6 +111,7 @@ fn daily_worth(credits: [Credit], career: Career, start: Int, end: Int) -> List<
 
   var slots = List.filled(end - start, 0)
   for at, credit in credits {
+    // Each slot has its best rate among the credits so far.
     invariant every i, parts in slots { parts == worth(credits[..at], career, start + i) }
 
     apply_credit(edit slots, start, credit, career)
