@@ -98,11 +98,15 @@ fn a_month_back(day: Int) -> Int {
   if day <= 61 { day - 30 } else { min(day - 29, 62) }
 }
 
+// What these rules earn on the days that the plan counts, for someone who applies on `day`.
+pub fn Plan.sixths_counted(self, rules: [Rule], entries: [Entry], day: Int) -> Int {
+  sixths_earned(rules, entries, if @is_within_a_month { a_month_back(day) } else { 1 }, day)
+}
+
 pub fn qualifies(plans: [Plan], entries: [Entry], day: Int) -> Bool {
   plans.is_empty() or plans.any(plan => {
-    from = if plan.is_within_a_month { a_month_back(day) } else { 1 }
-    sixths_earned(plan.rules + [plan.featured], entries, from, day) >= 6 * plan.days
-      and sixths_earned([plan.featured], entries, from, day) >= 6 * plan.min_days
+    plan.sixths_counted(plan.rules + [plan.featured], entries, day) >= 6 * plan.days
+      and plan.sixths_counted([plan.featured], entries, day) >= 6 * plan.min_days
       and (not plan.needs_watch or was(entries, :holding_watch, day))
   })
 }

@@ -57,20 +57,46 @@ pub RecordError is Shown {
   }
 }
 
-// Folds the events in order of date, and those of one day in the order that they're listed. A
-// voyage that hasn't ended runs through `today`.
-pub fn career_of(events: [Event], today: Day) -> Career fails RecordError {
-  var fold = Fold {}
-  for event in events.sorted_by(event => event.day()) { fold.apply(event) }
-  if fold.posting is some(posting) { fold.add_stretches(posting, Int(posting.left else today)) }
-  fold.career
+// Whether it happens aboard a ship. Training and certificates don't depend on any other event.
+pub fn Event.is_shipboard(self) -> Bool { self is not :training(_) | :certificate(_) }
+
+// Returns the record's log, which is its shipboard events in order of date. Those of one day stay
+// in the order that they're listed.
+pub fn log_of(events: [Event]) -> List<Event> {
+  events.filter(event => event.is_shipboard()).sorted_by(event => event.day())
 }
 
-// The latest berth, whose days aren't in the career yet.
+// A voyage that hasn't ended runs through `today`. Courses come before all voyages, so that
+// splitting a voyage can't change which of them is listed first.
+pub fn career_of(events: [Event], today: Day) -> Career fails RecordError {
+  var career = Career {}
+  for event in events.sorted_by(event => event.day()) {
+    if event is :training(Training { course, from, to }) {
+      career.stretches.push(Stretch { period: Period { from, to }, activity: :training(course) })
+    } else if event is :certificate(Issue { name, issued, expires }) {
+      career.holdings.push(Holding {
+        certificate: name,
+        period: Period { from: issued, to: expires },
+      })
+    }
+  }
+
+  career.stretches += stretches_aboard(log_of(events), today)
+  career
+}
+
+fn stretches_aboard(log: [Event], today: Day) -> List<Stretch> fails RecordError {
+  var fold = Fold {}
+  for event in log { fold.apply(event) }
+  if fold.posting is some(posting) { fold.add_stretches(posting, Int(posting.left else today)) }
+  fold.stretches
+}
+
+// The latest berth, whose days aren't in the stretches yet.
 data Posting { berth: Berth, since: Day, left: Day? = none }
 
 type Fold {
-  career: Career = Career {},
+  stretches: List<Stretch> = [],
   posting: Posting? = none,
   // A yard stay belongs to the ship, so leaving and rejoining her doesn't end it.
   last_yard_days: Map<Text, Day> = Map(),
@@ -88,13 +114,7 @@ fn Fold.apply(edit self, event: Event) fails RecordError {
       last = max(last, stay.to)
     }
     :leave(Leave { on }) => @posting = Posting { ..@aboard(on), left: on }
-    :training(Training { course, from, to }) => {
-      @career.stretches.push(Stretch { period: Period { from, to }, activity: :training(course) })
-    }
-    :certificate(issue) => {
-      period = Period { from: issue.issued, to: issue.expires }
-      @career.holdings.push(Holding { certificate: issue.name, period })
-    }
+    :training(_) | :certificate(_) => {}
   }
 }
 
@@ -136,5 +156,5 @@ fn Fold.add_stretches(edit self, posting: Posting, last: Int) {
 
 fn Fold.add_if_any_days(edit self, first: Int, last: Int, take activity: Activity) {
   if first > last { return }
-  @career.stretches.push(Stretch { period: Period { from: Day(first), to: Day(last) }, activity })
+  @stretches.push(Stretch { period: Period { from: Day(first), to: Day(last) }, activity })
 }

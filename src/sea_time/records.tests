@@ -1,13 +1,5 @@
+import ./logbooks { join, leave, promote }
 import ./samples { cadet, days, march, mate, stretch }
-
-fn join(on: Int, berth: Berth) -> Event {
-  Berth { ship, gross_tonnage, waters, rank } = berth
-  :join(Join { on: march(on), ship, gross_tonnage, waters, rank })
-}
-
-fn promote(on: Int, rank: Str) -> Event { :promotion(Promotion { on: march(on), rank }) }
-
-fn leave(on: Int) -> Event { :leave(Leave { on: march(on) }) }
 
 fn folded(events: [Event]) -> List<Stretch> { career_of(events, march(31)).stretches }
 

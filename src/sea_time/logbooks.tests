@@ -1,0 +1,139 @@
+// Generates records, as an agency would write them. It keeps its own account of what happened on
+// each day, which shares no logic with the library's fold.
+import ./careers { Berth }
+import ./dossiers { Dossier }
+import ./model { Doing, Entry, Plan }
+import ./records { Event, Issue, Join, Leave, Promotion, Record, Training }
+import ./requirements { Certificate, Rulebook }
+import ./samples { cadet, days, march }
+
+pub type Ship = aurora | borealis
+pub type Rank = cadet | mate
+pub type Length = Int where 0 <= it <= 4
+
+pub fn berth_of(ship: Ship, rank: Rank) -> Berth {
+  Berth { ..cadet, ship: ship.name, rank: rank.name }
+}
+
+pub fn join(on: Int, berth: Berth) -> Event {
+  Berth { ship, gross_tonnage, waters, rank } = berth
+  :join(Join { on: march(on), ship, gross_tonnage, waters, rank })
+}
+
+pub fn promote(on: Int, rank: Str) -> Event { :promotion(Promotion { on: march(on), rank }) }
+
+pub fn leave(on: Int) -> Event { :leave(Leave { on: march(on) }) }
+
+// A step that needs a ship does nothing ashore, and a join first leaves the last ship.
+pub type Step =
+  | wait(Length)
+  | join(Ship, Rank)
+  | leave
+  | promote(Rank)
+  | yard(Length)
+  | course(Length)
+  | certificate(Length)
+  | split_same_day
+  | split_overnight
+
+// So few steps stay within the days that the model's calendar knows.
+pub type Steps = List<Step> where it.size <= 16
+
+// `whole` and `split` are the same record, without and with the steps that split a voyage.
+pub type Logbook {
+  pub today: Int = 1,
+  pub whole: List<Event> = [],
+  pub split: List<Event> = [],
+  pub entries: List<Entry> = [],
+  aboard: (Ship, Rank)? = none,
+  left_today: List<(Ship, Doing)> = [],
+  yard_days: List<(Ship, Int)> = [],
+}
+
+// Starts aboard on day 1. A voyage that's still going on the last day has no leave.
+pub fn Logbook.new(steps: [Step]) -> Logbook {
+  var book = Logbook {}
+  book.take_step(:join(:aurora, :cadet))
+  for step in steps { book.take_step(step) }
+  book.write_up_day()
+  book
+}
+
+fn Logbook.take_step(edit self, step: Step) {
+  today = @today
+  match step {
+    :wait(length) => for _ in 0..length { @next_day() }
+    :join(ship, rank) => {
+      @take_leave()
+      if @left_today.last() is some((last, _)) and last == ship { _ = @left_today.pop() }
+      @aboard = (ship, rank)
+      @write(join(today, berth_of(ship, rank)))
+    }
+    :leave => @take_leave()
+    :promote(rank) => if @aboard is some((ship, _)) {
+      @aboard = (ship, rank)
+      @write(promote(today, rank.name))
+    }
+    :yard(length) => if @aboard is some((ship, _)) {
+      for day in today..=today + length { @yard_days.push((ship, day)) }
+      @write(:yard(days(today, today + length)))
+    }
+    :course(length) => {
+      @entries.push(Entry { doing: :training, from: today, extra_days: length })
+      @write(:training(Training { course: "radar", from: march(today), to: march(today + length) }))
+    }
+    :certificate(length) => {
+      @entries.push(Entry { doing: :holding_watch, from: today, extra_days: 5 * length })
+      expires = march(today + 5 * length)
+      @write(:certificate(Issue { name: "Watch", issued: march(today), expires }))
+    }
+    :split_same_day | :split_overnight => if @aboard is some((ship, rank)) {
+      if step is :split_overnight { @next_day() }
+      @split.extend([leave(today), join(@today, berth_of(ship, rank))])
+    }
+  }
+}
+
+fn Logbook.write(edit self, event: Event) {
+  @whole.push(event)
+  @split.push(event)
+}
+
+fn Logbook.take_leave(edit self) {
+  (ship, rank) = @aboard else return
+  @left_today.push((ship, @doing(ship, rank)))
+  @aboard = none
+  @write(leave(@today))
+}
+
+fn Logbook.doing(self, ship: Ship, rank: Rank) -> Doing {
+  if @yard_days.has((ship, @today)) { return :refitting }
+  if rank is :mate { :sailing_as_mate } else { :sailing_as_cadet }
+}
+
+fn Logbook.write_up_day(edit self) {
+  var doings = @left_today.map(((_, doing)) => doing)
+  if @aboard is some((ship, rank)) { doings.push(@doing(ship, rank)) }
+  for doing in doings { @entries.push(Entry { doing, from: @today, extra_days: 0 }) }
+}
+
+fn Logbook.next_day(edit self) {
+  @write_up_day()
+  @left_today.clear()
+  @today += 1
+}
+
+// The plan is the one route to "Chief", and the one for keeping "Watch".
+pub fn dossier(plan: Plan, events: [Event], today: Int) -> Dossier {
+  rulebook = Rulebook {
+    ranks: ["cadet", "mate"],
+    waters: ["ocean"],
+    courses: ["radar"],
+    certificates: [
+      Certificate { name: "Chief", seek: [plan.route()], keep: [] },
+      Certificate { name: "Watch", seek: [], keep: [plan.route()] },
+    ],
+  }
+
+  Dossier(rulebook, Record { seafarer: "Ana", events }, march(today))
+}
