@@ -19,7 +19,7 @@
 ## Other rules
 - Events are taken in order of date, and those of one day in the order listed.
 - Joining a ship without having left the last is refused. So is a promotion, a change of waters, a leave or the start of a yard stay while ashore.
-- A voyage with no leave runs through today, or up to its last event if that is later. Events dated after today are plans: they don't change today's totals, but an offer and the warning about expiry assume that they happen.
+- A voyage with no leave runs through today, or through the day of its last event aboard if that is later. Events dated after today are plans: they don't change today's totals, but an offer and the warning about expiry assume that they happen.
 - The day of a promotion or a change of waters belongs to the new rank or waters, and so does the day of leaving and rejoining one ship. The day of changing ships earns the better of the two.
 - A day in the yard isn't a day at sea. A yard stay goes on if the seafarer rejoins that ship before it ends.
 - Training may overlap anything.

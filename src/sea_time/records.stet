@@ -61,13 +61,18 @@ pub RecordError is Shown {
 pub fn Event.is_shipboard(self) -> Bool { self is not :training(_) | :certificate(_) }
 
 // Returns the record's log, which is its shipboard events in order of date. Those of one day stay
-// in the order that they're listed.
-pub fn log_of(events: [Event]) -> List<Event> {
-  events.filter(event => event.is_shipboard()).sorted_by(event => event.day())
+// in the order that they're listed. A voyage that hasn't ended is given a leave on `today`, or on
+// the day of its last event if that is later.
+pub fn log_of(events: [Event], today: Day) -> List<Event> {
+  var log = events.filter(event => event.is_shipboard()).sorted_by(event => event.day())
+  if log.last() is some(last) and last is not :leave(_) {
+    log.push(:leave(Leave { on: max(today, last.day()) }))
+  }
+
+  log
 }
 
-// A voyage that hasn't ended runs through `today`. Courses come before all voyages, so that
-// splitting a voyage can't change which of them is listed first.
+// Courses come before all voyages, so that splitting a voyage can't change which is listed first.
 pub fn career_of(events: [Event], today: Day) -> Career fails RecordError {
   var career = Career {}
   for event in events.sorted_by(event => event.day()) {
@@ -81,14 +86,17 @@ pub fn career_of(events: [Event], today: Day) -> Career fails RecordError {
     }
   }
 
-  career.stretches += stretches_aboard(log_of(events), today)
+  career.stretches += stretches_aboard(log_of(events, today))
   career
 }
 
-fn stretches_aboard(log: [Event], today: Day) -> List<Stretch> fails RecordError {
+fn stretches_aboard(log: [Event]) -> List<Stretch> fails RecordError {
   var fold = Fold {}
   for event in log { fold.apply(event) }
-  if fold.posting is some(posting) { fold.add_stretches(posting, Int(posting.left else today)) }
+  if fold.posting is some(posting) {
+    fold.add_stretches(posting, Int(posting.left else panic("a log ends with a leave")))
+  }
+
   fold.stretches
 }
 

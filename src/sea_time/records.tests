@@ -35,9 +35,11 @@ test "a yard stay doesn't follow the seafarer ashore or to another ship" {
     == [stretch(1, 5, :yard(cadet)), stretch(5, 9, :sea(other))]
 }
 
-test "a voyage that hasn't ended runs through today" {
+test "a voyage that hasn't ended runs through today, or through its last event" {
   expect folded([join(20, cadet)]) == [stretch(20, 31, :sea(cadet))]
-  expect folded([join(40, cadet)]) == []
+  expect folded([join(40, cadet)]) == [stretch(40, 40, :sea(cadet))]
+  expect folded([join(20, cadet), promote(40, "mate")])
+    == [stretch(20, 39, :sea(cadet)), stretch(40, 40, :sea(mate))]
 }
 
 test "a missing join or leave is refused" {
