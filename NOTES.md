@@ -27,6 +27,8 @@
 - A rate that can't be held exactly, such as 1/17, is refused and never rounded. Any denominator up to 16 works, and so do 24 and four decimal places.
 - Totals print as exact fractions. A gap is in days at the full rate, rounded up.
 - A day that fits two credits counts once in the route's total, but toward the `min_days` of both.
-- A contract is refused if it overlaps a stretch aboard, unless one ends on the day that the other starts. Its days are at sea apart from the yard stays that it lists itself.
+- A contract is refused if it overlaps a voyage, unless one ends on the day that the other starts. Leaving a ship and rejoining her that day or the next doesn't end a voyage, and the refusal gives the whole voyage's dates.
+- An offer is judged by writing the contract into the record. So its days are at sea apart from its own yard stays and those that the record has for that ship, and rejoining a ship on the day of leaving her can cost that day.
+- An offer takes a voyage with no leave to end today, or at its last event if that is later, both with the contract and without it.
 - An offer assumes no new certificate or renewal that the record doesn't have.
 - A contract that starts before today is judged as if it had been served from its start.

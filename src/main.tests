@@ -108,13 +108,33 @@ test "offer says whether a contract leaves enough service to renew at the expiry
   })
 }
 
+test "offer says when a contract costs the day that was just enough" with scenarios {
+  rejoining = `
+    {"ship": "Aurora", "gross_tonnage": 24000, "waters": "inland", "rank": "cadet",
+     "period": {"from": "2022-01-26", "to": "2022-01-27"}}
+    `
+  cadetship = `
+    {"seafarer": "Ana", "events": [
+     {"event": "join", "on": "2021-02-01", "ship": "Aurora", "gross_tonnage": 24000,
+      "waters": "ocean", "rank": "cadet"},
+     {"event": "leave", "on": "2022-01-26"}]}
+    `
+  with_samples(() => {
+    write_file("record", cadetship)
+    write_file("contract", rejoining)
+    report = seatime("offer contract").stdout
+    expect report.contains("Watch: qualifies without the contract, but not with it\n")
+    expect report.contains("days added by the contract: -1\n")
+  })
+}
+
 test "a contract that can't be served is refused" with scenarios {
   (right, wrong, message) = each(
     ("ocean", "deep sea", `the rulebook has no waters "deep sea"`),
     (
       "2027-02-01",
       "2026-09-29",
-      "the contract overlaps service aboard Meridian, 2026-09-01 to 2026-09-30",
+      "the contract overlaps service aboard Meridian, 2026-01-10 to 2026-09-30",
     ),
     ("2027-05", "2028-05", "contract: a yard stay has to start during the contract"),
   )

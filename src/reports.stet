@@ -1,7 +1,7 @@
 // Words the library's answers, as lines for the command to print.
 import ./sea_time/careers { Activity }
 import ./sea_time/dossiers { Dossier }
-import ./sea_time/offers { Contract, Verdict }
+import ./sea_time/offers { Contract, Outlook }
 import ./sea_time/progress { Progress, Tally }
 import ./sea_time/standings { Standing }
 import ./sea_time/statements { Line }
@@ -39,7 +39,7 @@ pub fn offer(dossier: Dossier, contract: Contract) -> List<Text> {
   ]
   for outlook in dossier.try_offer(contract) {
     standing = outlook.with_contract
-    lines += ["", "{standing.certificate}: {verdict_text(outlook.verdict)}"]
+    lines += ["", "{standing.certificate}: {verdict_text(outlook)}"]
     for at, route in standing.routes {
       lines += progress_lines(route)
       lines.push("    days added by the contract: {outlook.added(at)}")
@@ -57,9 +57,10 @@ pub fn offer(dossier: Dossier, contract: Contract) -> List<Text> {
   lines
 }
 
-fn verdict_text(verdict: Verdict) -> Text {
-  match verdict {
-    :not_needed => "qualifies without the contract"
+fn verdict_text(outlook: Outlook) -> Text {
+  match outlook.verdict {
+    :not_needed if outlook.with_contract.qualifies() => "qualifies without the contract"
+    :not_needed => "qualifies without the contract, but not with it"
     :closes_gap(day) => "the contract closes the gap, from {day}"
     :qualifies_only(period) => "qualifies from {period}, but not when the contract ends"
     :falls_short => "the contract doesn't close the gap"

@@ -51,3 +51,13 @@ pub Service is Shown {
     if @whole_days() == 0 { fraction } else { "{@whole_days()} {fraction}" }
   }
 }
+
+// The difference between two amounts of service. A loss prints as in "-1/3".
+pub data Gain { parts: Int }
+
+pub Gain is Shown {
+  fn text(self) -> Text {
+    sign = if @parts < 0 { "-" } else { "" }
+    "{sign}{Service { parts: @parts.abs() }}"
+  }
+}

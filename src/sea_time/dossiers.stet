@@ -6,7 +6,7 @@ import ./careers { Career }
 import ./dates { Day }
 import ./names { NameError }
 import ./offers { Clash, Contract, Outlook }
-import ./records { Record, RecordError }
+import ./records { Event, Record, RecordError }
 import ./requirements { Rulebook }
 import ./standings { Standing, qualifies_for }
 import ./statements { Statement }
@@ -16,6 +16,7 @@ pub type Dossier {
   pub readonly seafarer: Text,
   pub readonly today: Day,
   pub readonly rulebook: Rulebook,
+  pub readonly events: List<Event>,
   pub readonly career: Career,
 }
 
@@ -27,6 +28,7 @@ pub fn Dossier.new(take rulebook: Rulebook, record: Record, today: Day) -> Dossi
     seafarer: record.seafarer,
     today,
     rulebook,
+    events: record.events,
     career: records.career_of(record.events, today),
   }
 }
@@ -42,20 +44,30 @@ pub fn Dossier.status(self) -> List<Standing> {
   @rulebook.certificates.map(certificate => standings.assess(certificate, @career, @today))
 }
 
+// Returns the dossier as it would stand on the contract's last day, once that has been served.
+pub fn Dossier.after(self, contract: Contract) -> Dossier fails NameError | Clash {
+  names.check_events(@rulebook, contract.events())
+  events = contract.add_to(@events, @today)
+  career = records.career_of(events, contract.period.to) catch _ {
+    panic("a contract is written in between two voyages")
+  }
+
+  Dossier { ..self, today: contract.period.to, events, career }
+}
+
 // Returns what the contract would do for each certificate, in the rulebook's order.
 pub fn Dossier.try_offer(self, contract: Contract) -> List<Outlook> fails NameError | Clash {
   claim if succeeds {
     result.size == @rulebook.certificates.size and every at, certificate in @rulebook.certificates {
       (result[at].verdict is :closes_gap(_))
-        == (qualifies_for(certificate, contract.add_to(@career), contract.period.to)
+        == (qualifies_for(certificate, @after(contract).career, contract.period.to)
           and not qualifies_for(certificate, @career, contract.period.to))
     }
   }
 
-  names.check_events(@rulebook, contract.events())
-  extended = contract.add_to(@career)
+  served = @after(contract)
   @rulebook.certificates.map(
-    certificate => offers.outlook(certificate, @career, extended, contract.period)
+    certificate => offers.outlook(certificate, @career, served.career, contract.period)
   )
 }
 

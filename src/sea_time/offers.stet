@@ -3,7 +3,7 @@
 pub module
 
 import json { Json }
-import ./amounts { Service }
+import ./amounts { Gain }
 import ./careers { Career, GrossTonnage }
 import ./dates { Day, Period }
 import ./progress { Tracker }
@@ -24,37 +24,53 @@ pub data Contract {
 
 pub Contract is Json
 
-// Returns what serving the contract would add to a record.
+// Returns what serving the contract would add to a record, in order of date.
 pub fn Contract.events(self) -> List<Event> {
   Contract { ship, gross_tonnage, waters, rank, period, yard_stays } = self
   var events: List<Event> = [:join(Join { on: period.from, ship, gross_tonnage, waters, rank })]
-  for stay in yard_stays { events.push(:yard(stay)) }
+  for stay in yard_stays.sorted_by(stay => stay.from) { events.push(:yard(stay)) }
   events.push(:leave(Leave { on: period.to }))
   events
 }
 
 // Nobody can serve both a contract and a voyage that overlaps it, so counting both would mislead.
+// The period is that of the whole voyage.
 pub type Clash { pub ship: Text, pub period: Period }
 
 pub Clash is Shown {
   fn text(self) -> Text { "the contract overlaps service aboard {@ship}, {@period}" }
 }
 
-// Returns the career as it would be after the contract, which may share its first or last day with
-// another voyage.
-pub fn Contract.add_to(self, career: Career) -> Career fails Clash {
-  for stretch in career.stretches {
-    :sea(berth) | :yard(berth) = stretch.activity else continue
-    if stretch.period.from < @period.to and @period.from < stretch.period.to {
-      fail Clash { ship: berth.ship, period: stretch.period }
+// Returns a record's events with the contract written in as served. It may share its first or last
+// day with another voyage, and one that hasn't ended is taken to end as `log_of` says.
+pub fn Contract.add_to(self, events: [Event], today: Day) -> List<Event> fails Clash {
+  log = records.log_of(events, today)
+  at = place_for(@period, log)
+  events.filter(event => not event.is_shipboard()) + log[..at] + @events() + log[at..]
+}
+
+// A contract goes just before the first voyage that lasts beyond its first day.
+fn place_for(period: Period, log: [Event]) -> Size fails Clash {
+  var start = 0, ship = ""
+  for at, event in log {
+    if event is :join(join) { ship = join.ship }
+    if not ends_voyage(event, ship, log.get(at + 1)) { continue }
+    if event.day() > period.from {
+      if log[start].day() >= period.to { break }
+      fail Clash { ship, period: Period { from: log[start].day(), to: event.day() } }
     }
+
+    start = at + 1
   }
 
-  voyage = records.career_of(@events(), @period.to) catch _ {
-    panic("a contract's events all fall between its join and its leave")
-  }
+  start
+}
 
-  Career { ..career, stretches: career.stretches + voyage.stretches }
+// Leaving a ship, and rejoining her that day or the next, only splits a voyage.
+fn ends_voyage(event: Event, ship: Str, next: Event?) -> Bool {
+  :leave(leave) = event else return false
+  some(:join(join)) = next else return true
+  join.ship != ship or Int(join.on) > Int(leave.on) + 1
 }
 
 // Old service keeps dropping out during a contract, so it's judged on its last day.
@@ -67,10 +83,11 @@ pub type Verdict =
 // `without` and `with_contract` are both as of the contract's last day.
 pub data Outlook { verdict: Verdict, without: Standing, with_contract: Standing }
 
-// Returns what the contract adds to the route at this position.
-pub fn Outlook.added(self, route: Size) -> Service {
+// Returns what the contract adds to the route at this position. It can be less than nothing, since
+// rejoining a ship on the day of leaving her gives that day to the contract's rank and waters.
+pub fn Outlook.added(self, route: Size) -> Gain {
   total = @with_contract.routes[route].total.earned
-  Service { parts: total.parts - @without.routes[route].total.earned.parts }
+  Gain { parts: total.parts - @without.routes[route].total.earned.parts }
 }
 
 // Compares a career with `extended`, which adds a contract that runs for `period`.

@@ -1,6 +1,8 @@
+import ./logbooks { join, leave, promote }
 import ./model { Entry, Plan }
-import ./requirements { DayCount, MonthCount }
-import ./samples { as_mate, at_sea, days, in_yard, march, mate, stretch, watch_held }
+import ./records { Issue }
+import ./requirements { Credit, DayCount, MonthCount }
+import ./samples { as_mate, at_sea, cadet, days, in_yard, march, mate }
 
 fn contract(from: Int, to: Int, take yard_stays: List<Period> = []) -> Contract {
   Contract {
@@ -13,16 +15,17 @@ fn contract(from: Int, to: Int, take yard_stays: List<Period> = []) -> Contract 
   }
 }
 
-fn try_offer(take routes: List<Route>, career: Career, offer: Contract) -> Outlook {
+fn try_offer(take routes: List<Route>, events: [Event], offer: Contract) -> Outlook {
   certificate = Certificate { name: "Chief", seek: routes, keep: [] }
-  outlook(certificate, career, offer.add_to(career), offer.period)
+  extended = records.career_of(offer.add_to(events, march(1)), offer.period.to)
+  outlook(certificate, records.career_of(events, march(1)), extended, offer.period)
 }
 
 fn needing(needed: DayCount, within_months: MonthCount? = none) -> List<Route> {
   [Route { name: "route", days: needed, credits: [at_sea, in_yard], within_months }]
 }
 
-const ten_days: Career = Career { stretches: [stretch(1, 10, :sea(mate))] }
+const ten_days: List<Event> = [join(1, mate), leave(10)]
 
 test "a contract closes the gap on the day that the last of it is served" {
   expect try_offer(needing(10), ten_days, contract(21, 30)).verdict == :not_needed
@@ -50,22 +53,58 @@ test "a gap can open again before the contract ends" {
 
 test "a contract adds nothing after the certificate that it needs has expired" {
   routes: List<Route> = [Route { name: "route", days: 10, credits: [as_mate] }]
-  found = try_offer(routes, Career { holdings: [watch_held(1, 24)] }, contract(21, 40))
+  watch: Event = :certificate(Issue { name: "Watch", issued: march(1), expires: march(24) })
+  found = try_offer(routes, [watch], contract(21, 40))
   expect "{found.added(0)}" == "4"
 }
 
 test "a contract may share the day of changing ships, which counts once, but no more" {
   expect "{try_offer(needing(99), ten_days, each(contract(10, 14), contract(-3, 1))).added(0)}"
     == "4"
-  expect each(contract(9, 14), contract(-3, 2), contract(5, 5)).add_to(ten_days) fails Clash {
-    ship: "Aurora",
-    ..,
-  }
+  expect each(contract(9, 14), contract(-3, 2), contract(5, 5))
+    .add_to(ten_days, march(1)) fails Clash { ship: "Aurora", .. }
 }
 
-test "any contract can be added to an empty career" (offer: Contract) {
-  expect offer.add_to(Career {}).stretches.sum(added => added.period.day_count())
-    == offer.period.day_count()
+test "a contract in the middle of a voyage is refused, however that is split" {
+  cut: List<Event> = each(
+    [],
+    [leave(5), join(5, mate)],
+    [leave(4), join(5, mate)],
+    [leave(5), join(6, mate)],
+    [promote(6, "cadet")],
+  )
+  expect contract(5, each(5, 6)).add_to(ten_days + cut, march(1)) fails Clash { ship, period }
+    and (ship, period) == ("Aurora", days(1, 10))
+}
+
+test "a contract can't run over a planned join, or a voyage that's still going today" {
+  expect contract(35, 50).add_to([join(40, mate)], march(31)) fails Clash { .. }
+  expect contract(30, 50).add_to([join(1, mate)], march(31)) fails Clash { .. }
+  expect contract(35, 50).add_to([join(1, mate)], march(31))
+    == [join(1, mate), leave(31)] + contract(35, 50).events()
+}
+
+test "a yard stay in the record goes on if the contract rejoins that ship" {
+  routes: List<Route> = [Route { name: "route", days: 21, credits: [at_sea] }]
+  events: List<Event> = [join(1, mate), :yard(days(11, 42)), leave(11)]
+  found = try_offer(routes, events, Contract { ..contract(11, 21), ship: "Aurora" })
+  expect found.verdict == :falls_short
+  expect "{found.with_contract.routes[0].total.earned}" == "10"
+}
+
+test "rejoining on the day of leaving gives that day to the contract's rank" {
+  routes: List<Route> = [
+    Route { name: "route", days: 10, credits: [Credit { ..as_mate, holding: none }] },
+  ]
+  found =
+    try_offer(routes, ten_days, Contract { ..contract(10, 20), ship: "Aurora", rank: "cadet" })
+  expect "{found.added(0)}" == "-1"
+  expect found.without.qualifies() and not found.with_contract.qualifies()
+}
+
+test "any contract can be added to an empty record" (offer: Contract, today: Day) {
+  career = records.career_of(offer.add_to([], today), today)
+  expect career.stretches.sum(added => added.period.day_count()) == offer.period.day_count()
 }
 
 type Start = Int where 1 <= it <= 40
@@ -73,14 +112,10 @@ type ExtraDays = Int where 0 <= it <= 25
 
 test "the verdict matches the model's" (
   plan: Plan,
-  history: List<Entry>,
+  entries: List<Entry>,
   from: Start,
   extra_days: ExtraDays,
 ) {
-  // Time aboard that runs into the contract would be refused as a clash.
-  entries = history.filter(
-    entry => entry.doing is :training | :holding_watch or entry.from + entry.extra_days <= from
-  )
   extended = entries + [Entry { doing: :sailing_as_mate, from, extra_days }]
   to = from + extra_days
 
@@ -99,5 +134,11 @@ test "the verdict matches the model's" (
     :falls_short
   }
 
-  expect try_offer([plan.route()], model.career_of(entries), contract(from, to)).verdict == expected
+  certificate = Certificate { name: "Chief", seek: [plan.route()], keep: [] }
+  expect outlook(
+    certificate,
+    model.career_of(entries),
+    model.career_of(extended),
+    days(from, to),
+  ).verdict == expected
 }
