@@ -1,7 +1,9 @@
 // These start from a record's events, as a user does.
 import ./amounts { parts_per_day }
-import ./logbooks { Logbook, Steps, dossier }
+import ./careers { Berth }
+import ./logbooks { Length, Logbook, Rank, Ship, Steps, berth_of, dossier, join, leave }
 import ./model { Plan }
+import ./samples { days }
 
 type DaysAgo = Int where 0 <= it <= 6
 
@@ -29,4 +31,83 @@ test "a course after a split doesn't break the voyage's line in two" (plan: Plan
   book = Logbook([:split_overnight, :course(0)])
   expect dossier(plan, book.split, book.today).statements("Chief")
     == dossier(plan, book.whole, book.today).statements("Chief")
+}
+
+// A contract that could start on any day. Its yard stay may outlast it.
+data Offer { ship: Ship, rank: Rank, extra_days: Length, yard: (Length, Length)? }
+
+fn Offer.starting(self, from: Int) -> Contract {
+  Berth { ship, gross_tonnage, waters, rank } = berth_of(@ship, @rank)
+  period = days(from, from + @extra_days)
+  var contract = Contract { ship, gross_tonnage, waters, rank, period }
+  if @yard is some((delay, length)) and delay <= @extra_days {
+    contract.yard_stays.push(days(from + delay, from + delay + length))
+  }
+
+  contract
+}
+
+// Returns the status on the contract's last day, for each place in the record where the agency
+// could write it in and have that accepted.
+fn statuses_once_served(
+  plan: Plan,
+  events: [Event],
+  offer: Offer,
+  from: Int,
+) -> List<List<Standing>> {
+  to = from + offer.extra_days
+  var served: List<Event> = [join(from, berth_of(offer.ship, offer.rank))]
+  for stay in offer.starting(from).yard_stays { served.push(:yard(stay)) }
+  served.push(leave(to))
+
+  var statuses = List<List<Standing>>()
+  for at in 0..=events.size {
+    written = dossier(plan, events[..at] + served + events[at..], to) catch _ { continue }
+    statuses.push_unique(written.status())
+  }
+
+  statuses
+}
+
+test "an offer is refused if it overlaps a voyage, and else agrees with status once it's served" (
+  plan: Plan,
+  steps: Steps,
+  offer: Offer,
+) {
+  set_time_limit(120s)
+  book = Logbook(steps)
+  before = dossier(plan, book.whole, book.today)
+  for from in -1..=book.today + 1 {
+    to = from + offer.extra_days
+    if book.voyages.first_where(voyage => voyage.from < to and from < voyage.to) is some(voyage) {
+      expect before.try_offer(offer.starting(from)) fails Clash { ship, period }
+        and (ship, period) == (voyage.ship.name, days(voyage.from, voyage.to))
+      continue
+    }
+
+    outlooks = before.try_offer(offer.starting(from))
+    with_contract = outlooks.map(outlook => outlook.with_contract)
+    statuses = statuses_once_served(plan, book.closed(), offer, from)
+    without = dossier(plan, book.closed(), to).status()
+
+    // Only a one-day contract could be written either before or after a voyage of that same day.
+    expect statuses.has(with_contract) and (statuses.size == 1 or from == to)
+    expect outlooks.map(outlook => outlook.without) == without
+    for at, outlook in outlooks {
+      expect (outlook.verdict is :closes_gap(_))
+        == (with_contract[at].qualifies() and not without[at].qualifies())
+    }
+  }
+}
+
+fn answer(dossier: Dossier, contract: Contract) -> (List<Outlook>, Text) {
+  (dossier.try_offer(contract), "accepted") catch refusal { ([], "{refusal}") }
+}
+
+test "splitting voyages changes no answer to an offer" (plan: Plan, steps: Steps, offer: Offer) {
+  book = Logbook(steps)
+  (whole, split) = (dossier(plan, book.whole, book.today), dossier(plan, book.split, book.today))
+  for from in -1..=book.today + 1 {
+    expect answer(split, offer.starting(from)) == answer(whole, offer.starting(from))
+  }
 }

@@ -39,12 +39,16 @@ pub type Step =
 // So few steps stay within the days that the model's calendar knows.
 pub type Steps = List<Step> where it.size <= 16
 
+// An unbroken run of days aboard one ship.
+pub data Voyage { ship: Ship, from: Int, to: Int }
+
 // `whole` and `split` are the same record, without and with the steps that split a voyage.
 pub type Logbook {
   pub today: Int = 1,
   pub whole: List<Event> = [],
   pub split: List<Event> = [],
   pub entries: List<Entry> = [],
+  pub voyages: List<Voyage> = [],
   aboard: (Ship, Rank)? = none,
   left_today: List<(Ship, Doing)> = [],
   yard_days: List<(Ship, Int)> = [],
@@ -66,7 +70,12 @@ fn Logbook.take_step(edit self, step: Step) {
     :join(ship, rank) => {
       @take_leave()
       if @left_today.last() is some((last, _)) and last == ship { _ = @left_today.pop() }
+      if not (@voyages.last() is some(last) and last.ship == ship and last.to >= today - 1) {
+        @voyages.push(Voyage { ship, from: today, to: today })
+      }
+
       @aboard = (ship, rank)
+      @extend_voyage()
       @write(join(today, berth_of(ship, rank)))
     }
     :leave => @take_leave()
@@ -121,6 +130,16 @@ fn Logbook.next_day(edit self) {
   @write_up_day()
   @left_today.clear()
   @today += 1
+  @extend_voyage()
+}
+
+fn Logbook.extend_voyage(edit self) {
+  if @aboard is not none { @voyages[@voyages.size - 1].to = @today }
+}
+
+// Returns the events with a leave on the last day, if the seafarer is still aboard then.
+pub fn Logbook.closed(self) -> List<Event> {
+  if @aboard is none { @whole } else { @whole + [leave(@today)] }
 }
 
 // The plan is the one route to "Chief", and the one for keeping "Watch".
