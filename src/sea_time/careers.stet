@@ -3,7 +3,7 @@
 
 pub module
 
-import ./dates { Day, Period }
+import ./dates { Day, Period, covers }
 
 pub type GrossTonnage = Int where it >= 1
 
@@ -21,6 +21,14 @@ pub data Holding { certificate: Text, period: Period }
 
 pub data Career { stretches: List<Stretch> = [], holdings: List<Holding> = [] }
 
+pub spec fn is_held(certificate: Str, career: Career, day: Int) -> Bool {
+  any holding in career.holdings {
+    covers(holding.period, day) and holding.certificate == certificate
+  }
+}
+
 pub fn Career.holds(self, certificate: Str, day: Day) -> Bool {
+  claim result == is_held(certificate, self, Int(day))
+
   @holdings.any(holding => holding.period.has(day) and holding.certificate == certificate)
 }

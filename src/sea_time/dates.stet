@@ -34,15 +34,30 @@ pub Period is Shown {
   fn text(self) -> Text { "{@from} to {@to}" }
 }
 
+pub spec fn covers(period: Period, day: Int) -> Bool { Int(period.from) <= day <= Int(period.to) }
+
 pub fn Period.has(self, day: Day) -> Bool { @from <= day <= @to }
 
 pub fn Period.day_count(self) -> Int { Int(@to) - Int(@from) + 1 }
+
+// Whether the earlier day's date, moved on by this many months, falls after the later day's. The
+// moved date needn't exist: January 31 moves on to "February 31", which is after February 28.
+pub spec fn is_within_months(earlier: Day, later: Day, months: Int) -> Bool {
+  (old_date, new_date) = (time.date_of_epoch_day(Int(earlier)), time.date_of_epoch_day(Int(later)))
+  age = 12 * (new_date.year - old_date.year) + new_date.month - old_date.month
+  age < months or age == months and old_date.day > new_date.day
+}
 
 // Returns the period of this many months that ends on `day`. The 12 months that end on 2027-01-08
 // start on 2026-01-09.
 pub fn months_ending(day: Day, months: Int) -> Period {
   require months >= 1
   claim result.to == day
+  claim every other: Day {
+    if other <= day {
+      (result.from <= other) == is_within_months(other, day, months)
+    }
+  }
 
   before = day.date().plus_months(-months) else return Period { from: earliest_day, to: day }
   Period { from: Day.from_date(before) + 1, to: day }

@@ -24,3 +24,29 @@ test "months that reach back past the calendar cover all of it" {
   expect months_ending(day("2027-01-08"), each(30_000, Int.max_value()))
     == period("0000-01-01", "2027-01-08")
 }
+
+// Nine years of dates as they're written, with two leap days, and 2100, which has none.
+fn calendar() -> List<(Int, Int, Int)> {
+  var dates = List<(Int, Int, Int)>()
+  for year in 2096..=2104 {
+    february = if year == 2096 or year == 2104 { 29 } else { 28 }
+    for month, length in [31, february, 31, 30, 31, 30, 31, 31, 30, 31, 30, 31] {
+      for date in 1..=length { dates.push((year, month, date)) }
+    }
+  }
+
+  dates
+}
+
+test "recent months start where a walk through the calendar says" {
+  months = each(1, 2, 6, 11, 12, 13, 48, 60)
+  (dates, start) = (calendar(), day("2096-01-01"))
+  var first = 0
+  for at, (year, month, date) in dates {
+    month_number = 12 * year + month - months
+    too_old = (month_number / 12, month_number % 12, date)
+    if too_old < dates[0] { continue }
+    while dates[first] <= too_old { first += 1 }
+    expect months_ending(start + Day(at), months).from == start + Day(first)
+  }
+}

@@ -3,25 +3,21 @@
 pub module
 
 import ./amounts { Service, parts_per_day }
-import ./careers { Career, Stretch }
-import ./dates { Day, Period }
-import ./requirements { Credit }
+import ./careers { Career, Stretch, is_held }
+import ./dates { Day, Period, covers }
+import ./requirements { Credit, is_accepted }
 
 // Whether the day was spent in a way that the credit accepts, with any certificate that it needs.
 pub spec fn earns(credit: Credit, career: Career, day: Int) -> Bool {
   is_certified(credit, career, day) and any stretch in career.stretches {
-    covers(stretch.period, day) and credit.service.accepts(stretch.activity)
+    covers(stretch.period, day) and is_accepted(stretch.activity, credit.service)
   }
 }
 
 spec fn is_certified(credit: Credit, career: Career, day: Int) -> Bool {
   needed = credit.holding else return true
-  any holding in career.holdings {
-    covers(holding.period, day) and holding.certificate == needed
-  }
+  is_held(needed, career, day)
 }
-
-pub spec fn covers(period: Period, day: Int) -> Bool { Int(period.from) <= day <= Int(period.to) }
 
 // The parts that one day is worth: the best rate that it earns, or else nothing.
 pub spec fn worth(credits: [Credit], career: Career, day: Int) -> Int {

@@ -4,7 +4,7 @@ import ./requirements { Credit, Route }
 import ./samples { as_mate, at_sea, cadet, in_yard, mate, on_course, rate, stretch, watch_held }
 
 // There are so few days that entries often overlap.
-pub type DayNumber = Int where 1 <= it <= 70
+pub type DayNumber = Int where 1 <= it <= 95
 type ExtraDays = Int where 0 <= it <= 25
 
 pub type Doing = sailing_as_cadet | sailing_as_mate | refitting | training | holding_watch
@@ -69,6 +69,7 @@ pub fn sixths_earned(rules: [Rule], entries: [Entry], from: Int, to: Int) -> Int
 
 type NeededDays = Int where 0 <= it <= 12
 type MinDays = Int where 0 <= it <= 2
+type Months = Int where 1 <= it <= 3
 
 // A route. It accepts each of `rules`, and `featured`, of which it needs `min_days`.
 pub data Plan {
@@ -76,7 +77,7 @@ pub data Plan {
   rules: List<Rule>,
   featured: Rule,
   min_days: MinDays,
-  is_within_a_month: Bool,
+  within_months: Months?,
   needs_watch: Bool,
 }
 
@@ -86,21 +87,33 @@ pub fn Plan.route(self) -> Route {
     days: @days,
     credits: @rules.map(rule => rule.credit())
       + [Credit { ..@featured.credit(), min_days: @min_days }],
-    within_months: if @is_within_a_month { 1 } else { none },
+    within_months: @within_months,
     prerequisites: if @needs_watch { ["Watch"] } else { [] },
   }
 }
 
-// The first day of the month that ends on a day. March is days 1 to 31, April is 32 to 61, and May
-// is 62 to 92. February has no 29th, 30th or 31st to match March's, and April has no 31st.
-fn a_month_back(day: Int) -> Int {
-  if day <= 31 { return min(day - 27, 1) }
-  if day <= 61 { day - 30 } else { min(day - 29, 62) }
+// Day 1 is 2026-03-01. This counts along the months, and doesn't use the library's calendar.
+fn month_and_date(day: Int) -> (Int, Int) {
+  var date = day
+  for month, length in [31, 30, 31, 30] {
+    if date <= length { return (month, date) }
+    date -= length
+  }
+
+  panic("the model's calendar ends with June")
+}
+
+// Returns the first day, from day 1, whose date is after the same date this many months back.
+fn months_back(day: Int, months: Int) -> Int {
+  (month, date) = month_and_date(day)
+  var first = 1
+  while month_and_date(first) <= (month - months, date) { first += 1 }
+  first
 }
 
 // What these rules earn on the days that the plan counts, for someone who applies on `day`.
 pub fn Plan.sixths_counted(self, rules: [Rule], entries: [Entry], day: Int) -> Int {
-  sixths_earned(rules, entries, if @is_within_a_month { a_month_back(day) } else { 1 }, day)
+  sixths_earned(rules, entries, @within_months.map(months => months_back(day, months)) else 1, day)
 }
 
 pub fn qualifies(plans: [Plan], entries: [Entry], day: Int) -> Bool {

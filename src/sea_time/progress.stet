@@ -3,14 +3,14 @@
 pub module
 
 import ./amounts { Service, parts_per_day }
-import ./careers { Career }
-import ./dates { Day, Period, earliest_day, months_ending }
+import ./careers { Career, is_held }
+import ./dates { Day, Period, earliest_day, is_within_months, months_ending }
 import ./ledgers { Ledger, total_worth }
 import ./requirements { Credit, DayCount, Route }
 
 pub spec fn meets(route: Route, career: Career, day: Day) -> Bool {
   period = counted_period(route, day)
-  route.prerequisites.all(name => career.holds(name, day))
+  route.prerequisites.all(name => is_held(name, career, Int(day)))
     and reaches(route.days, route.credits, career, period)
     and every credit in route.credits { reaches(credit.min_days, [credit], career, period) }
 }
@@ -19,10 +19,20 @@ spec fn reaches(days: Int, credits: [Credit], career: Career, period: Period) ->
   total_worth(credits, career, Int(period.from), Int(period.to) + 1) >= days * parts_per_day
 }
 
+pub spec fn is_recent(served: Day, route: Route, day: Day) -> Bool {
+  months = route.within_months else return true
+  is_within_months(served, day, months)
+}
+
 // Returns the days that count for someone who applies on `day`.
 pub fn counted_period(route: Route, day: Day) -> Period {
   // Days that are still to come never count.
   claim result.to == day
+
+  // An earlier day counts unless it's too old.
+  claim every served: Day {
+    if served <= day { (result.from <= served) == is_recent(served, route, day) }
+  }
 
   months = route.within_months else return all_days_through(day)
   months_ending(day, months)

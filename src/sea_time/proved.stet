@@ -1,7 +1,8 @@
 // What a seafarer can rely on of the totals. A Ledger is proved to give exactly `total_worth`.
 import ./amounts { parts_per_day }
 import ./careers { Career, Stretch }
-import ./ledgers { covers, earns, total_worth, worth }
+import ./dates { covers }
+import ./ledgers { earns, total_worth, worth }
 import ./requirements { Credit }
 
 // Nobody is credited with more days than the calendar days on which they served.

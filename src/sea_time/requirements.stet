@@ -61,7 +61,29 @@ pub fn Credit.missing_certificate(self, career: Career, day: Day) -> Str? {
   if @holding is some(needed) and not career.holds(needed, day) { needed } else { none }
 }
 
+// What the claims mean by service of some kind. It mustn't call `accepts`, which it checks.
+pub spec fn is_accepted(activity: Activity, kind: ServiceKind) -> Bool {
+  match activity {
+    :sea(berth) => kind is :sea(filter) and fits(berth, filter)
+    :yard(berth) => kind is :yard(filter) and fits(berth, filter)
+    :training(course) => kind is :training(courses) and is_listed(course, courses)
+  }
+}
+
+spec fn fits(berth: Berth, filter: BerthFilter) -> Bool {
+  is_listed(berth.rank, filter.ranks else [berth.rank])
+    and is_listed(berth.waters, filter.waters else [berth.waters])
+    and berth.gross_tonnage >= filter.min_gross_tonnage
+    and berth.gross_tonnage <= filter.max_gross_tonnage
+}
+
+spec fn is_listed(name: Text, names: [Text]) -> Bool {
+  any listed in names { listed == name }
+}
+
 pub fn ServiceKind.accepts(self, activity: Activity) -> Bool {
+  claim result == is_accepted(activity, self)
+
   match self {
     :sea(filter) => activity is :sea(berth) and filter.accepts(berth)
     :yard(filter) => activity is :yard(berth) and filter.accepts(berth)
