@@ -5,10 +5,10 @@ pub module
 import ./careers { Career }
 import ./dates { Day }
 import ./names { NameError }
-import ./offers { Clash, Contract, Outlook }
+import ./offers { Clash, Contract, Outlook, is_outlook }
 import ./records { Event, Record, RecordError }
 import ./requirements { Rulebook }
-import ./standings { Standing, qualifies_for }
+import ./standings { Standing, is_standing }
 import ./statements { Statement }
 
 // One seafarer's career, under one rulebook, as it stands on one day.
@@ -37,8 +37,7 @@ pub fn Dossier.new(take rulebook: Rulebook, record: Record, today: Day) -> Dossi
 pub fn Dossier.status(self) -> List<Standing> {
   claim result.size == @rulebook.certificates.size
   claim every at, certificate in @rulebook.certificates {
-    result[at].certificate == certificate.name
-      and result[at].qualifies() == qualifies_for(certificate, @career, @today)
+    is_standing(result[at], certificate, @career, @today)
   }
 
   @rulebook.certificates.map(certificate => standings.assess(certificate, @career, @today))
@@ -57,12 +56,16 @@ pub fn Dossier.after(self, contract: Contract) -> Dossier fails NameError | Clas
 
 // Returns what the contract would do for each certificate, in the rulebook's order.
 pub fn Dossier.try_offer(self, contract: Contract) -> List<Outlook> fails NameError | Clash {
+  claim succeeds == (@after(contract) succeeds)
   claim if succeeds {
     result.size == @rulebook.certificates.size and every at, certificate in @rulebook.certificates {
-      (result[at].verdict is :closes_gap(_))
-        == (qualifies_for(certificate, @after(contract).career, contract.period.to)
-          and not qualifies_for(certificate, @career, contract.period.to))
+      is_outlook(result[at], certificate, @career, @after(contract).career, contract.period)
     }
+  }
+
+  // With the contract, they stand just as `status` will say once it's served.
+  claim if succeeds {
+    result.map(outlook => outlook.with_contract) == @after(contract).status()
   }
 
   served = @after(contract)

@@ -9,7 +9,9 @@ import ./dates { Day, Period }
 import ./progress { Tracker }
 import ./records { Event, Join, Leave }
 import ./requirements { Certificate, Route }
-import ./standings { Standing, assess, meets_any, open_routes, qualifies_for }
+import ./standings {
+  Standing, assess, is_standing, meets_any, open_routes, qualifies_for, routes_for,
+}
 
 pub data Contract {
   ship: Text,
@@ -90,6 +92,29 @@ pub fn Outlook.added(self, route: Size) -> Gain {
   Gain { parts: total.parts - @without.routes[route].total.earned.parts }
 }
 
+// Whether the verdict, its dates and both standings are the right ones.
+pub spec fn is_outlook(
+  outlook: Outlook,
+  certificate: Certificate,
+  career: Career,
+  extended: Career,
+  period: Period,
+) -> Bool {
+  qualifies_without = qualifies_for(certificate, career, period.to)
+  routes = routes_for(certificate, extended, period.to)
+  is_standing(outlook.without, certificate, career, period.to)
+    and is_standing(outlook.with_contract, certificate, extended, period.to)
+    and (outlook.verdict is :not_needed) == qualifies_without
+    and (outlook.verdict is :closes_gap(_))
+      == (not qualifies_without and qualifies_for(certificate, extended, period.to))
+    and match outlook.verdict {
+      :not_needed => true
+      :closes_gap(from) => is_last_run(from, period.to, routes, extended, period)
+      :qualifies_only(run) => is_last_run(run.from, run.to, routes, extended, period)
+      :falls_short => every day in period.from..=period.to { not meets_any(routes, extended, day) }
+    }
+}
+
 // Compares a career with `extended`, which adds a contract that runs for `period`.
 pub fn outlook(
   certificate: Certificate,
@@ -97,18 +122,7 @@ pub fn outlook(
   extended: Career,
   period: Period,
 ) -> Outlook {
-  spec qualifies_without = qualifies_for(certificate, career, period.to)
-  spec routes = open_routes(certificate, extended, period.to)
-
-  claim (result.verdict is :not_needed) == qualifies_without
-  claim (result.verdict is :closes_gap(_))
-    == (not qualifies_without and meets_any(routes, extended, period.to))
-  claim match result.verdict {
-    :not_needed => true
-    :closes_gap(from) => is_last_run(from, period.to, routes, extended, period)
-    :qualifies_only(run) => is_last_run(run.from, run.to, routes, extended, period)
-    :falls_short => every day in period.from..=period.to { not meets_any(routes, extended, day) }
-  }
+  claim is_outlook(result, certificate, career, extended, period)
 
   without = assess(certificate, career, period.to)
   verdict: Verdict = if without.qualifies() {

@@ -49,6 +49,30 @@ pub data Progress {
 
 pub data Tally { name: Text, needed_days: DayCount, earned: Service }
 
+// Whether every figure is the right one for someone who applies by this route on `day`.
+pub spec fn is_progress(progress: Progress, route: Route, career: Career, day: Day) -> Bool {
+  opaque
+  (start, end) = (Int(counted_period(route, day).from), Int(day) + 1)
+  with_minimums = route.credits.filter(credit => credit.min_days > 0)
+  is_tally(progress.total, route.name, route.days, total_worth(route.credits, career, start, end))
+    and progress.too_old.parts == total_worth(route.credits, career, Int(earliest_day), start)
+    and progress.missing_prerequisites
+      == route.prerequisites.filter(name => not is_held(name, career, Int(day)))
+    and progress.minimums.size == with_minimums.size
+    and every at, credit in with_minimums {
+      is_tally(
+        progress.minimums[at],
+        credit.name,
+        credit.min_days,
+        total_worth([credit], career, start, end),
+      )
+    }
+}
+
+spec fn is_tally(tally: Tally, name: Text, needed_days: Int, parts: Int) -> Bool {
+  tally.name == name and tally.needed_days == needed_days and tally.earned.parts == parts
+}
+
 // Returns the gap in days at the full rate, rounded up.
 pub fn Tally.days_short(self) -> Int {
   // That many would close it, and one fewer wouldn't.
@@ -94,13 +118,8 @@ pub fn Tracker.new(route: Route, career: Career) -> Tracker {
 }
 
 pub fn Tracker.progress(self, day: Day) -> Progress {
-  spec counted = counted_period(@route, day)
-
   claim result.is_met() == meets(@route, @career, day)
-  claim result.total.earned.parts
-    == total_worth(@route.credits, @career, Int(counted.from), Int(day) + 1)
-  claim result.too_old.parts
-    == total_worth(@route.credits, @career, Int(earliest_day), Int(counted.from))
+  claim is_progress(result, @route, @career, day)
 
   period = counted_period(@route, day)
   earned = @total.total(period)

@@ -2,14 +2,17 @@
 
 pub module
 
-import ./careers { Career }
+import ./careers { Career, is_held }
 import ./dates { Day, latest_day }
-import ./progress { Progress, Tracker, meets }
+import ./progress { Progress, Tracker, is_progress, meets }
 import ./requirements { Certificate, Route }
 
 pub spec fn qualifies_for(certificate: Certificate, career: Career, day: Day) -> Bool {
-  routes = if was_issued(certificate, career, day) { certificate.keep } else { certificate.seek }
-  meets_any(routes, career, day)
+  meets_any(routes_for(certificate, career, day), career, day)
+}
+
+pub spec fn routes_for(certificate: Certificate, career: Career, day: Day) -> [Route] {
+  if was_issued(certificate, career, day) { certificate.keep } else { certificate.seek }
 }
 
 pub spec fn meets_any(routes: [Route], career: Career, day: Day) -> Bool {
@@ -41,8 +44,25 @@ internal fn is_enough(routes: [Progress]) -> Bool {
   routes.is_empty() or routes.any(route => route.is_met())
 }
 
+// Whether the answer, the tenure and each route's figures are the right ones for this day.
+pub spec fn is_standing(
+  standing: Standing,
+  certificate: Certificate,
+  career: Career,
+  day: Day,
+) -> Bool {
+  routes = routes_for(certificate, career, day)
+  standing.certificate == certificate.name
+    and standing.qualifies() == qualifies_for(certificate, career, day)
+    and (standing.tenure is :never_held) == not was_issued(certificate, career, day)
+    and (standing.tenure is :held_for_life | :held_through(_))
+      == is_held(certificate.name, career, Int(day))
+    and standing.routes.size == routes.size
+    and every at, route in routes { is_progress(standing.routes[at], route, career, day) }
+}
+
 pub fn assess(certificate: Certificate, career: Career, day: Day) -> Standing {
-  claim result.qualifies() == qualifies_for(certificate, career, day)
+  claim is_standing(result, certificate, career, day)
 
   held = tenure(certificate, career, day)
   trackers = open_routes(certificate, career, day).map(route => Tracker(route, career))
@@ -61,8 +81,7 @@ fn lacks_service(trackers: [Tracker], day: Day) -> Bool {
 
 // Returns the routes that the seafarer is judged by on this day.
 pub fn open_routes(certificate: Certificate, career: Career, day: Day) -> List<Route> {
-  claim result
-    == if was_issued(certificate, career, day) { certificate.keep } else { certificate.seek }
+  claim result == routes_for(certificate, career, day)
 
   if tenure(certificate, career, day) is :never_held { certificate.seek } else { certificate.keep }
 }
