@@ -4,9 +4,10 @@ pub module
 
 import ./careers { Career }
 import ./dates { Day }
+import ./diaries { is_career_of, is_consistent }
 import ./names { NameError }
 import ./offers { Clash, Contract, Outlook, is_outlook }
-import ./records { Event, Record, RecordError }
+import ./records { Event, Record, RecordError, log_of }
 import ./requirements { Rulebook }
 import ./standings { Standing, is_standing }
 import ./statements { Statement }
@@ -19,9 +20,17 @@ pub type Dossier {
   pub readonly events: List<Event>,
   pub readonly career: Career,
 }
+  claim is_consistent(log_of(@events, @today))
+  claim is_career_of(@career, @events, log_of(@events, @today))
 
 pub fn Dossier.new(take rulebook: Rulebook, record: Record, today: Day) -> Dossier
     fails NameError | RecordError {
+  claim if succeeds {
+    result.rulebook == rulebook and result.events == record.events and result.today == today
+  }
+
+  claim if fails RecordError(_) { not is_consistent(log_of(record.events, today)) }
+
   names.check_rulebook(rulebook)
   names.check_events(rulebook, record.events)
   Dossier {

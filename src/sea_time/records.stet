@@ -2,9 +2,15 @@
 
 pub module
 
+part proofs/records
+
 import json { Json }
-import ./careers { Activity, Berth, Career, GrossTonnage, Holding, Stretch }
+import ./careers { Activity, Berth, Career, GrossTonnage, Holding, Stretch, is_held }
 import ./dates { Day, Period, latest_day }
+import ./diaries {
+  has_day, is_ashore, is_career_of, is_consistent, is_in_order, is_log, page_for, served, trained,
+  was_certified,
+}
 
 pub data Record { seafarer: Text, events: List<Event> }
 
@@ -58,13 +64,25 @@ pub RecordError is Shown {
 }
 
 // Whether it happens aboard a ship. Training and certificates don't depend on any other event.
-pub fn Event.is_shipboard(self) -> Bool { self is not :training(_) | :certificate(_) }
+pub fn Event.is_shipboard(self) -> Bool {
+  claim result == (self is :join(_) | :promotion(_) | :waters(_) | :yard(_) | :leave(_))
 
-// Returns the record's log, which is its shipboard events in order of date. Those of one day stay
-// in the order that they're listed. A voyage that hasn't ended is given a leave on `today`, or on
-// the day of its last event if that is later.
+  self is not :training(_) | :certificate(_)
+}
+
+// Returns the record's log, which is its shipboard events in order of date. A voyage that hasn't
+// ended is given a leave on `today`, or on the day of its last event if that is later.
 pub fn log_of(events: [Event], today: Day) -> List<Event> {
-  var log = events.filter(event => event.is_shipboard()).sorted_by(event => event.day())
+  spec listed = in_order_of_date(events.filter(event => event.is_shipboard()))
+
+  claim is_log(result)
+  claim if is_ashore(listed, listed.size) {
+    result == listed
+  } else {
+    result == listed + [:leave(Leave { on: max(today, listed[listed.size - 1].day()) })]
+  }
+
+  var log = in_order_of_date(events.filter(event => event.is_shipboard()))
   if log.last() is some(last) and last is not :leave(_) {
     log.push(:leave(Leave { on: max(today, last.day()) }))
   }
@@ -72,27 +90,71 @@ pub fn log_of(events: [Event], today: Day) -> List<Event> {
   log
 }
 
+// The events of one day stay in the order that they're listed.
+fn in_order_of_date(events: [Event]) -> List<Event> {
+  claim is_in_order(result) and keeps_ties(result, events, (a, b) => a.day() < b.day())
+  claim if is_in_order(events) { result == events }
+
+  events.sorted_by(event => event.day())
+}
+
 // Courses come before all voyages, so that splitting a voyage can't change which is listed first.
 pub fn career_of(events: [Event], today: Day) -> Career fails RecordError {
-  var career = Career {}
-  for event in events.sorted_by(event => event.day()) {
-    if event is :training(Training { course, from, to }) {
-      career.stretches.push(Stretch { period: Period { from, to }, activity: :training(course) })
-    } else if event is :certificate(Issue { name, issued, expires }) {
-      career.holdings.push(Holding {
-        certificate: name,
-        period: Period { from: issued, to: expires },
-      })
-    }
-  }
+  claim succeeds == is_consistent(log_of(events, today))
+  claim if succeeds { is_career_of(result, events, log_of(events, today)) }
 
+  var career = courses_and_certificates(events)
   career.stretches += stretches_aboard(log_of(events, today))
   career
 }
 
+fn courses_and_certificates(events: [Event]) -> Career {
+  claim every day: Day {
+    every activity: Activity {
+      has_day(result.stretches, day, activity) == trained(events, day, activity)
+    }
+  }
+
+  claim every day: Day {
+    every name: Text {
+      is_held(name, result, Int(day)) == was_certified(events, day, name)
+    }
+  }
+
+  in_order = in_order_of_date(events)
+  Career {
+    stretches: in_order.filter_map(event => event.course()),
+    holdings: in_order.filter_map(event => event.holding()),
+  }
+}
+
+fn Event.course(self) -> Stretch? {
+  :training(Training { course, from, to }) = self else return none
+  Stretch { period: Period { from, to }, activity: :training(course) }
+}
+
+fn Event.holding(self) -> Holding? {
+  :certificate(issue) = self else return none
+  Holding { certificate: issue.name, period: Period { from: issue.issued, to: issue.expires } }
+}
+
 fn stretches_aboard(log: [Event]) -> List<Stretch> fails RecordError {
+  proved require is_log(log)
+  claim succeeds == is_consistent(log)
+  claim if succeeds {
+    every day: Day {
+      every activity: Activity { has_day(result, day, activity) == served(log, day, activity) }
+    }
+  }
+
   var fold = Fold {}
-  for event in log { fold.apply(event) }
+  for at, event in log {
+    invariant every i in 0..at { (log[i] is :join(_)) == is_ashore(log, i) }
+    invariant fold.has_read(log[..at])
+
+    fold.apply(event, proof_only(log[..at]))
+  }
+
   if fold.posting is some(posting) {
     fold.add_stretches(posting, Int(posting.left else panic("a log ends with a leave")))
   }
@@ -110,7 +172,14 @@ type Fold {
   last_yard_days: Map<Text, Day> = Map(),
 }
 
-fn Fold.apply(edit self, event: Event) fails RecordError {
+// `done` is the events that the fold has read so far.
+fn Fold.apply(edit self, event: Event, done: ProofOnly<List<Event>>) fails RecordError {
+  proved require @has_read(done)
+  proved require event.is_shipboard()
+  proved require if done.last() is some(latest) { latest.day() <= event.day() }
+  claim succeeds == ((event is :join(_)) == is_ashore(done, done.size))
+  claim if succeeds { @has_read(done + [event]) }
+
   match event {
     :join(join) => @join(join)
     :promotion(Promotion { on, rank }) => @change_berth(on, Berth { ..@aboard(on).berth, rank })
@@ -153,6 +222,16 @@ fn Fold.change_berth(edit self, day: Day, take berth: Berth) {
 // Adds a posting's days through `last`. A yard stay starts a new posting, so any days in the yard
 // come first.
 fn Fold.add_stretches(edit self, posting: Posting, last: Int) {
+  claim every day: Day {
+    every activity: Activity {
+      has_day(@stretches, day, activity)
+        == (has_day(old @stretches, day, activity)
+          or posting.since <= day
+            and Int(day) <= last
+            and activity == @activity_on(day, posting.berth))
+    }
+  }
+
   var first = Int(posting.since)
   if @last_yard_days.get(posting.berth.ship) is some(last_in_yard) {
     @add_if_any_days(first, min(last, Int(last_in_yard)), :yard(posting.berth))

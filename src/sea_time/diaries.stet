@@ -1,0 +1,108 @@
+// What a record means, one day at a time. The fold in records.stet is proved to agree with this,
+// and the two mustn't share any logic.
+
+pub module
+
+import ./careers { Activity, Berth, Career, Stretch, is_held }
+import ./dates { Day, covers }
+import ./records { Event, Join }
+
+// Whether the career has just the days and the certificates that the record gives.
+pub spec fn is_career_of(career: Career, events: [Event], log: [Event]) -> Bool {
+  (every day: Day {
+    every activity: Activity {
+      has_day(career.stretches, day, activity)
+        == (trained(events, day, activity) or served(log, day, activity))
+    }
+  })
+    and every day: Day {
+      every name: Text {
+        is_held(name, career, Int(day)) == was_certified(events, day, name)
+      }
+    }
+}
+
+pub spec fn has_day(stretches: [Stretch], day: Day, activity: Activity) -> Bool {
+  any stretch in stretches {
+    covers(stretch.period, Int(day)) and stretch.activity == activity
+  }
+}
+
+pub spec fn trained(events: [Event], day: Day, activity: Activity) -> Bool {
+  any event in events {
+    event is :training(training)
+      and training.from <= day <= training.to
+      and activity == :training(training.course)
+  }
+}
+
+pub spec fn was_certified(events: [Event], day: Day, name: Text) -> Bool {
+  any event in events {
+    event is :certificate(issue) and issue.issued <= day <= issue.expires and issue.name == name
+  }
+}
+
+// Whether the seafarer spent any of the day in this way aboard a ship.
+pub spec fn served(log: [Event], day: Day, activity: Activity) -> Bool {
+  page = page_for(log, day)
+  page.earlier.has(activity) or page.berth is some(berth) and page.activity_in(berth) == activity
+}
+
+// A diary's page for one day.
+pub spec data Page {
+  berth: Berth? = none,          // The day's latest berth.
+  earlier: List<Activity> = [],  // What they did that day, before they changed ships.
+  ships_in_yard: List<Text> = [],
+}
+
+pub spec fn Page.activity_in(self, berth: Berth) -> Activity {
+  if @ships_in_yard.has(berth.ship) { :yard(berth) } else { :sea(berth) }
+}
+
+pub spec fn page_for(log: [Event], day: Day) -> Page {
+  last = log.last() else return Page {}
+  page_for(log[..log.size - 1], day).after(last, day)
+}
+
+pub spec fn Page.after(self, event: Event, day: Day) -> Page {
+  if event.day() > day { return self }
+  if event is :join(Join { ship, gross_tonnage, waters, rank, .. }) {
+    earlier = if @berth is some(last) and last.ship != ship {
+      @earlier + [@activity_in(last)]
+    } else {
+      @earlier
+    }
+
+    return Page { ..self, earlier, berth: Berth { ship, gross_tonnage, waters, rank } }
+  }
+
+  berth = @berth else return self
+  match event {
+    :promotion(promotion) => Page { ..self, berth: Berth { ..berth, rank: promotion.rank } }
+    :waters(change) => Page { ..self, berth: Berth { ..berth, waters: change.waters } }
+    :yard(stay) if day <= stay.to => Page { ..self, ships_in_yard: @ships_in_yard + [berth.ship] }
+    :leave(leave) if leave.on < day => Page { ..self, berth: none }
+    else => self
+  }
+}
+
+// Whether these are shipboard events in order of date, and end with a leave.
+pub spec fn is_log(log: [Event]) -> Bool {
+  is_in_order(log) and is_ashore(log, log.size) and every event in log { event.is_shipboard() }
+}
+
+pub spec fn is_in_order(events: [Event]) -> Bool {
+  every j in 0..events.size {
+    every i in 0..j { events[i].day() <= events[j].day() }
+  }
+}
+
+// Whether they join a ship only from ashore, and everything else happens aboard.
+pub spec fn is_consistent(log: [Event]) -> Bool {
+  every at, event in log { (event is :join(_)) == is_ashore(log, at) }
+}
+
+// Whether they're ashore once this many of the log's events have happened.
+pub spec fn is_ashore(log: [Event], count: Int) -> Bool {
+  count == 0 or 0 < count <= log.size and log[count - 1] is :leave(_)
+}

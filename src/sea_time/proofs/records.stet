@@ -1,0 +1,54 @@
+// Why the fold agrees with the diary.
+part of records
+
+// Whether the fold's state stands for these events.
+spec fn Fold.has_read(self, done: [Event]) -> Bool {
+  latest =
+    done.last() else return @posting is none and @stretches.size == 0 and @last_yard_days.size == 0
+
+  posting = @posting else return false
+  posting.ends_with(latest) and every day: Day {
+    if day < latest.day() {
+      @has_settled(done, posting, day)
+    } else {
+      @has_open(done, posting, day)
+    }
+  }
+}
+
+spec fn Posting.ends_with(self, latest: Event) -> Bool {
+  if latest is :leave(leave) {
+    @left == leave.on and @since <= leave.on
+  } else {
+    @left is none and @since == latest.day()
+  }
+}
+
+// No later event can change this day, which is in the stretches or else in the posting.
+spec fn Fold.has_settled(self, done: [Event], posting: Posting, day: Day) -> Bool {
+  every activity: Activity {
+    served(done, day, activity)
+      == (has_day(@stretches, day, activity)
+        or posting.has(day) and activity == @activity_on(day, posting.berth))
+  }
+}
+
+// A later event may change this day, so the fold knows each part of its page.
+spec fn Fold.has_open(self, done: [Event], posting: Posting, day: Day) -> Bool {
+  page = page_for(done, day)
+  page.berth == (if posting.has(day) { some(posting.berth) } else { none })
+    and (every ship: Text { page.ships_in_yard.has(ship) == @is_in_yard(ship, day) })
+    and every activity: Activity {
+      page.earlier.has(activity) == has_day(@stretches, day, activity)
+    }
+}
+
+spec fn Posting.has(self, day: Day) -> Bool { @since <= day <= (@left else latest_day) }
+
+spec fn Fold.is_in_yard(self, ship: Text, day: Day) -> Bool {
+  @last_yard_days.get(ship) is some(last) and day <= last
+}
+
+spec fn Fold.activity_on(self, day: Day, berth: Berth) -> Activity {
+  if @is_in_yard(berth.ship, day) { :yard(berth) } else { :sea(berth) }
+}
