@@ -42,6 +42,12 @@ pub spec fn was_certified(events: [Event], day: Day, name: Text) -> Bool {
   }
 }
 
+// Whether two records have the same courses and certificates.
+pub spec fn has_same_papers(a: [Event], b: [Event]) -> Bool {
+  (every event in a { event.is_shipboard() or b.has(event) })
+    and every event in b { event.is_shipboard() or a.has(event) }
+}
+
 // Whether the seafarer spent any of the day in this way aboard a ship.
 pub spec fn served(log: [Event], day: Day, activity: Activity) -> Bool {
   page = page_for(log, day)
@@ -66,14 +72,14 @@ pub spec fn page_for(log: [Event], day: Day) -> Page {
 
 pub spec fn Page.after(self, event: Event, day: Day) -> Page {
   if event.day() > day { return self }
-  if event is :join(Join { ship, gross_tonnage, waters, rank, .. }) {
-    earlier = if @berth is some(last) and last.ship != ship {
+  if event is :join(join) {
+    earlier = if @berth is some(last) and last.ship != join.ship {
       @earlier + [@activity_in(last)]
     } else {
       @earlier
     }
 
-    return Page { ..self, earlier, berth: Berth { ship, gross_tonnage, waters, rank } }
+    return Page { ..self, earlier, berth: berth_of(join) }
   }
 
   berth = @berth else return self
@@ -105,4 +111,34 @@ pub spec fn is_consistent(log: [Event]) -> Bool {
 // Whether they're ashore once this many of the log's events have happened.
 pub spec fn is_ashore(log: [Event], count: Int) -> Bool {
   count == 0 or 0 < count <= log.size and log[count - 1] is :leave(_)
+}
+
+// Whether this position is outside every voyage. Leaving a ship, and rejoining her that day or the
+// next, doesn't end one.
+pub spec fn is_between_voyages(log: [Event], at: Int) -> Bool {
+  claim if result { 0 <= at <= log.size }
+
+  if at == 0 or at == log.size { return true }
+  0 < at < log.size
+    and log[at - 1] is :leave(leave)
+    and log[at] is :join(join)
+    and not (latest_berth(log[..at]) is some(berth)
+      and berth.ship == join.ship
+      and Int(join.on) - Int(leave.on) <= 1)
+}
+
+// The berth that they have after these events, or last had if they've left it.
+pub spec fn latest_berth(log: [Event]) -> Berth? {
+  last = log.last() else return none
+  if last is :join(join) { return berth_of(join) }
+  berth = try latest_berth(log[..log.size - 1])
+  match last {
+    :promotion(promotion) => Berth { ..berth, rank: promotion.rank }
+    :waters(change) => Berth { ..berth, waters: change.waters }
+    else => berth
+  }
+}
+
+pub spec fn berth_of(join: Join) -> Berth {
+  Berth { ship: join.ship, gross_tonnage: join.gross_tonnage, waters: join.waters, rank: join.rank }
 }

@@ -4,9 +4,9 @@ pub module
 
 import ./careers { Career }
 import ./dates { Day }
-import ./diaries { is_career_of, is_consistent }
+import ./diaries { has_same_papers, is_career_of, is_consistent }
 import ./names { NameError }
-import ./offers { Clash, Contract, Outlook, is_outlook }
+import ./offers { Clash, Contract, Outlook, has_room, is_outlook, is_written_in }
 import ./records { Event, Record, RecordError, log_of }
 import ./requirements { Rulebook }
 import ./standings { Standing, is_standing }
@@ -54,9 +54,26 @@ pub fn Dossier.status(self) -> List<Standing> {
 
 // Returns the dossier as it would stand on the contract's last day, once that has been served.
 pub fn Dossier.after(self, contract: Contract) -> Dossier fails NameError | Clash {
+  spec log = log_of(@events, @today)
+
+  claim succeeds
+    == (has_room(log, contract.period)
+      and @rulebook.ranks.has(contract.rank)
+      and @rulebook.waters.has(contract.waters))
+  claim if succeeds {
+    result.today == contract.period.to and result.rulebook == @rulebook
+  }
+
+  claim if succeeds {
+    is_written_in(contract.events(), contract.period, log, log_of(result.events, result.today))
+  }
+
+  claim if succeeds { has_same_papers(result.events, @events) }
+
   names.check_events(@rulebook, contract.events())
   events = contract.add_to(@events, @today)
   career = records.career_of(events, contract.period.to) catch _ {
+    prove false  // This line is never reached.
     panic("a contract is written in between two voyages")
   }
 

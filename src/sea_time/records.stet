@@ -8,8 +8,8 @@ import json { Json }
 import ./careers { Activity, Berth, Career, GrossTonnage, Holding, Stretch, is_held }
 import ./dates { Day, Period, latest_day }
 import ./diaries {
-  has_day, is_ashore, is_career_of, is_consistent, is_in_order, is_log, page_for, served, trained,
-  was_certified,
+  has_day, has_same_papers, is_ashore, is_career_of, is_consistent, is_in_order, is_log, page_for,
+  served, trained, was_certified,
 }
 
 pub data Record { seafarer: Text, events: List<Event> }
@@ -88,6 +88,15 @@ pub fn log_of(events: [Event], today: Day) -> List<Event> {
   }
 
   log
+}
+
+// Returns a record's events, with this log in place of its shipboard ones.
+internal fn with_log(events: [Event], log: [Event]) -> List<Event> {
+  proved require is_log(log)
+  claim result.filter(event => event.is_shipboard()) == log
+  claim has_same_papers(result, events)
+
+  events.filter(event => not event.is_shipboard()) + log
 }
 
 // The events of one day stay in the order that they're listed.
