@@ -1,0 +1,109 @@
+// What a seafarer can rely on of a contract, a day at a time. Dossier.after is proved to write it
+// into the log as these lemmas require.
+import ./careers { Activity }
+import ./dates { Day, Period, covers }
+import ./diaries { is_ashore, is_consistent, is_log, page_for, served }
+import ./offers { Contract, fits_at }
+import ./records { Event }
+
+// Nobody is told that they can serve a contract while they're aboard another voyage.
+pub proof fn no_contract_overlaps_a_voyage(log: [Event], at: Int, contract: Period, day: Day) {
+  require is_log(log),
+    is_consistent(log),
+    fits_at(log, at, contract),
+    contract.from < day < contract.to
+  claim every activity: Activity { not served(log, day, activity) }
+
+  later_events_change_no_page(log[..at], log[at..], day)
+  prove log[..at] + log[at..] == log
+  nothing_is_left_earlier(log[..at], day)
+}
+
+// Signing a contract takes nothing from the days before it.
+pub proof fn a_contract_leaves_earlier_days_alone(
+  log: [Event],
+  at: Int,
+  contract: Contract,
+  events: [Event],
+  day: Day,
+) {
+  require is_log(log),
+    is_consistent(log),
+    fits_at(log, at, contract.period),
+    contract.is_served_by(events)
+  require day < contract.period.from
+  claim every activity: Activity {
+    served(log[..at] + events + log[at..], day, activity) == served(log, day, activity)
+  }
+
+  later_events_change_no_page(log[..at], log[at..], day)
+  later_events_change_no_page(log[..at], events + log[at..], day)
+  prove log[..at] + log[at..] == log
+  prove log[..at] + (events + log[at..]) == log[..at] + events + log[at..]
+}
+
+// A contract's inner days are spent in its berth and nowhere else. They're at sea, unless the
+// contract or the record has that ship in the yard.
+pub proof fn a_contract_gives_its_own_days(
+  log: [Event],
+  at: Int,
+  contract: Contract,
+  events: [Event],
+  day: Day,
+) {
+  spec is_in_yard = page_for(log, day).ships_in_yard.has(contract.ship)
+    or any stay in contract.yard_stays { covers(stay, Int(day)) }
+
+  require is_log(log),
+    is_consistent(log),
+    fits_at(log, at, contract.period),
+    contract.is_served_by(events)
+  require contract.period.from < day < contract.period.to
+
+  claim every activity: Activity {
+    served(log[..at] + events + log[at..], day, activity)
+      == (activity
+        == if is_in_yard {
+          Activity.yard(contract.berth())
+        } else {
+          Activity.sea(contract.berth())
+        })
+  }
+
+  (joined, stays, rest) =
+    (log[..at] + [events[0]], events[1..events.size - 1], [events[events.size - 1]] + log[at..])
+  later_events_change_no_page(log[..at], log[at..], day)
+  prove log[..at] + log[at..] == log
+  nothing_is_left_earlier(log[..at], day)
+  prove page_for(log[..at], day).berth is none
+  prove joined[..at] == log[..at]
+  prove page_for(joined, day).berth == contract.berth()
+  yard_stays_change_only_the_yard(joined, stays, contract.ship, day)
+  later_events_change_no_page(joined + stays, rest, day)
+  prove joined + stays + rest == log[..at] + events + log[at..]
+  prove every stay in contract.yard_stays { stays.has(:yard(stay)) }
+}
+
+proof fn later_events_change_no_page(log: [Event], later: [Event], day: Day) {
+  require every event in later { event.day() > day }
+  claim page_for(log + later, day) == page_for(log, day)
+}
+
+proof fn nothing_is_left_earlier(log: [Event], day: Day) {
+  require is_consistent(log), every event in log { event.day() < day }
+  claim page_for(log, day).earlier.size == 0
+  claim if is_ashore(log, log.size) { page_for(log, day).berth is none }
+}
+
+proof fn yard_stays_change_only_the_yard(log: [Event], stays: [Event], ship: Text, day: Day) {
+  spec before = page_for(log, day)
+  spec after = page_for(log + stays, day)
+
+  require before.berth is some(berth) and berth.ship == ship
+  require every event in stays { event is :yard(_) }
+
+  claim after.berth == before.berth and after.earlier == before.earlier
+  claim after.ships_in_yard.has(ship)
+    == (before.ships_in_yard.has(ship)
+      or any event in stays { event is :yard(stay) and covers(stay, Int(day)) })
+}
