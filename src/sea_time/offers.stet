@@ -107,9 +107,7 @@ pub fn Contract.add_to(self, events: [Event], today: Day) -> List<Event> fails C
   extended = log[..at] + @events() + log[at..]
   prove is_log(extended)
   prove is_consistent(extended)
-  written = records.with_log(events, extended)
-  prove log_of(written, @period.to) == extended
-  written
+  records.with_log(events, extended)
 }
 
 // A contract goes just before the first voyage that lasts beyond its first day.

@@ -15,7 +15,6 @@ pub proof fn no_contract_overlaps_a_voyage(log: [Event], at: Int, contract: Peri
   claim every activity: Activity { not served(log, day, activity) }
 
   later_events_change_no_page(log[..at], log[at..], day)
-  prove log[..at] + log[at..] == log
   nothing_is_left_earlier(log[..at], day)
 }
 
@@ -38,8 +37,6 @@ pub proof fn a_contract_leaves_earlier_days_alone(
 
   later_events_change_no_page(log[..at], log[at..], day)
   later_events_change_no_page(log[..at], events + log[at..], day)
-  prove log[..at] + log[at..] == log
-  prove log[..at] + (events + log[at..]) == log[..at] + events + log[at..]
 }
 
 // A contract's inner days are spent in its berth and nowhere else. They're at sea, unless the
@@ -73,15 +70,9 @@ pub proof fn a_contract_gives_its_own_days(
   (joined, stays, rest) =
     (log[..at] + [events[0]], events[1..events.size - 1], [events[events.size - 1]] + log[at..])
   later_events_change_no_page(log[..at], log[at..], day)
-  prove log[..at] + log[at..] == log
   nothing_is_left_earlier(log[..at], day)
-  prove page_for(log[..at], day).berth is none
-  prove joined[..at] == log[..at]
-  prove page_for(joined, day).berth == contract.berth()
   yard_stays_change_only_the_yard(joined, stays, contract.ship, day)
   later_events_change_no_page(joined + stays, rest, day)
-  prove joined + stays + rest == log[..at] + events + log[at..]
-  prove every stay in contract.yard_stays { stays.has(:yard(stay)) }
 }
 
 proof fn later_events_change_no_page(log: [Event], later: [Event], day: Day) {

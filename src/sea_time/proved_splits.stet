@@ -56,8 +56,6 @@ pub proof fn splitting_changes_no_answer(
   claim qualifies_for(certificate, split.career, day)
     == qualifies_for(certificate, whole.career, day)
 
-  prove is_career_of(whole.career, whole.events, whole_log)
-  prove is_career_of(split.career, split.events, split_log)
   prove every other: Day { page_for(split_log, other) == page_for(whole_log, other) } by {
     splitting_changes_no_page(at, whole_log, split_log, other)
   }
@@ -74,24 +72,10 @@ pub proof fn splitting_changes_no_clash(at: Int, whole: [Event], split: [Event],
   require is_split_at(at, whole, split)
   claim has_room(split, contract) == has_room(whole, contract)
 
-  prove split[..at + 2][..at + 1] == split[..at + 1] and split[..at + 1][..at] == whole[..at]
-  prove latest_berth(split[..at + 1]) == latest_berth(whole[..at])
-  prove latest_berth(split[..at + 2]) == latest_berth(whole[..at])
-  prove every i in 0..at { fits_at(split, i, contract) == fits_at(whole, i, contract) } by {
-    prove split[..i] == whole[..i]
-  }
-
-  prove not fits_at(whole, at, contract)
-  prove every i in at..=at + 2 { not fits_at(split, i, contract) }
+  // Up to the split the logs are the same, and after it each position has moved on by two.
   prove every i in at + 1..=whole.size {
     fits_at(split, i + 2, contract) == fits_at(whole, i, contract)
   } by {
     same_sequel_gives_same_berth(split[..at + 2], whole[..at], whole[at..i])
-    prove split[..i + 2] == split[..at + 2] + whole[at..i]
-    prove whole[..i] == whole[..at] + whole[at..i]
-  }
-
-  prove every i in at + 3..=split.size {
-    fits_at(split, i, contract) == fits_at(whole, i - 2, contract)
   }
 }

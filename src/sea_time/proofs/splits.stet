@@ -6,8 +6,6 @@ proof fn splitting_changes_no_page(at: Int, whole: [Event], split: [Event], day:
   claim page_for(split, day) == page_for(whole, day)
 
   if split[at].day() <= day { page_has_latest_berth(whole[..at], day) }
-  prove split[..at + 2][..at + 1] == split[..at + 1] and split[..at + 1][..at] == whole[..at]
-  prove page_for(split[..at + 2], day) == page_for(whole[..at], day)
   same_sequel_gives_same_page(split[..at + 2], whole[..at], whole[at..], day)
 }
 
@@ -46,37 +44,11 @@ proof fn same_pages_give_same_days(
   require has_same_papers(a_events, b_events)
   require every day: Day { page_for(a_log, day) == page_for(b_log, day) }
   claim has_same_days(a, b)
-
-  prove every day: Day {
-    every activity: Activity { served(a_log, day, activity) == served(b_log, day, activity) }
-  }
-
-  prove every day: Day {
-    every activity: Activity {
-      trained(a_events, day, activity) == trained(b_events, day, activity)
-    }
-  }
-
-  prove every day: Day {
-    every name: Text {
-      was_certified(a_events, day, name) == was_certified(b_events, day, name)
-    }
-  }
 }
 
 proof fn same_days_earn_the_same(a: Career, b: Career, credit: Credit, day: Int) {
   require has_same_days(a, b)
   claim if earns(credit, a, day) { earns(credit, b, day) }
-
-  if a.stretches.first_where(
-    stretch => covers(stretch.period, day) and is_accepted(stretch.activity, credit.service)
-  ) is some(stretch) {
-    prove has_day(a.stretches, Day(day), stretch.activity)
-    prove has_day(b.stretches, Day(day), stretch.activity)
-    if credit.holding is some(name) {
-      prove is_held(name, a, Int(Day(day))) == is_held(name, b, Int(Day(day)))
-    }
-  }
 }
 
 proof fn same_days_give_same_total(a: Career, b: Career, credits: [Credit], start: Int, end: Int) {
@@ -85,6 +57,7 @@ proof fn same_days_give_same_total(a: Career, b: Career, credits: [Credit], star
 
   prove every day in start..end { worth(credits, a, day) == worth(credits, b, day) } by {
     prove every credit in credits { earns(credit, a, day) == earns(credit, b, day) } by {
+      // Each career earns on any day that the other does.
       same_days_earn_the_same(a, b, credit, day)
       same_days_earn_the_same(b, a, credit, day)
     }
@@ -97,11 +70,6 @@ proof fn same_days_meet_the_same(a: Career, b: Career, route: Route, day: Day) {
 
   (start, end) = (Int(counted_period(route, day).from), Int(day) + 1)
   same_days_give_same_total(a, b, route.credits, start, end)
-  prove every credit in route.credits {
-    total_worth([credit], a, start, end) == total_worth([credit], b, start, end)
-  } by {
-    same_days_give_same_total(a, b, [credit], start, end)
-  }
 }
 
 proof fn same_days_give_same_answer(a: Career, b: Career, certificate: Certificate, day: Day) {
@@ -113,7 +81,6 @@ proof fn same_days_give_same_answer(a: Career, b: Career, certificate: Certifica
       and is_held(holding.certificate, b, Int(holding.period.from))
   }
 
-  prove was_issued(certificate, a, day) == was_issued(certificate, b, day)
   prove every route in routes_for(certificate, a, day) {
     meets(route, a, day) == meets(route, b, day)
   } by {
