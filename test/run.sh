@@ -42,6 +42,19 @@ done
 expect_text whole.out "watchkeeping: 1166 2/3 of 540 days"
 diff whole.out split.out
 
+# A one-day contract in the middle of that voyage is refused, and one after it is judged the same.
+sed 's/2027-0[0-9]-[0-9]*/0100-01-01/g' "$samples/contract.json" > middle.json
+sed 's/2027-/0275-/g' "$samples/contract.json" > later.json
+for name in whole split; do
+  status=0
+  seatime offer middle.json --record $name.json --today 0274-12-31 2> $name.out || status=$?
+  [ $status = 1 ] || { echo "expected exit code 1, but got $status"; exit 1; }
+  seatime offer later.json --record $name.json --today 0274-12-31 >> $name.out
+done
+expect_text whole.out "overlaps service aboard Dutchman, 0001-01-01 to 0274-10-16"
+expect_text whole.out "days added by the contract: 205"
+diff whole.out split.out
+
 # A voyage, and then a contract, that last until the calendar ends.
 make_record 3652059 3652059 > longest.json
 seatime status --record longest.json --today 9999-12-31 > out
