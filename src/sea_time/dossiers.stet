@@ -23,7 +23,7 @@ pub type Dossier {
   claim is_consistent(log_of(@events, @today))
   claim is_career_of(@career, @events, log_of(@events, @today))
 
-pub fn Dossier.new(take rulebook: Rulebook, record: Record, today: Day) -> Dossier
+pub fn Dossier.new(take rulebook: Rulebook, take record: Record, today: Day) -> Dossier
     fails NameError | RecordError {
   claim if succeeds {
     result.rulebook == rulebook and result.events == record.events and result.today == today
@@ -33,13 +33,8 @@ pub fn Dossier.new(take rulebook: Rulebook, record: Record, today: Day) -> Dossi
 
   names.check_rulebook(rulebook)
   names.check_events(rulebook, record.events)
-  Dossier {
-    seafarer: record.seafarer,
-    today,
-    rulebook,
-    events: record.events,
-    career: records.career_of(record.events, today),
-  }
+  career = records.career_of(record.events, today)
+  Dossier { seafarer: record.seafarer, today, rulebook, events: record.events, career }
 }
 
 // Returns where the seafarer stands today with each certificate, in the rulebook's order.

@@ -91,20 +91,23 @@ pub fn log_of(events: [Event], today: Day) -> List<Event> {
 }
 
 // Returns a record's events, with this log in place of its shipboard ones.
-internal fn with_log(events: [Event], log: [Event]) -> List<Event> {
+internal fn with_log(events: [Event], take log: List<Event>) -> List<Event> {
   proved require is_log(log)
   claim result.filter(event => event.is_shipboard()) == log
   claim has_same_papers(result, events)
 
-  events.filter(event => not event.is_shipboard()) + log
+  var written = events.filter(event => not event.is_shipboard())
+  written.append(log)
+  written
 }
 
 // The events of one day stay in the order that they're listed.
-fn in_order_of_date(events: [Event]) -> List<Event> {
+fn in_order_of_date(take events: List<Event>) -> List<Event> {
   claim is_in_order(result) and keeps_ties(result, events, (a, b) => a.day() < b.day())
   claim if is_in_order(events) { result == events }
 
-  events.sorted_by(event => event.day())
+  events.sort_by(event => event.day())
+  events
 }
 
 // Courses come before all voyages, so that splitting a voyage can't change which is listed first.
@@ -130,7 +133,8 @@ fn courses_and_certificates(events: [Event]) -> Career {
     }
   }
 
-  in_order = in_order_of_date(events)
+  in_order = in_order_of_date(events.filter(event => not event.is_shipboard()))
+  prove has_same_papers(in_order, events)
   Career {
     stretches: in_order.filter_map(event => event.course()),
     holdings: in_order.filter_map(event => event.holding()),
