@@ -5,7 +5,7 @@ pub module
 import ./careers { Career }
 import ./dates { Day }
 import ./diaries { has_same_papers, is_career_of, is_consistent }
-import ./names { NameError }
+import ./names { NameError, has_known_names }
 import ./offers { Clash, Contract, Outlook, has_room, is_outlook, is_written_in }
 import ./records { Event, Record, RecordError, log_of }
 import ./requirements { Rulebook }
@@ -27,6 +27,10 @@ pub fn Dossier.new(take rulebook: Rulebook, take record: Record, today: Day) -> 
     fails NameError | RecordError {
   claim if succeeds {
     result.rulebook == rulebook and result.events == record.events and result.today == today
+  }
+
+  claim if succeeds {
+    every event in record.events { has_known_names(event, rulebook) }
   }
 
   claim if fails RecordError(_) { not is_consistent(log_of(record.events, today)) }

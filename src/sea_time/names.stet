@@ -41,7 +41,20 @@ fn check_credit(rulebook: Rulebook, credit: Credit) fails NameError {
   }
 }
 
+pub spec fn has_known_names(event: Event, rulebook: Rulebook) -> Bool {
+  match event {
+    :join(join) => rulebook.ranks.has(join.rank) and rulebook.waters.has(join.waters)
+    :promotion(promotion) => rulebook.ranks.has(promotion.rank)
+    :waters(change) => rulebook.waters.has(change.waters)
+    :training(training) => rulebook.courses.has(training.course)
+    :certificate(issue) => any listed in rulebook.certificates { listed.name == issue.name }
+    :yard(_) | :leave(_) => true
+  }
+}
+
 pub fn check_events(rulebook: Rulebook, events: [Event]) fails NameError {
+  claim succeeds == every event in events { has_known_names(event, rulebook) }
+
   for event in events {
     match event {
       :join(join) => {
