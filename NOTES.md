@@ -6,15 +6,17 @@
 - **May one day serve two certificates?** We take it that it may, and counts at most once toward each.
 - **Does service count while the lower certificate has lapsed?** The spec only says "from the day that certificate was held". We take the stricter reading: it doesn't.
 - **Can an expired certificate be kept?** We judge it by the requirements for keeping it, and say that it has expired.
+- **Should rejoining a ship on the day of leaving her be able to cost that day?** The day goes to the new rank and waters, even if they earn less, so a contract can add -1 days. Changing ships gives the better of the two.
+- **When does a voyage with no leave end, if a contract is offered for later?** We take it to end today, or at its last event if that is later, both with the contract and without it. Someone who stays aboard longer will have more than the offer says.
 
 ## Rules that must always hold
 1. A calendar day counts at most once toward a certificate, however many entries cover it.
 2. Each day earns the best rate that the requirements give for what I did that day, and nothing if they give none.
 3. Service that needs a lower certificate counts only on days when I held it.
 4. Service that has grown too old, or that I haven't served yet, doesn't count.
-5. Part days are totaled before any rounding, so splitting a voyage changes nothing.
+5. Part days are totaled before any rounding, so splitting a voyage changes nothing, not even whether a contract is refused.
 6. I'm told that I qualify exactly when I meet the requirements.
-7. A contract is said to close the gap only if I'd qualify on its last day with it, and wouldn't without it.
+7. A contract is said to close the gap only if I'd qualify on its last day with it, and wouldn't without it. An offer gives the same figures as `status` will on that day, once the contract is in my record as served.
 
 ## Other rules
 - Events are taken in order of date, and those of one day in the order listed.
@@ -28,7 +30,8 @@
 - Totals print as exact fractions. A gap is in days at the full rate, rounded up.
 - A day that fits two credits counts once in the route's total, but toward the `min_days` of both.
 - A contract is refused if it overlaps a voyage, unless one ends on the day that the other starts. Leaving a ship and rejoining her that day or the next doesn't end a voyage, and the refusal gives the whole voyage's dates.
-- An offer is judged by writing the contract into the record. So its days are at sea apart from its own yard stays and those that the record has for that ship, and rejoining a ship on the day of leaving her can cost that day.
-- An offer takes a voyage with no leave to end today, or at its last event if that is later, both with the contract and without it.
+- An offer is judged by writing the contract into the record. So its days are at sea apart from its own yard stays and those that the record has for that ship.
+- A one-day contract comes after any voyage that ends on its day, and before one that goes on.
+- An offer's dates are for the routes that apply on the contract's last day, even if the certificate is first issued during it.
 - An offer assumes no new certificate or renewal that the record doesn't have.
 - A contract that starts before today is judged as if it had been served from its start.

@@ -81,21 +81,38 @@ pub fn is_worth_signing(rulebook: Rulebook, record: Record, offer: Contract, tod
 }
 ```
 
+`dossier.after(offer)` gives the dossier as it would stand on the contract's last day, with the contract written into the record.
+
 ## What's proved, and what's only tested
 
-Given a seafarer's stretches of service and the dates of their certificates, these are proved:
+The proofs start from a rulebook, a record and a contract that have been read, and end at what `Dossier.status` and `Dossier.try_offer` return. They cover the calls that return, and don't rule out a panic or running out of memory.
 
-- A day earns the best rate among the credits that accept it, once, and nothing if none does. So a total is never more than the calendar days served.
-- A credit that needs a certificate earns only on days when that was valid.
-- A route's total is the exact sum over the days that it counts, which end on the day asked about. Splitting a stretch changes no total, and adding one never lowers it.
-- A seafarer qualifies exactly when they meet some route's total, minimums and prerequisites, or there are no routes to meet.
-- A contract closes the gap exactly when they'd qualify on its last day with it and wouldn't without it, and they'd qualify on each of its days from the date given.
+**From events to days**
 
-These are only tested:
+- Each day has just the berths, yard time, courses and certificates that the record gives it. src/sea_time/diaries.stet says what that means, a day at a time.
+- A record is refused if it joins a ship while aboard, needs one while ashore, or has a name that the rulebook doesn't list.
+- Splitting a voyage, by leaving and rejoining the same berth that day or the next, changes no total and no answer to whether they qualify. Nor does it change whether a record or a contract is accepted.
 
-- Folding a record's events or a contract into stretches, including that leaving and rejoining a ship changes no day.
-- Whether a credit accepts a rank, tonnage, waters or course, and the date before which service is too old.
-- Reading the files and their rates, and checking names.
-- The days that a contract adds, the warnings about expiry, the lines of `explain`, and the wording of every report.
+**From days to totals**
 
-The tests also compare totals and verdicts with a slow model, on generated careers.
+- A credit accepts just the ranks, tonnages, waters or courses that it lists. One that needs a certificate earns only on days when that was valid.
+- A day earns the best rate among the credits that accept it, once, and nothing if none does. So a total is never more than the calendar days served, and adding a stretch never lowers it.
+- A route counts just the days that are within its months, through the day asked about.
+- Each total, minimum and amount that's too old is the exact sum over its days. A gap is the fewest full days that would close it, and the missing prerequisites are just those that aren't valid on the day.
+- A seafarer qualifies exactly when they meet some route's total, minimums and prerequisites, or there are no routes to meet. A certificate is called held exactly when it's valid on the day.
+
+**Offers**
+
+- A contract is accepted exactly when it fits between voyages, and the rulebook lists its rank and waters. It's then written into the record, where nothing else changes but that a voyage with no leave is given one.
+- The days before a contract are left alone. Between its first and last days the seafarer had no other voyage, and is now in its berth: at sea, unless the contract or the record has that ship in the yard.
+- The standing that an offer gives is the one that `status` gives for that record on the contract's last day.
+- A contract closes the gap exactly when they'd qualify on its last day with it and wouldn't without it. They'd meet one of that last day's routes on each of its days from the date given, and not on its day before that. The dates of "qualifies, but not when the contract ends" are exact in the same way.
+
+**These are only tested**
+
+- Reading the files and their rates, and checking the names within a rulebook.
+- That a split leaves the rest of an answer alone: an offer's verdict and dates, the voyage that a refusal names, and the lines of `explain`.
+- Whether a one-day contract goes before or after another voyage of that same day.
+- The days that a contract adds, a certificate's expiry date and the warnings about it, what a refusal says, the lines of `explain`, and the wording of every report.
+
+The tests also generate records. They compare totals and verdicts with a slow model, and each offer with `status` on a record that the test has written the contract into itself.
