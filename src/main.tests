@@ -108,6 +108,43 @@ test "offer says whether a contract leaves enough service to renew at the expiry
   })
 }
 
+// Returns the sample rulebook with one more way to keep a certificate: a refresher course, and this
+// many days at sea.
+fn with_refresher(days: Int) -> Text {
+  route = `
+    {"name": "by a course", "days": DAYS, "within_months": 60, "prerequisites": ["Refresher"],
+     "credits": [{"name": "at sea", "service": {"sea": {}}}]},
+    `
+  rulebook
+    .replace(`"keep": [`, `"keep": [` + route.replace("DAYS", "{days}"))
+    .replace(`"certificates": [`, `"certificates": [{"name": "Refresher", "seek": [], "keep": []},`)
+}
+
+const refresher_warning: Str = """
+    On the day it expires, each route with enough service will lack a certificate:
+      by a course: needs a valid Refresher certificate
+
+  """
+
+test "a route that needs a certificate she lacks doesn't hide the expiry warning" with scenarios {
+  with_samples(() => {
+    write_file("rulebook", with_refresher(0))
+    write_file("record", record.replace("2027-12-31", "2029-12-31"))
+    expect seatime("status").stdout.contains(refresher_warning)
+  })
+}
+
+test "offer doesn't promise a renewal by a route that needs a certificate she lacks"
+    with scenarios {
+  with_samples(() => {
+    write_file("rulebook", with_refresher(30))
+    write_file("record", record.replace("2027-12-31", "2031-12-31"))
+    report = seatime("offer contract").stdout
+    expect not report.contains("enough will count with the contract")
+    expect report.contains(refresher_warning)
+  })
+}
+
 test "offer says when a contract costs the day that was just enough" with scenarios {
   rejoining = `
     {"ship": "Aurora", "gross_tonnage": 24000, "waters": "inland", "rank": "cadet",
