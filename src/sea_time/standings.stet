@@ -44,7 +44,7 @@ internal fn is_enough(routes: [Progress]) -> Bool {
   routes.is_empty() or routes.any(route => route.is_met())
 }
 
-// Whether the answer, the tenure and each route's figures are the right ones for this day.
+// Whether the answer, the tenure, the warning and each route's figures are right for this day.
 pub spec fn is_standing(
   standing: Standing,
   certificate: Certificate,
@@ -57,6 +57,8 @@ pub spec fn is_standing(
     and (standing.tenure is :never_held) == not was_issued(certificate, career, day)
     and (standing.tenure is :held_for_life | :held_through(_))
       == is_held(certificate.name, career, Int(day))
+    and standing.is_short_at_expiry
+      == (standing.tenure is :held_through(last) and not qualifies_for(certificate, career, last))
     and standing.routes.size == routes.size
     and every at, route in routes { is_progress(standing.routes[at], route, career, day) }
 }
