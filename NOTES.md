@@ -25,6 +25,7 @@
 - The day of a promotion or a change of waters belongs to the new rank or waters, and so does the day of leaving and rejoining one ship. The day of changing ships earns the better of the two.
 - A day in the yard isn't a day at sea. A yard stay goes on if the seafarer rejoins that ship before it ends.
 - Training may overlap anything.
+- A certificate that can be kept gets a warning if, as the record stands, no route will be met on the day it expires. That may be for lack of service or of a prerequisite, even one that is valid today. The day is the expiry of the present issue, whatever renewal is planned.
 - The 12 months that end on 2027-01-08 start on 2026-01-09. If the earlier month has no such date, they start on the first of the next.
 - A rate that can't be held exactly, such as 1/17, is refused and never rounded. Any denominator up to 16 works, and so do 24 and four decimal places.
 - Totals print as exact fractions. A gap is in days at the full rate, rounded up.

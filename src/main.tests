@@ -145,6 +145,21 @@ test "offer doesn't promise a renewal by a route that needs a certificate she la
   })
 }
 
+test "status warns unless a route's certificate will be valid on the day of expiry" with scenarios {
+  last_day = each("2029-12-30", "2029-12-31")
+  refresher = `{"event": "certificate", "name": "Refresher", "issued": "2026-12-01", "expires": "`
+  with_samples(() => {
+    write_file("rulebook", with_refresher(0))
+    write_file(
+      "record",
+      record
+        .replace("2027-12-31", "2029-12-31")
+        .replace(`"events": [`, `"events": [` + refresher + last_day + `"},`),
+    )
+    expect seatime("status").stdout.contains(refresher_warning) == (last_day == "2029-12-30")
+  })
+}
+
 test "offer says when a contract costs the day that was just enough" with scenarios {
   rejoining = `
     {"ship": "Aurora", "gross_tonnage": 24000, "waters": "inland", "rank": "cadet",

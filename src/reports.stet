@@ -6,15 +6,12 @@ import ./sea_time/progress { Progress, Tally }
 import ./sea_time/standings { Standing }
 import ./sea_time/statements { Line }
 
-const expiry_warning: Str =
-  "  Without more service, too little will still count on the day it expires."
-
 pub fn status(dossier: Dossier) -> List<Text> {
   var lines: List<Text> = ["{dossier.seafarer}, on {dossier.today}"]
   for standing in dossier.status() {
     lines += ["", headline(standing)]
     for route in standing.routes { lines += progress_lines(route) }
-    if standing.qualifies() and standing.is_short_at_expiry { lines.push(expiry_warning) }
+    if standing.qualifies() and standing.is_short_at_expiry() { lines += expiry_warning(standing) }
   }
 
   lines
@@ -32,6 +29,25 @@ fn headline(standing: Standing) -> Text {
   "{standing.certificate}: {can} be {goal}"
 }
 
+// Says why no route will be met on the day that the certificate expires.
+fn expiry_warning(standing: Standing) -> List<Text> {
+  with_enough_service = standing.at_expiry.filter(route => route.has_enough_service())
+  if with_enough_service.is_empty() {
+    return ["  Without more service, too little will still count on the day it expires."]
+  }
+
+  var lines: List<Text> = [
+    "  On the day it expires, each route with enough service will lack a certificate:",
+  ]
+  for route in with_enough_service {
+    for name in route.missing_prerequisites {
+      lines.push("    {route.total.name}: needs a valid {name} certificate")
+    }
+  }
+
+  lines
+}
+
 pub fn offer(dossier: Dossier, contract: Contract) -> List<Text> {
   var lines: List<Text> = [
     "{dossier.seafarer}, as {contract.rank} of {contract.ship}, {contract.period}",
@@ -47,9 +63,9 @@ pub fn offer(dossier: Dossier, contract: Contract) -> List<Text> {
 
     if standing.tenure is :expired(day) {
       lines.push("  It isn't valid after {day}, so later service that needs it isn't counted.")
-    } else if standing.qualifies() and standing.is_short_at_expiry {
-      lines.push(expiry_warning)
-    } else if outlook.without.is_short_at_expiry and not standing.is_short_at_expiry {
+    } else if standing.qualifies() and standing.is_short_at_expiry() {
+      lines += expiry_warning(standing)
+    } else if outlook.without.is_short_at_expiry() and not standing.is_short_at_expiry() {
       lines.push("  On the day it expires, enough will count with the contract, but not without.")
     }
   }

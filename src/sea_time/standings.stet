@@ -32,12 +32,15 @@ pub data Standing {
   certificate: Text,
   tenure: Tenure,
   routes: List<Progress>,
-  // It's held, but unless more service is recorded, too little will count on the day it expires.
-  is_short_at_expiry: Bool,
+  // The same routes on the day it expires. It's empty unless the tenure is `held_through`.
+  at_expiry: List<Progress>,
 }
 
 // Returns whether the certificate can be sought or, once it has been issued, kept.
 pub fn Standing.qualifies(self) -> Bool { is_enough(@routes) }
+
+// Returns whether it's held, but as the record stands, no route will be met on the day it expires.
+pub fn Standing.is_short_at_expiry(self) -> Bool { not is_enough(@at_expiry) }
 
 // A certificate with no routes asks for nothing.
 internal fn is_enough(routes: [Progress]) -> Bool {
@@ -57,10 +60,19 @@ pub spec fn is_standing(
     and (standing.tenure is :never_held) == not was_issued(certificate, career, day)
     and (standing.tenure is :held_for_life | :held_through(_))
       == is_held(certificate.name, career, Int(day))
-    and standing.is_short_at_expiry
+    and standing.is_short_at_expiry()
       == (standing.tenure is :held_through(last) and not qualifies_for(certificate, career, last))
-    and standing.routes.size == routes.size
-    and every at, route in routes { is_progress(standing.routes[at], route, career, day) }
+    and is_progress_of_each(standing.routes, routes, career, day)
+    and if standing.tenure is :held_through(last) {
+      is_progress_of_each(standing.at_expiry, routes, career, last)
+    } else {
+      standing.at_expiry.size == 0
+    }
+}
+
+spec fn is_progress_of_each(found: [Progress], routes: [Route], career: Career, day: Day) -> Bool {
+  found.size == routes.size
+    and every at, route in routes { is_progress(found[at], route, career, day) }
 }
 
 pub fn assess(certificate: Certificate, career: Career, day: Day) -> Standing {
@@ -71,14 +83,13 @@ pub fn assess(certificate: Certificate, career: Career, day: Day) -> Standing {
   Standing {
     certificate: certificate.name,
     tenure: held,
-    routes: trackers.map(tracker => tracker.progress(day)),
-    is_short_at_expiry: held is :held_through(last_day) and lacks_service(trackers, last_day),
+    routes: progress_on(day, trackers),
+    at_expiry: if held is :held_through(last_day) { progress_on(last_day, trackers) } else { [] },
   }
 }
 
-fn lacks_service(trackers: [Tracker], day: Day) -> Bool {
-  not trackers.is_empty()
-    and trackers.all(tracker => not tracker.progress(day).has_enough_service())
+fn progress_on(day: Day, trackers: [Tracker]) -> List<Progress> {
+  trackers.map(tracker => tracker.progress(day))
 }
 
 // Returns the routes that the seafarer is judged by on this day.

@@ -27,15 +27,15 @@ test "a certificate with no expiry is held for life" {
   holding = Holding { certificate: "Watch", period: Period { from: march(1), to: latest_day } }
   career = Career { holdings: [holding] }
   expect assess(watch, career, march(1)).tenure == :held_for_life
-  expect not assess(watch, career, march(1)).is_short_at_expiry
+  expect not assess(watch, career, march(1)).is_short_at_expiry()
 }
 
 test "service that's enough today may be too old when the certificate expires" {
   expiry = each(31, 32)
   career = Career { stretches: [stretch(1, 10, :sea(cadet))], holdings: [watch_held(1, expiry)] }
   expect assess(watch, career, march(10)).qualifies()
-  expect assess(watch, career, march(10)).is_short_at_expiry == (expiry == 32)
-  expect not assess(Certificate { ..watch, keep: [] }, career, march(10)).is_short_at_expiry
+  expect assess(watch, career, march(10)).is_short_at_expiry() == (expiry == 32)
+  expect not assess(Certificate { ..watch, keep: [] }, career, march(10)).is_short_at_expiry()
 }
 
 test "who qualifies matches the model" (
