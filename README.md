@@ -99,7 +99,8 @@ The proofs start from a rulebook, a record and a contract that have been read, a
 - A day earns the best rate among the credits that accept it, once, and nothing if none does. So a total is never more than the calendar days served, and adding a stretch never lowers it.
 - A route counts just the days that are within its months, through the day asked about.
 - Each total, minimum and amount that's too old is the exact sum over its days. A gap is the fewest full days that would close it, and the missing prerequisites are just those that aren't valid on the day.
-- A seafarer qualifies exactly when they meet some route's total, minimums and prerequisites, or there are no routes to meet. A certificate is called held exactly when it's valid on the day.
+- A seafarer qualifies exactly when they meet some route's total, minimums and prerequisites, or there are no routes to meet.
+- A certificate is called held exactly when it's valid on the day, and its expiry is the latest of any issue so far. It's marked as short at that expiry exactly when they wouldn't qualify then.
 
 **Offers**
 
@@ -113,6 +114,6 @@ The proofs start from a rulebook, a record and a contract that have been read, a
 - Reading the files and their rates, and checking the names within a rulebook.
 - That a split leaves the rest of an answer alone: an offer's verdict and dates, the voyage that a refusal names, and the lines of `explain`.
 - Whether a one-day contract goes before or after another voyage of that same day.
-- The days that a contract adds, a certificate's expiry date and the warnings about it, what a refusal says, the lines of `explain`, and the wording of every report.
+- The days that a contract adds, what a refusal says, the lines of `explain`, and every report: its wording, and which warnings it prints.
 
 The tests also generate records. They compare totals and verdicts with a slow model, and each offer with `status` on a record that the test has written the contract into itself.

@@ -60,6 +60,7 @@ pub spec fn is_standing(
     and (standing.tenure is :never_held) == not was_issued(certificate, career, day)
     and (standing.tenure is :held_for_life | :held_through(_))
       == is_held(certificate.name, career, Int(day))
+    and has_right_expiry(standing.tenure, certificate.name, career, day)
     and standing.is_short_at_expiry()
       == (standing.tenure is :held_through(last) and not qualifies_for(certificate, career, last))
     and is_progress_of_each(standing.routes, routes, career, day)
@@ -67,6 +68,25 @@ pub spec fn is_standing(
       is_progress_of_each(standing.at_expiry, routes, career, last)
     } else {
       standing.at_expiry.size == 0
+    }
+}
+
+spec fn has_right_expiry(tenure: Tenure, name: Text, career: Career, day: Day) -> Bool {
+  match tenure {
+    :never_held => true
+    :held_for_life => lasts_through(latest_day, name, career, day)
+    :held_through(last) => last < latest_day and lasts_through(last, name, career, day)
+    :expired(last) => lasts_through(last, name, career, day)
+  }
+}
+
+// Whether `last` is the latest expiry among the certificate's issues up to `day`.
+spec fn lasts_through(last: Day, name: Text, career: Career, day: Day) -> Bool {
+  (any holding in career.holdings {
+    holding.certificate == name and holding.period.from <= day and holding.period.to == last
+  })
+    and every holding in career.holdings {
+      if holding.certificate == name and holding.period.from <= day { holding.period.to <= last }
     }
 }
 
