@@ -29,10 +29,10 @@ pub fn Dossier.new(take rulebook: Rulebook, take record: Record, today: Day) -> 
     result.rulebook == rulebook and result.events == record.events and result.today == today
   }
 
-  claim if succeeds {
-    every event in record.events { has_known_names(event, rulebook) }
-  }
-
+  claim succeeds
+    == ((names.check_rulebook(rulebook) succeeds)
+      and is_consistent(log_of(record.events, today))
+      and every event in record.events { has_known_names(event, rulebook) })
   claim if fails RecordError(_) { not is_consistent(log_of(record.events, today)) }
 
   names.check_rulebook(rulebook)
