@@ -7,7 +7,14 @@
 - **Does service count while the lower certificate has lapsed?** The spec only says "from the day that certificate was held". We take the stricter reading: it doesn't.
 - **Can an expired certificate be kept?** We judge it by the requirements for keeping it, and say that it has expired.
 - **Should rejoining a ship on the day of leaving her be able to cost that day?** The day goes to the new rank and waters, even if they earn less, so a contract can add -1 days. Changing ships gives the better of the two.
-- **When does a voyage with no leave end, if a contract is offered for later?** We take it to end today, or at its last event if that is later, both with the contract and without it. Someone who stays aboard longer will have more than the offer says.
+- **When does a voyage with no leave end, if a contract is offered for later?** We take it to end today, or at its last event if that is later, both with the contract and without it. Someone who stays aboard longer will have more than the offer says, and the report doesn't mention that. A planned event moves that end, even a split that leaves today and rejoins tomorrow.
+- **Should a report say that a voyage has no leave?** It doesn't, so a leave that the agency forgot keeps earning days through today.
+- **May one day meet two minimums?** It counts once in a route's total, but toward the `min_days` of each credit that it fits, which "360 days, including 180 on the ocean and 90 as mate" needs. So a 10-day course taken at sea meets both a minimum of 10 days at sea and one of 10 in training. A strict reading of "at most once" would ask for 20 days.
+- **Which routes should judge an offer, if the record plans the certificate's first issue during the contract?** We use those of the contract's last day, for the verdict and its dates. Those are for keeping it, so a contract that earns the certificate can be said not to close the gap. The alternative is today's routes.
+- **Should a contract that starts before today be refused?** We judge it as if it had been served from its start, with no warning, so a mistyped year gets an answer.
+- **Is a ship known by her name, exactly as it's spelled?** We take it that she is. Rejoining "Aurora" as "AURORA" during her yard stay turns the rest of it into days at sea. The alternative is an IMO number.
+- **Whose is a yard stay that starts on the day of changing ships?** It names no ship, so it goes to the one joined last in the order listed. Listed before the new ship's join, it leaves all of her days at sea.
+- **Do the routes for keeping a certificate apply if it never expires?** We take it that they do, so a report can say "can't be kept (never expires)".
 
 ## Rules that must always hold
 1. A calendar day counts at most once toward a certificate, however many entries cover it.
@@ -29,10 +36,7 @@
 - The 12 months that end on 2027-01-08 start on 2026-01-09. If the earlier month has no such date, they start on the first of the next.
 - A rate that can't be held exactly, such as 1/17, is refused and never rounded. Any denominator up to 16 works, and so do 24 and four decimal places.
 - Totals print as exact fractions. A gap is in days at the full rate, rounded up.
-- A day that fits two credits counts once in the route's total, but toward the `min_days` of both.
 - A contract is refused if it overlaps a voyage, unless one ends on the day that the other starts. Leaving a ship and rejoining her that day or the next doesn't end a voyage, and the refusal gives the whole voyage's dates.
 - An offer is judged by writing the contract into the record. So its days are at sea apart from its own yard stays and those that the record has for that ship.
 - A one-day contract comes after any voyage that ends on its day, and before one that goes on.
-- An offer's dates are for the routes that apply on the contract's last day, even if the certificate is first issued during it.
 - An offer assumes no new certificate or renewal that the record doesn't have.
-- A contract that starts before today is judged as if it had been served from its start.

@@ -91,7 +91,7 @@ The proofs start from a rulebook, a record and a contract that have been read, a
 
 - Each day has just the berths, yard time, courses and certificates that the record gives it. src/sea_time/diaries.stet says what that means, a day at a time.
 - Once the rulebook is accepted, a record is refused exactly when it joins a ship while aboard, needs one while ashore, or has a name that the rulebook doesn't list.
-- Splitting a voyage, by leaving and rejoining the same berth that day or the next, changes no total and no answer to whether they qualify. Nor does it change whether a record or a contract is accepted.
+- Splitting a voyage, by leaving and rejoining the same berth that day or the next, changes no total and no answer to whether they qualify. Nor does it change whether a record or a contract is accepted. That leaves out a split that's planned beyond the end of a voyage with no leave, which makes the voyage longer.
 
 **From days to totals**
 
