@@ -266,3 +266,83 @@ test "a wrong command line or a missing file exits with 2" with scenarios {
       == CommandResult { exit_code: 2, stderr: "seatime: \"gone\": no such file or folder\n" }
   })
 }
+
+// Master is sought with 100 days at sea, and kept with 360 in the last five years.
+const master_rulebook: Str = `
+  {"ranks": ["mate", "chief mate"], "waters": ["ocean"], "certificates": [
+   {"name": "Master",
+    "seek": [{"name": "service", "days": 100,
+              "credits": [{"name": "at sea", "service": {"sea": {}}}]}],
+    "keep": [{"name": "recent", "days": 360, "within_months": 60,
+              "credits": [{"name": "at sea", "service": {"sea": {}}}]}]}]}
+  `
+
+// Runs the scene with that rulebook, and a record of these events.
+fn with_events(events: List<Text>, scene: fn()) {
+  with_samples(() => {
+    write_file("rulebook", master_rulebook)
+    write_file("record", `{"seafarer": "Ana Reyes", "events": [` + events.join(", ") + "]}")
+    scene()
+  })
+}
+
+fn as_mate_of(ship: Str) -> Text {
+  `"ship": "SHIP", "gross_tonnage": 5000, "waters": "ocean", "rank": "mate"`.replace("SHIP", ship)
+}
+
+fn join(on: Str, ship: Str) -> Text {
+  `{"event": "join", "on": "` + on + `", ` + as_mate_of(ship) + "}"
+}
+
+fn leave(on: Str) -> Text { `{"event": "leave", "on": "` + on + `"}` }
+
+fn yard(from: Str, to: Str) -> Text {
+  `{"event": "yard", "from": "` + from + `", "to": "` + to + `"}`
+}
+
+fn offer(ship: Str, from: Str, to: Str) -> CommandResult {
+  period = `"period": {"from": "` + from + `", "to": "` + to + `"}`
+  write_file("contract", `{` + as_mate_of(ship) + ", " + period + "}")
+  seatime("offer contract")
+}
+
+test "a yard stay goes on if she's rejoined in other capitals, but under no other name"
+    with scenarios {
+  (first, second, total) = each(
+    ("Aurora", "AURORA", "can't be sought\n  service: 10 of 100 days, 90 short"),
+    ("Åsa II", "ÅSA ii", "can't be sought\n  service: 10 of 100 days, 90 short"),
+    ("Åsa", "åsa", "can be sought\n  service: 110 of 100 days, enough"),
+    ("Aurora", "Aurora ", "can be sought\n  service: 110 of 100 days, enough"),
+  )
+  events: List<Text> = [
+    join("2026-01-01", first),
+    yard("2026-01-11", "2026-04-30"),
+    leave("2026-01-20"),
+    join("2026-01-21", second),
+    leave("2026-04-30"),
+  ]
+  with_events(events, () => {
+    expect seatime("status")
+      == CommandResult { stdout: "Ana Reyes, on 2027-01-08\n\nMaster: {total}\n" }
+  })
+}
+
+test "a yard stay goes on into a contract that has her name in other capitals" with scenarios {
+  expected = """
+    Ana Reyes, as mate of AURORA, 2027-02-01 to 2027-04-30
+    The totals are for the contract's last day.
+
+    Master: the contract doesn't close the gap
+      service: 99 of 100 days, 1 short
+        days added by the contract: 79
+
+    """
+  events: List<Text> = [
+    join("2026-12-01", "Aurora"),
+    yard("2026-12-21", "2027-02-10"),
+    leave("2027-01-05"),
+  ]
+  with_events(events, () => {
+    expect offer("AURORA", "2027-02-01", "2027-04-30") == CommandResult { stdout: expected }
+  })
+}
