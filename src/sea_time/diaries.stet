@@ -54,6 +54,9 @@ pub spec fn served(log: [Event], day: Day, activity: Activity) -> Bool {
   page.earlier.has(activity) or page.berth is some(berth) and page.activity_in(berth) == activity
 }
 
+// The ship that a name stands for. Names that differ only in the case of A to Z are one ship.
+pub spec fn ship_named(name: Text) -> Text { name.lower_ascii() }
+
 // A diary's page for one day.
 pub spec data Page {
   berth: Berth? = none,          // The day's latest berth.
@@ -62,7 +65,7 @@ pub spec data Page {
 }
 
 pub spec fn Page.activity_in(self, berth: Berth) -> Activity {
-  if @ships_in_yard.has(berth.ship) { :yard(berth) } else { :sea(berth) }
+  if @ships_in_yard.has(ship_named(berth.ship)) { :yard(berth) } else { :sea(berth) }
 }
 
 pub spec fn page_for(log: [Event], day: Day) -> Page {
@@ -73,7 +76,7 @@ pub spec fn page_for(log: [Event], day: Day) -> Page {
 pub spec fn Page.after(self, event: Event, day: Day) -> Page {
   if event.day() > day { return self }
   if event is :join(join) {
-    earlier = if @berth is some(last) and last.ship != join.ship {
+    earlier = if @berth is some(last) and ship_named(last.ship) != ship_named(join.ship) {
       @earlier + [@activity_in(last)]
     } else {
       @earlier
@@ -86,7 +89,10 @@ pub spec fn Page.after(self, event: Event, day: Day) -> Page {
   match event {
     :promotion(promotion) => Page { ..self, berth: Berth { ..berth, rank: promotion.rank } }
     :waters(change) => Page { ..self, berth: Berth { ..berth, waters: change.waters } }
-    :yard(stay) if day <= stay.to => Page { ..self, ships_in_yard: @ships_in_yard + [berth.ship] }
+    :yard(stay) if day <= stay.to => Page {
+      ..self,
+      ships_in_yard: @ships_in_yard + [ship_named(berth.ship)],
+    }
     :leave(leave) if leave.on < day => Page { ..self, berth: none }
     else => self
   }
@@ -123,7 +129,7 @@ pub spec fn is_between_voyages(log: [Event], at: Int) -> Bool {
     and log[at - 1] is :leave(leave)
     and log[at] is :join(join)
     and not (latest_berth(log[..at]) is some(berth)
-      and berth.ship == join.ship
+      and ship_named(berth.ship) == ship_named(join.ship)
       and Int(join.on) - Int(leave.on) <= 1)
 }
 

@@ -3,6 +3,7 @@ import ./amounts { parts_per_day }
 import ./careers { Berth }
 import ./logbooks { Length, Logbook, Rank, Ship, Steps, berth_of, dossier, join, leave }
 import ./model { Plan }
+import ./records { Join }
 import ./samples { days }
 
 type DaysAgo = Int where 0 <= it <= 6
@@ -109,5 +110,48 @@ test "splitting voyages changes no answer to an offer" (plan: Plan, steps: Steps
   (whole, split) = (dossier(plan, book.whole, book.today), dossier(plan, book.split, book.today))
   for from in -1..=book.today + 1 {
     expect answer(split, offer.starting(from)) == answer(whole, offer.starting(from))
+  }
+}
+
+table Capitals | aurora: Str | borealis: Str {
+  lower        | "aurora"    | "borealis"
+  upper        | "AURORA"    | "BOREALIS"
+  mixed        | "AuroRa"    | "bOrealiS"
+}
+
+fn Capitals.spell(self, ship: Str) -> Text {
+  if ship == "aurora" { @aurora } else { @borealis }
+}
+
+// The joins take the capitals in turn.
+fn respelled(take events: List<Event>, capitals: [Capitals]) -> List<Event> {
+  var join_count = 0
+  for edit event in events {
+    if event is :join(join) {
+      event = :join(Join { ..join, ship: capitals[join_count % capitals.size].spell(join.ship) })
+      join_count += 1
+    }
+  }
+
+  events
+}
+
+test "the capitals in a ship's name change no total, explanation, verdict or refusal" (
+  plan: Plan,
+  steps: Steps,
+  offer: Offer,
+  in_record: [Capitals; 5],
+  in_contract: Capitals,
+) {
+  book = Logbook(steps)
+  plain = dossier(plan, book.split, book.today)
+  varied = dossier(plan, respelled(book.split, in_record), book.today)
+  expect varied.status() == plain.status()
+  expect "{varied.statements("Chief")}".lower_ascii() == "{plain.statements("Chief")}".lower_ascii()
+  for from in -1..=book.today + 1 {
+    contract = offer.starting(from)
+    (outlooks, refusal) =
+      answer(varied, Contract { ..contract, ship: in_contract.spell(contract.ship) })
+    expect (outlooks, refusal.lower_ascii()) == answer(plain, contract)
   }
 }

@@ -2,7 +2,7 @@
 // into the log as these lemmas require.
 import ./careers { Activity }
 import ./dates { Day, Period, covers }
-import ./diaries { is_ashore, is_consistent, is_log, page_for, served }
+import ./diaries { is_ashore, is_consistent, is_log, page_for, served, ship_named }
 import ./offers { Contract, fits_at }
 import ./records { Event }
 
@@ -48,7 +48,7 @@ pub proof fn a_contract_gives_its_own_days(
   events: [Event],
   day: Day,
 ) {
-  spec is_in_yard = page_for(log, day).ships_in_yard.has(contract.ship)
+  spec is_in_yard = page_for(log, day).ships_in_yard.has(ship_named(contract.ship))
     or any stay in contract.yard_stays { covers(stay, Int(day)) }
 
   require is_log(log),
@@ -94,7 +94,7 @@ proof fn yard_stays_change_only_the_yard(log: [Event], stays: [Event], ship: Tex
   require every event in stays { event is :yard(_) }
 
   claim after.berth == before.berth and after.earlier == before.earlier
-  claim after.ships_in_yard.has(ship)
-    == (before.ships_in_yard.has(ship)
+  claim after.ships_in_yard.has(ship_named(ship))
+    == (before.ships_in_yard.has(ship_named(ship))
       or any event in stays { event is :yard(stay) and covers(stay, Int(day)) })
 }
