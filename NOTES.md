@@ -12,7 +12,6 @@
 - **May one day meet two minimums?** It counts once in a route's total, but toward the `min_days` of each credit that it fits, which "360 days, including 180 on the ocean and 90 as mate" needs. So a 10-day course taken at sea meets both a minimum of 10 days at sea and one of 10 in training. A strict reading of "at most once" would ask for 20 days.
 - **Which routes should judge an offer, if the record plans the certificate's first issue during the contract?** We use those of the contract's last day, for the verdict and its dates. Those are for keeping it, so a contract that earns the certificate can be said not to close the gap. The alternative is today's routes.
 - **Should a contract that starts before today be refused?** We judge it as if it had been served from its start, with no warning, so a mistyped year gets an answer.
-- **Is a ship known by her name, exactly as it's spelled?** We take it that she is. Rejoining "Aurora" as "AURORA" during her yard stay turns the rest of it into days at sea. The alternative is an IMO number.
 - **Whose is a yard stay that starts on the day of changing ships?** It names no ship, so it goes to the one joined last in the order listed. Listed before the new ship's join, it leaves all of her days at sea.
 - **Do the routes for keeping a certificate apply if it never expires?** We take it that they do, so a report can say "can't be kept (never expires)".
 
@@ -24,6 +23,7 @@
 5. Part days are totaled before any rounding, so splitting a voyage changes nothing, not even whether a contract is refused.
 6. I'm told that I qualify exactly when I meet the requirements.
 7. A contract is said to close the gap only if I'd qualify on its last day with it, and wouldn't without it. An offer gives the same figures as `status` will on that day, once the contract is in my record as served.
+8. Changing the capitals in a ship's name changes no total, verdict or refusal.
 
 ## Other rules
 - Events are taken in order of date, and those of one day in the order listed.
@@ -31,6 +31,7 @@
 - A voyage with no leave runs through today, or through the day of its last event aboard if that is later. Events dated after today are plans: they don't change today's totals, but an offer and the warning about expiry assume that they happen.
 - The day of a promotion or a change of waters belongs to the new rank or waters, and so does the day of leaving and rejoining one ship. The day of changing ships earns the better of the two.
 - A day in the yard isn't a day at sea. A yard stay goes on if the seafarer rejoins that ship before it ends.
+- An offer's heading spells the ship as the contract does. Elsewhere a report or a refusal may use any of the spellings given.
 - Training may overlap anything.
 - A certificate that can be kept gets a warning if, as the record stands, no route will be met on the day it expires. That may be for lack of service or of a prerequisite, even one that is valid today. The day is the expiry of the present issue, whatever renewal is planned.
 - The 12 months that end on 2027-01-08 start on 2026-01-09. If the earlier month has no such date, they start on the first of the next.

@@ -64,6 +64,8 @@ All three are JSON, and samples/ has one of each. The sample requirements are ma
 
 **A contract** has a `ship`, `gross_tonnage`, `waters`, `rank`, `period` and any planned `yard_stays`.
 
+**A ship** is known by her name, in the record and in a contract. Names that differ only in the case of the letters A to Z are one ship. Any other difference makes another ship, which doesn't share her yard stays: "MV Aurora" isn't "Aurora", a stray space counts, and "Åsa" isn't "åsa".
+
 ## The library
 
 It's in src/sea_time/, and uses no files or clock. Start from a `Dossier`, as this module in src/ would:

@@ -7,10 +7,26 @@ import ./dates { Day, Period, covers }
 
 pub type GrossTonnage = Int where it >= 1
 
-// A job aboard a ship.
+// Returns what a ship is known by. Names that differ only in the case of A to Z are one ship.
+pub fn ship_key(name: Str) -> Text { name.lower_ascii() }
+
+pub fn is_same_ship(a: Str, b: Str) -> Bool { a == b or ship_key(a) == ship_key(b) }
+
+// A job aboard a ship. Her name is as it was spelled, so compare it by `is_same_ship`.
 pub data Berth { ship: Text, gross_tonnage: GrossTonnage, waters: Text, rank: Text }
 
 pub type Activity = sea(Berth) | yard(Berth) | training(course: Text)
+
+// Whether they're the same, apart from the capitals in a ship's name.
+pub fn Activity.is_same_as(self, other: Activity) -> Bool {
+  match (self, other) {
+    (:sea(a), :sea(b)) | (:yard(a), :yard(b)) => is_same_ship(a.ship, b.ship)
+      and a.gross_tonnage == b.gross_tonnage
+      and a.waters == b.waters
+      and a.rank == b.rank
+    else => self == other
+  }
+}
 
 // A run of days that were all spent in the same way.
 pub data Stretch { period: Period, activity: Activity }

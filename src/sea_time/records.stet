@@ -5,11 +5,13 @@ pub module
 part proofs/records
 
 import json { Json }
-import ./careers { Activity, Berth, Career, GrossTonnage, Holding, Stretch, is_held }
+import ./careers {
+  Activity, Berth, Career, GrossTonnage, Holding, Stretch, is_held, is_same_ship, ship_key,
+}
 import ./dates { Day, Period, latest_day }
 import ./diaries {
   has_day, has_same_papers, is_ashore, is_career_of, is_consistent, is_in_order, is_log, page_for,
-  served, trained, was_certified,
+  served, ship_named, trained, was_certified,
 }
 
 pub data Record { seafarer: Text, events: List<Event> }
@@ -181,7 +183,8 @@ data Posting { berth: Berth, since: Day, left: Day? = none }
 type Fold {
   stretches: List<Stretch> = [],
   posting: Posting? = none,
-  // A yard stay belongs to the ship, so leaving and rejoining her doesn't end it.
+  // A yard stay belongs to the ship, so leaving and rejoining her doesn't end it. The keys are
+  // from `ship_key`.
   last_yard_days: Map<Text, Day> = Map(),
 }
 
@@ -200,7 +203,7 @@ fn Fold.apply(edit self, event: Event, done: ProofOnly<List<Event>>) fails Recor
     :yard(stay) => {
       berth = @aboard(stay.from).berth
       @change_berth(stay.from, berth)
-      edit last = @last_yard_days.get_or_insert(berth.ship, stay.to)
+      edit last = @last_yard_days.get_or_insert(ship_key(berth.ship), stay.to)
       last = max(last, stay.to)
     }
     :leave(Leave { on }) => @posting = Posting { ..@aboard(on), left: on }
@@ -220,7 +223,7 @@ fn Fold.join(edit self, join: Join) fails RecordError {
 
     // Leaving and rejoining a ship on one day is just a change of berth, which gives that day to
     // the new one. Otherwise splitting a voyage there could change what the day earns.
-    is_same_voyage = left == on and earlier.berth.ship == ship
+    is_same_voyage = left == on and is_same_ship(earlier.berth.ship, ship)
     @add_stretches(earlier, if is_same_voyage { Int(on) - 1 } else { Int(left) })
   }
 
@@ -246,7 +249,7 @@ fn Fold.add_stretches(edit self, posting: Posting, last: Int) {
   }
 
   var first = Int(posting.since)
-  if @last_yard_days.get(posting.berth.ship) is some(last_in_yard) {
+  if @last_yard_days.get(ship_key(posting.berth.ship)) is some(last_in_yard) {
     @add_if_any_days(first, min(last, Int(last_in_yard)), :yard(posting.berth))
     first = max(first, Int(last_in_yard) + 1)
   }

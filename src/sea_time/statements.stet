@@ -70,7 +70,7 @@ fn best_credit(credits: [Credit], activity: Activity, career: Career, day: Day) 
 fn add_or_merge(edit lines: List<Line>, take line: Line) {
   if edit lines.last() is some(last)
       and last.period.to + 1 == line.period.from
-      and last.activity == line.activity
+      and last.activity.is_same_as(line.activity)
       and last.outcome == line.outcome {
     last.period.to = line.period.to
   } else {

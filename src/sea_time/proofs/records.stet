@@ -50,5 +50,5 @@ spec fn Fold.is_in_yard(self, ship: Text, day: Day) -> Bool {
 }
 
 spec fn Fold.activity_on(self, day: Day, berth: Berth) -> Activity {
-  if @is_in_yard(berth.ship, day) { :yard(berth) } else { :sea(berth) }
+  if @is_in_yard(ship_named(berth.ship), day) { :yard(berth) } else { :sea(berth) }
 }
