@@ -94,6 +94,7 @@ The proofs start from a rulebook, a record and a contract that have been read, a
 - Each day has just the berths, yard time, courses and certificates that the record gives it. src/sea_time/diaries.stet says what that means, a day at a time.
 - Once the rulebook is accepted, a record is refused exactly when it joins a ship while aboard, needs one while ashore, or has a name that the rulebook doesn't list.
 - Splitting a voyage, by leaving and rejoining the same berth that day or the next, changes no total and no answer to whether they qualify. Nor does it change whether a record or a contract is accepted. That leaves out a split that's planned beyond the end of a voyage with no leave, which makes the voyage longer.
+- Once a record's events are in order of date, changing the capitals in a ship's name changes no total and no answer to whether they qualify, nor whether the events fit together or leave room for a contract.
 
 **From days to totals**
 
@@ -115,6 +116,7 @@ The proofs start from a rulebook, a record and a contract that have been read, a
 
 - Reading the files and their rates, and checking the names within a rulebook.
 - That a split leaves the rest of an answer alone: an offer's verdict and dates, the voyage that a refusal names, and the lines of `explain`.
+- That the capitals in a ship's name leave the order of events alone, and an offer's verdict and dates, and the lines of `explain`.
 - Whether a one-day contract goes before or after another voyage of that same day.
 - The days that a contract adds, what a refusal says, the lines of `explain`, and every report: its wording, and which warnings it prints.
 

@@ -10,9 +10,11 @@ import ./diaries {
 import ./dossiers { Dossier }
 import ./ledgers { earns, total_worth, worth }
 import ./offers { fits_at, has_room }
-import ./progress { counted_period, meets }
+import ./proofs/same_days {
+  has_same_days, has_service, same_days_give_same_answer, same_days_give_same_total,
+}
 import ./records { Event, log_of }
-import ./requirements { Certificate, Credit, Route, is_accepted }
+import ./requirements { Certificate, Credit, ServiceKind }
 import ./standings { qualifies_for, routes_for, was_issued }
 
 // Whether `split` is `whole`, except that at this position the seafarer leaves, and rejoins in the

@@ -24,14 +24,6 @@ proof fn same_sequel_gives_same_berth(a: [Event], b: [Event], sequel: [Event]) {
   claim latest_berth(a + sequel) == latest_berth(b + sequel)
 }
 
-spec fn has_same_days(a: Career, b: Career) -> Bool {
-  every day: Day {
-    (every activity: Activity {
-      has_day(a.stretches, day, activity) == has_day(b.stretches, day, activity)
-    }) and every name: Text { is_held(name, a, Int(day)) == is_held(name, b, Int(day)) }
-  }
-}
-
 proof fn same_pages_give_same_days(
   a: Career,
   a_events: [Event],
@@ -44,46 +36,24 @@ proof fn same_pages_give_same_days(
   require has_same_papers(a_events, b_events)
   require every day: Day { page_for(a_log, day) == page_for(b_log, day) }
   claim has_same_days(a, b)
-}
 
-proof fn same_days_earn_the_same(a: Career, b: Career, credit: Credit, day: Int) {
-  require has_same_days(a, b)
-  claim if earns(credit, a, day) { earns(credit, b, day) }
-}
-
-proof fn same_days_give_same_total(a: Career, b: Career, credits: [Credit], start: Int, end: Int) {
-  require has_same_days(a, b)
-  claim total_worth(credits, a, start, end) == total_worth(credits, b, start, end)
-
-  prove every day in start..end { worth(credits, a, day) == worth(credits, b, day) } by {
-    prove every credit in credits { earns(credit, a, day) == earns(credit, b, day) } by {
-      // Each career earns on any day that the other does.
-      same_days_earn_the_same(a, b, credit, day)
-      same_days_earn_the_same(b, a, credit, day)
-    }
-  }
-}
-
-proof fn same_days_meet_the_same(a: Career, b: Career, route: Route, day: Day) {
-  require has_same_days(a, b)
-  claim meets(route, a, day) == meets(route, b, day)
-
-  (start, end) = (Int(counted_period(route, day).from), Int(day) + 1)
-  same_days_give_same_total(a, b, route.credits, start, end)
-}
-
-proof fn same_days_give_same_answer(a: Career, b: Career, certificate: Certificate, day: Day) {
-  require has_same_days(a, b)
-  claim qualifies_for(certificate, a, day) == qualifies_for(certificate, b, day)
-
-  prove every holding in a.holdings + b.holdings {
-    is_held(holding.certificate, a, Int(holding.period.from))
-      and is_held(holding.certificate, b, Int(holding.period.from))
-  }
-
-  prove every route in routes_for(certificate, a, day) {
-    meets(route, a, day) == meets(route, b, day)
+  prove every day: Day {
+    every kind: ServiceKind { has_service(a, day, kind) == has_service(b, day, kind) }
   } by {
-    same_days_meet_the_same(a, b, route, day)
+    same_activities_give_same_service(a, b, day, kind)
+  }
+}
+
+proof fn same_activities_give_same_service(a: Career, b: Career, day: Day, kind: ServiceKind) {
+  require every activity: Activity {
+    has_day(a.stretches, day, activity) == has_day(b.stretches, day, activity)
+  }
+
+  claim has_service(a, day, kind) == has_service(b, day, kind)
+
+  prove every stretch in a.stretches + b.stretches {
+    if covers(stretch.period, Int(day)) {
+      has_day(a.stretches, day, stretch.activity) and has_day(b.stretches, day, stretch.activity)
+    }
   }
 }

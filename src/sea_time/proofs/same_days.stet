@@ -1,0 +1,68 @@
+// Two careers with the same kinds of days get the same answers.
+import ../careers { Career, is_held }
+import ../dates { Day, covers }
+import ../ledgers { earns, total_worth, worth }
+import ../progress { counted_period, meets }
+import ../requirements { Certificate, Credit, Route, ServiceKind, is_accepted }
+import ../standings { qualifies_for, routes_for }
+
+pub spec fn has_same_days(a: Career, b: Career) -> Bool {
+  every day: Day {
+    (every kind: ServiceKind { has_service(a, day, kind) == has_service(b, day, kind) })
+      and every name: Text { is_held(name, a, Int(day)) == is_held(name, b, Int(day)) }
+  }
+}
+
+pub spec fn has_service(career: Career, day: Day, kind: ServiceKind) -> Bool {
+  any stretch in career.stretches {
+    covers(stretch.period, Int(day)) and is_accepted(stretch.activity, kind)
+  }
+}
+
+proof fn same_days_earn_the_same(a: Career, b: Career, credit: Credit, day: Int) {
+  require has_same_days(a, b)
+  claim if earns(credit, a, day) { earns(credit, b, day) }
+}
+
+pub proof fn same_days_give_same_total(
+  a: Career,
+  b: Career,
+  credits: [Credit],
+  start: Int,
+  end: Int,
+) {
+  require has_same_days(a, b)
+  claim total_worth(credits, a, start, end) == total_worth(credits, b, start, end)
+
+  prove every day in start..end { worth(credits, a, day) == worth(credits, b, day) } by {
+    prove every credit in credits { earns(credit, a, day) == earns(credit, b, day) } by {
+      // Each career earns on any day that the other does.
+      same_days_earn_the_same(a, b, credit, day)
+      same_days_earn_the_same(b, a, credit, day)
+    }
+  }
+}
+
+proof fn same_days_meet_the_same(a: Career, b: Career, route: Route, day: Day) {
+  require has_same_days(a, b)
+  claim meets(route, a, day) == meets(route, b, day)
+
+  (start, end) = (Int(counted_period(route, day).from), Int(day) + 1)
+  same_days_give_same_total(a, b, route.credits, start, end)
+}
+
+pub proof fn same_days_give_same_answer(a: Career, b: Career, certificate: Certificate, day: Day) {
+  require has_same_days(a, b)
+  claim qualifies_for(certificate, a, day) == qualifies_for(certificate, b, day)
+
+  prove every holding in a.holdings + b.holdings {
+    is_held(holding.certificate, a, Int(holding.period.from))
+      and is_held(holding.certificate, b, Int(holding.period.from))
+  }
+
+  prove every route in routes_for(certificate, a, day) {
+    meets(route, a, day) == meets(route, b, day)
+  } by {
+    same_days_meet_the_same(a, b, route, day)
+  }
+}
