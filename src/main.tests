@@ -346,3 +346,36 @@ test "a yard stay goes on into a contract that has her name in other capitals" w
     expect offer("AURORA", "2027-02-01", "2027-04-30") == CommandResult { stdout: expected }
   })
 }
+
+test "status and explain say that a voyage has no leave" with scenarios {
+  heading = """
+    Ana Reyes, on 2027-01-08
+    No leave from Aurora is recorded, so that voyage is taken to end on 2027-01-08.
+
+
+    """
+  with_events([join("2024-01-01", "Aurora")], () => {
+    expect seatime("status") == CommandResult {
+      stdout: heading + "Master: can be sought\n  service: 1104 of 100 days, enough\n",
+    }
+
+    expect seatime("explain Master").stdout.starts_with(heading + "Master: service\n")
+  })
+}
+
+test "offer says that a voyage with no leave ends with its last planned event" with scenarios {
+  expected = """
+    Ana Reyes, as mate of Polaris, 2027-03-01 to 2027-03-31
+    The totals are for the contract's last day.
+    No leave from Aurora is recorded, so that voyage is taken to end on 2027-01-20.
+
+    Master: the contract doesn't close the gap
+      service: 82 of 100 days, 18 short
+        days added by the contract: 31
+
+    """
+  promotion = `{"event": "promotion", "on": "2027-01-20", "rank": "chief mate"}`
+  with_events([join("2026-12-01", "Aurora"), promotion], () => {
+    expect offer("Polaris", "2027-03-01", "2027-03-31") == CommandResult { stdout: expected }
+  })
+}
