@@ -49,7 +49,8 @@ pub type Logbook {
   pub split: List<Event> = [],
   pub entries: List<Entry> = [],
   pub voyages: List<Voyage> = [],
-  aboard: (Ship, Rank)? = none,
+  pub aboard: (Ship, Rank)? = none,
+  pub last_shipboard_event: Int = 1,  // The day of the last one in `whole`.
   left_today: List<(Ship, Doing)> = [],
   yard_days: List<(Ship, Int)> = [],
 }
@@ -104,6 +105,7 @@ fn Logbook.take_step(edit self, step: Step) {
 }
 
 fn Logbook.write(edit self, event: Event) {
+  if event is not :training(_) | :certificate(_) { @last_shipboard_event = @today }
   @whole.push(event)
   @split.push(event)
 }
