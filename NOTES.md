@@ -7,8 +7,6 @@
 - **Does service count while the lower certificate has lapsed?** The spec only says "from the day that certificate was held". We take the stricter reading: it doesn't.
 - **Can an expired certificate be kept?** We judge it by the requirements for keeping it, and say that it has expired.
 - **Should rejoining a ship on the day of leaving her be able to cost that day?** The day goes to the new rank and waters, even if they earn less, so a contract can add -1 days. Changing ships gives the better of the two.
-- **When does a voyage with no leave end, if a contract is offered for later?** We take it to end today, or at its last event if that is later, both with the contract and without it. Someone who stays aboard longer will have more than the offer says, and the report doesn't mention that. A planned event moves that end, even a split that leaves today and rejoins tomorrow.
-- **Should a report say that a voyage has no leave?** It doesn't, so a leave that the agency forgot keeps earning days through today.
 - **May one day meet two minimums?** It counts once in a route's total, but toward the `min_days` of each credit that it fits, which "360 days, including 180 on the ocean and 90 as mate" needs. So a 10-day course taken at sea meets both a minimum of 10 days at sea and one of 10 in training. A strict reading of "at most once" would ask for 20 days.
 - **Which routes should judge an offer, if the record plans the certificate's first issue during the contract?** We use those of the contract's last day, for the verdict and its dates. Those are for keeping it, so a contract that earns the certificate can be said not to close the gap. The alternative is today's routes.
 - **Should a contract that starts before today be refused?** We judge it as if it had been served from its start, with no warning, so a mistyped year gets an answer.
@@ -24,11 +22,13 @@
 6. I'm told that I qualify exactly when I meet the requirements.
 7. A contract is said to close the gap only if I'd qualify on its last day with it, and wouldn't without it. An offer gives the same figures as `status` will on that day, once the contract is in my record as served.
 8. Changing the capitals in a ship's name changes no total, verdict or refusal.
+9. I'm told that a voyage has no leave exactly when it has none, with the end date that the figures use.
 
 ## Other rules
 - Events are taken in order of date, and those of one day in the order listed.
 - Joining a ship without having left the last is refused. So is a promotion, a change of waters, a leave or the start of a yard stay while ashore.
-- A voyage with no leave runs through today, or through the day of its last event aboard if that is later. Events dated after today are plans: they don't change today's totals, but an offer and the warning about expiry assume that they happen.
+- A voyage with no leave runs through today, or through the day of its last event aboard if that is later, even a split that leaves today and rejoins tomorrow. An offer ends it there too, both with the contract and without it.
+- Events dated after today are plans: they don't change today's totals, but an offer and the warning about expiry assume that they happen.
 - The day of a promotion or a change of waters belongs to the new rank or waters, and so does the day of leaving and rejoining one ship. The day of changing ships earns the better of the two.
 - A day in the yard isn't a day at sea. A yard stay goes on if the seafarer rejoins that ship before it ends.
 - An offer's heading spells the ship as the contract does. Elsewhere a report or a refusal may use any of the spellings given.

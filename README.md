@@ -28,6 +28,12 @@ Chief Mate: the contract closes the gap, from 2027-08-04
     days added by the contract: 205
 ```
 
+If the record's last voyage has no leave, its days still count, and each report's heading says so:
+
+```text
+No leave from Aurora is recorded, so that voyage is taken to end on 2027-01-08.
+```
+
 It exits with 0 whatever the answer is, with 1 if it refuses what a file says or a certificate's name, and with 2 for a wrong command line or a file that can't be read.
 
 ## The files
@@ -85,14 +91,17 @@ pub fn is_worth_signing(rulebook: Rulebook, record: Record, offer: Contract, tod
 
 `dossier.after(offer)` gives the dossier as it would stand on the contract's last day, with the contract written into the record.
 
+`dossier.open_voyage()` gives the ship of a voyage that has no leave, and the day on which it's taken to end.
+
 ## What's proved, and what's only tested
 
-The proofs start from a rulebook, a record and a contract that have been read, and end at what `Dossier.status` and `Dossier.try_offer` return. They cover the calls that return, and don't rule out a panic or running out of memory.
+The proofs start from a rulebook, a record and a contract that have been read, and end at what a `Dossier` returns. They cover the calls that return, and don't rule out a panic or running out of memory.
 
 **From events to days**
 
 - Each day has just the berths, yard time, courses and certificates that the record gives it. src/sea_time/diaries.stet says what that means, a day at a time.
 - Once the rulebook is accepted, a record is refused exactly when it joins a ship while aboard, needs one while ashore, or has a name that the rulebook doesn't list.
+- `open_voyage` gives a voyage exactly when the last one has no leave, with its ship and the end date that the totals use.
 - Splitting a voyage, by leaving and rejoining the same berth that day or the next, changes no total and no answer to whether they qualify. Nor does it change whether a record or a contract is accepted. That leaves out a split that's planned beyond the end of a voyage with no leave, which makes the voyage longer.
 - Once a record's events are in order of date, changing the capitals in a ship's name changes no total and no answer to whether they qualify, nor whether the events fit together or leave room for a contract.
 

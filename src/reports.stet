@@ -3,11 +3,18 @@ import ./sea_time/careers { Activity }
 import ./sea_time/dossiers { Dossier }
 import ./sea_time/offers { Contract, Outlook }
 import ./sea_time/progress { Progress, Tally }
+import ./sea_time/records { OpenVoyage }
 import ./sea_time/standings { Standing }
 import ./sea_time/statements { Line }
 
+// Every report starts with this, so that none can count a voyage with no leave and not say so.
+fn heading(dossier: Dossier, take title: List<Text>) -> List<Text> {
+  OpenVoyage { ship, ends } = dossier.open_voyage() else return title
+  title + ["No leave from {ship} is recorded, so that voyage is taken to end on {ends}."]
+}
+
 pub fn status(dossier: Dossier) -> List<Text> {
-  var lines: List<Text> = ["{dossier.seafarer}, on {dossier.today}"]
+  var lines = heading(dossier, ["{dossier.seafarer}, on {dossier.today}"])
   for standing in dossier.status() {
     lines += ["", headline(standing)]
     for route in standing.routes { lines += progress_lines(route) }
@@ -49,10 +56,10 @@ fn expiry_warning(standing: Standing) -> List<Text> {
 }
 
 pub fn offer(dossier: Dossier, contract: Contract) -> List<Text> {
-  var lines: List<Text> = [
+  var lines = heading(dossier, [
     "{dossier.seafarer}, as {contract.rank} of {contract.ship}, {contract.period}",
     "The totals are for the contract's last day.",
-  ]
+  ])
   for outlook in dossier.try_offer(contract) {
     standing = outlook.with_contract
     lines += ["", "{standing.certificate}: {verdict_text(outlook)}"]
@@ -97,7 +104,7 @@ fn tally_text(tally: Tally) -> Text {
 }
 
 pub fn explain(dossier: Dossier, certificate: Str) -> List<Text> {
-  var lines: List<Text> = ["{dossier.seafarer}, on {dossier.today}"]
+  var lines = heading(dossier, ["{dossier.seafarer}, on {dossier.today}"])
   statements = dossier.statements(certificate)
   if statements.is_empty() { lines += ["", "{certificate}: no service is needed"] }
   for statement in statements {

@@ -15,7 +15,7 @@ fn all_reports(of: Dossier, offered: Contract) -> List<List<Text>> {
   [status(of), offer(of, offered), explain(of, "Chief")]
 }
 
-fn heading(report: [Text]) -> List<Text> { copy report[..report.find("") else report.size] }
+fn heading_of(report: [Text]) -> List<Text> { copy report[..report.find("") else report.size] }
 
 test "each report names a missing leave, and is otherwise as if it were on the day given" (
   plan: Plan,
@@ -33,6 +33,6 @@ test "each report names a missing leave, and is otherwise as if it were on the d
   end = max(today, book.last_shipboard_event)
   notice = "No leave from {ship.name} is recorded, so that voyage is taken to end on {march(end)}."
   for at, report in all_reports(dossier(plan, book.whole + [leave(end)], today), offered) {
-    expect found[at] == heading(report) + [notice] + report[heading(report).size..]
+    expect found[at] == heading_of(report) + [notice] + report[heading_of(report).size..]
   }
 }

@@ -7,7 +7,7 @@ import ./dates { Day }
 import ./diaries { has_same_papers, is_career_of, is_consistent }
 import ./names { NameError, has_known_names }
 import ./offers { Clash, Contract, Outlook, has_room, is_outlook, is_written_in }
-import ./records { Event, Record, RecordError, log_of }
+import ./records { Event, OpenVoyage, Record, RecordError, is_open_voyage, log_of }
 import ./requirements { Rulebook }
 import ./standings { Standing, is_standing }
 import ./statements { Statement }
@@ -39,6 +39,13 @@ pub fn Dossier.new(take rulebook: Rulebook, take record: Record, today: Day) -> 
   names.check_events(rulebook, record.events)
   career = records.career_of(record.events, today)
   Dossier { seafarer: record.seafarer, today, rulebook, events: record.events, career }
+}
+
+// Returns the record's last voyage, if that has no leave. Every answer counts its days.
+pub fn Dossier.open_voyage(self) -> OpenVoyage? {
+  claim is_open_voyage(result, @events, log_of(@events, @today))
+
+  records.open_voyage(@events, @today)
 }
 
 // Returns where the seafarer stands today with each certificate, in the rulebook's order.

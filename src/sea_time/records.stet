@@ -10,8 +10,8 @@ import ./careers {
 }
 import ./dates { Day, Period, latest_day }
 import ./diaries {
-  has_day, has_same_papers, is_ashore, is_career_of, is_consistent, is_in_order, is_log, page_for,
-  served, ship_named, trained, was_certified,
+  has_day, has_same_papers, is_ashore, is_career_of, is_consistent, is_in_order, is_log,
+  latest_berth, page_for, served, ship_named, trained, was_certified,
 }
 
 pub data Record { seafarer: Text, events: List<Event> }
@@ -90,6 +90,44 @@ pub fn log_of(events: [Event], today: Day) -> List<Event> {
   }
 
   log
+}
+
+// A voyage that has no leave in the record, and the day on which it's taken to end.
+pub data OpenVoyage { ship: Text, ends: Day }
+
+// Whether one is found just if the record leaves the seafarer aboard, with that ship, and with the
+// day of the leave that the log was given.
+pub spec fn is_open_voyage(found: OpenVoyage?, events: [Event], log: [Event]) -> Bool {
+  listed = in_order_of_date(events.filter(event => event.is_shipboard()))
+  voyage = found else return is_ashore(listed, listed.size)
+  not is_ashore(listed, listed.size)
+    and log == listed + [:leave(Leave { on: voyage.ends })]
+    and latest_berth(log) is some(berth)
+    and berth.ship == voyage.ship
+}
+
+internal fn open_voyage(events: [Event], today: Day) -> OpenVoyage? {
+  proved require is_consistent(log_of(events, today))
+  claim is_open_voyage(result, events, log_of(events, today))
+
+  // The log is longer than the record only if it was given a leave.
+  log = log_of(events, today)
+  added = try log.get(events.count(event => event.is_shipboard()))
+  OpenVoyage { ship: last_ship(log), ends: added.day() }
+}
+
+fn last_ship(log: [Event]) -> Text {
+  proved require log.first() is some(:join(_))
+  claim latest_berth(log) is some(berth) and berth.ship == result
+
+  var ship = ""
+  for at, event in log {
+    invariant at == 0 or latest_berth(log[..at]) is some(berth) and berth.ship == ship
+
+    if event is :join(join) { ship = join.ship }
+  }
+
+  ship
 }
 
 // Returns a record's events, with this log in place of its shipboard ones.
