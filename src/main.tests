@@ -379,3 +379,21 @@ test "offer says that a voyage with no leave ends with its last planned event" w
     expect offer("Polaris", "2027-03-01", "2027-03-31") == CommandResult { stdout: expected }
   })
 }
+
+test "offer says when it judges a certificate whose first issue is only planned" with scenarios {
+  expected = """
+    Ana Reyes, as mate of Polaris, 2027-01-08 to 2027-06-30
+    The totals are for the contract's last day.
+
+    Master: the contract doesn't close the gap
+      It's judged as already issued, since the record plans that for 2027-06-01.
+      recent: 205 of 360 days, 155 short
+        days added by the contract: 174
+
+    """
+  issue =
+    `{"event": "certificate", "name": "Master", "issued": "2027-06-01", "expires": "2032-05-31"}`
+  with_events([join("2026-01-01", "Aurora"), leave("2026-01-31"), issue], () => {
+    expect offer("Polaris", "2027-01-08", "2027-06-30") == CommandResult { stdout: expected }
+  })
+}
