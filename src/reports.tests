@@ -1,7 +1,9 @@
 // These try the reports on generated records.
 import ./sea_time/careers { Berth }
-import ./sea_time/logbooks { Logbook, Steps, dossier, leave }
+import ./sea_time/dates { latest_day }
+import ./sea_time/logbooks { Length, Logbook, Steps, dossier, leave }
 import ./sea_time/model { Plan }
+import ./sea_time/records { Event, Issue }
 import ./sea_time/samples { days, march, mate }
 
 type DaysAgo = Int where 0 <= it <= 6
@@ -15,7 +17,8 @@ fn all_reports(of: Dossier, offered: Contract) -> List<List<Text>> {
   [status(of), offer(of, offered), explain(of, "Chief")]
 }
 
-fn heading_of(report: [Text]) -> List<Text> { copy report[..report.find("") else report.size] }
+// Returns the lines before the first blank one.
+fn paragraph(lines: [Text]) -> List<Text> { copy lines[..lines.find("") else lines.size] }
 
 test "each report names a missing leave, and is otherwise as if it were on the day given" (
   plan: Plan,
@@ -33,6 +36,51 @@ test "each report names a missing leave, and is otherwise as if it were on the d
   end = max(today, book.last_shipboard_event)
   notice = "No leave from {ship.name} is recorded, so that voyage is taken to end on {march(end)}."
   for at, report in all_reports(dossier(plan, book.whole + [leave(end)], today), offered) {
-    expect found[at] == heading_of(report) + [notice] + report[heading_of(report).size..]
+    expect found[at] == paragraph(report) + [notice] + report[paragraph(report).size..]
+  }
+}
+
+// There are so few days that an issue often falls on today, or on an end of the contract.
+type DayNumber = Int where 1 <= it <= 8
+type Paper = chief | watch
+
+// With no length, it never expires.
+data Granted { paper: Paper, on: DayNumber, length: Length? }
+
+fn Paper.title(self) -> Text {
+  if self is :chief { "Chief" } else { "Watch" }
+}
+
+fn Granted.event(self) -> Event {
+  expires = @length.map(length => march(@on + length)) else latest_day
+  :certificate(Issue { name: @paper.title(), issued: march(@on), expires })
+}
+
+// Returns the verdict on this certificate, and the lines below it.
+fn section(report: [Text], paper: Paper) -> List<Text> {
+  start = report.find_where(line => line.starts_with("{paper.title()}: ")) else panic("no verdict")
+  paragraph(report[start..])
+}
+
+test "an offer says that it's judged as issued just if the first issue comes by the contract's end" (
+  plan: Plan,
+  issues: List<Granted>,
+  today: DayNumber,
+  from: DayNumber,
+  length: Length,
+) {
+  report =
+    offer(dossier(plan, issues.map(issue => issue.event()), today), contract(from, from + length))
+  for paper in Paper.all {
+    lines = section(report, paper)
+    notices = lines.filter(line => line.contains("already issued"))
+    first = issues.filter(issue => issue.paper == paper).map(issue => issue.on).min()
+    if first is some(day) and today < day <= from + length {
+      expect notices
+        == ["  It's judged as already issued, since the record plans that for {march(day)}."]
+      expect lines[1] == notices[0]
+    } else {
+      expect notices.is_empty()
+    }
   }
 }
