@@ -34,6 +34,8 @@ If the record's last voyage has no leave, its days still count, and each report'
 No leave from Aurora is recorded, so that voyage is taken to end on 2027-01-08.
 ```
 
+An offer goes by the routes that apply on the contract's last day. If the record plans a certificate's first issue after today and by then, those are the routes for keeping it, and a line under the verdict says so. To see whether the contract earns the certificate, leave that issue out of the record.
+
 It exits with 0 whatever the answer is, with 1 if it refuses what a file says or a certificate's name, and with 2 for a wrong command line or a file that can't be read.
 
 ## The files
@@ -91,7 +93,10 @@ pub fn is_worth_signing(rulebook: Rulebook, record: Record, offer: Contract, tod
 
 `dossier.after(offer)` gives the dossier as it would stand on the contract's last day, with the contract written into the record.
 
-`dossier.open_voyage()` gives the ship of a voyage that has no leave, and the day on which it's taken to end.
+These give the facts behind the reports' cautions:
+
+- `dossier.open_voyage()` gives the ship of a voyage that has no leave, and the day on which it's taken to end.
+- `dossier.planned_issue(certificate, offer)` gives the day of a first issue that makes the offer about keeping that certificate. It takes one of `dossier.rulebook.certificates`, which are in the same order as the outlooks.
 
 ## What's proved, and what's only tested
 
@@ -120,6 +125,7 @@ The proofs start from a rulebook, a record and a contract that have been read, a
 - The days before a contract are left alone. Between its first and last days the seafarer had no other voyage, and is now in its berth: at sea, unless the contract or the record has that ship in the yard.
 - The standing that an offer gives is the one that `status` gives for that record on the contract's last day.
 - A contract closes the gap exactly when they'd qualify on its last day with it and wouldn't without it. They'd meet one of that last day's routes on each of its days from the date given, and not on its day before that. The dates of "qualifies, but not when the contract ends" are exact in the same way.
+- `planned_issue` gives a day exactly when the certificate hasn't been issued today and will have been on the contract's last day. It's the day of the first issue.
 
 **These are only tested**
 

@@ -60,9 +60,13 @@ pub fn offer(dossier: Dossier, contract: Contract) -> List<Text> {
     "{dossier.seafarer}, as {contract.rank} of {contract.ship}, {contract.period}",
     "The totals are for the contract's last day.",
   ])
-  for outlook in dossier.try_offer(contract) {
+  for position, outlook in dossier.try_offer(contract) {
     standing = outlook.with_contract
     lines += ["", "{standing.certificate}: {verdict_text(outlook)}"]
+    if dossier.planned_issue(dossier.rulebook.certificates[position], contract) is some(day) {
+      lines.push("  It's judged as already issued, since the record plans that for {day}.")
+    }
+
     for at, route in standing.routes {
       lines += progress_lines(route)
       lines.push("    days added by the contract: {outlook.added(at)}")

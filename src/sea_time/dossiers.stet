@@ -8,8 +8,8 @@ import ./diaries { has_same_papers, is_career_of, is_consistent }
 import ./names { NameError, has_known_names }
 import ./offers { Clash, Contract, Outlook, has_room, is_outlook, is_written_in }
 import ./records { Event, OpenVoyage, Record, RecordError, is_open_voyage, log_of }
-import ./requirements { Rulebook }
-import ./standings { Standing, is_standing }
+import ./requirements { Certificate, Rulebook }
+import ./standings { Standing, is_standing, was_issued }
 import ./statements { Statement }
 
 // One seafarer's career, under one rulebook, as it stands on one day.
@@ -104,6 +104,21 @@ pub fn Dossier.try_offer(self, contract: Contract) -> List<Outlook> fails NameEr
   @rulebook.certificates.map(
     certificate => offers.outlook(certificate, @career, served.career, contract.period)
   )
+}
+
+// Returns the day of the certificate's first issue, if that's after today and no later than the
+// contract's last day. The offer is then about keeping the certificate, and not about earning it.
+pub fn Dossier.planned_issue(self, certificate: Certificate, contract: Contract) -> Day? {
+  claim (result is not none)
+    == (was_issued(certificate, @career, contract.period.to)
+      and not was_issued(certificate, @career, @today))
+  claim if result is some(first) {
+    every day: Day { was_issued(certificate, @career, day) == (first <= day) }
+  }
+
+  issues = @career.holdings.filter(holding => holding.certificate == certificate.name)
+  first = try issues.map(holding => holding.period.from).min()
+  if @today < first <= contract.period.to { first } else { none }
 }
 
 // Explains today's total for each route to keeping or seeking the certificate with this name.
