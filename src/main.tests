@@ -397,3 +397,25 @@ test "offer says when it judges a certificate whose first issue is only planned"
     expect offer("Polaris", "2027-01-08", "2027-06-30") == CommandResult { stdout: expected }
   })
 }
+
+test "offer says that a contract starts before today, after any line about a leave" with scenarios {
+  expected = """
+    Ana Reyes, as mate of Polaris, 2026-02-01 to 2026-06-30
+    The totals are for the contract's last day.
+    No leave from Aurora is recorded, so that voyage is taken to end on 2027-01-08.
+    The contract starts before today, and is judged as if served from its start.
+
+    Master: the contract closes the gap, from 2026-04-10
+      service: 181 of 100 days, enough
+        days added by the contract: 150
+
+    """
+  events: List<Text> = [
+    join("2025-01-01", "Aurora"),
+    leave("2025-01-31"),
+    join("2026-12-01", "Aurora"),
+  ]
+  with_events(events, () => {
+    expect offer("Polaris", "2026-02-01", "2026-06-30") == CommandResult { stdout: expected }
+  })
+}
