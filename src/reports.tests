@@ -20,6 +20,11 @@ fn all_reports(of: Dossier, offered: Contract) -> List<List<Text>> {
 // Returns the lines before the first blank one.
 fn paragraph(lines: [Text]) -> List<Text> { copy lines[..lines.find("") else lines.size] }
 
+// Returns the report with one more line at the end of its heading.
+fn with_notice(report: [Text], take notice: Text) -> List<Text> {
+  paragraph(report) + [notice] + report[paragraph(report).size..]
+}
+
 test "each report names a missing leave, and is otherwise as if it were on the day given" (
   plan: Plan,
   steps: Steps,
@@ -36,7 +41,7 @@ test "each report names a missing leave, and is otherwise as if it were on the d
   end = max(today, book.last_shipboard_event)
   notice = "No leave from {ship.name} is recorded, so that voyage is taken to end on {march(end)}."
   for at, report in all_reports(dossier(plan, book.whole + [leave(end)], today), offered) {
-    expect found[at] == paragraph(report) + [notice] + report[paragraph(report).size..]
+    expect found[at] == with_notice(report, notice)
   }
 }
 
@@ -83,4 +88,18 @@ test "an offer says that it's judged as issued just if the first issue comes by 
       expect notices.is_empty()
     }
   }
+}
+
+test "an offer's heading says just when the contract starts before today, and it's still judged" (
+  plan: Plan,
+  today: DayNumber,
+  from: DayNumber,
+  length: Length,
+) {
+  offered = contract(from, from + length)
+  on_its_first_day = offer(dossier(plan, [], from), offered)
+  notice = "The contract starts before today, and is judged as if served from its start."
+  expect not on_its_first_day.has(notice)
+  expect offer(dossier(plan, [], today), offered)
+    == if from < today { with_notice(on_its_first_day, notice) } else { on_its_first_day }
 }
