@@ -8,7 +8,6 @@
 - **Can an expired certificate be kept?** We judge it by the requirements for keeping it, and say that it has expired.
 - **Should rejoining a ship on the day of leaving her be able to cost that day?** The day goes to the new rank and waters, even if they earn less, so a contract can add -1 days. Changing ships gives the better of the two.
 - **May one day meet two minimums?** It counts once in a route's total, but toward the `min_days` of each credit that it fits, which "360 days, including 180 on the ocean and 90 as mate" needs. So a 10-day course taken at sea meets both a minimum of 10 days at sea and one of 10 in training. A strict reading of "at most once" would ask for 20 days.
-- **Should a contract that starts before today be refused?** We judge it as if it had been served from its start, with no warning, so a mistyped year gets an answer.
 - **Whose is a yard stay that starts on the day of changing ships?** It names no ship, so it goes to the one joined last in the order listed. Listed before the new ship's join, it leaves all of her days at sea.
 - **Do the routes for keeping a certificate apply if it never expires?** We take it that they do, so a report can say "can't be kept (never expires)".
 

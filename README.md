@@ -34,6 +34,8 @@ If the record's last voyage has no leave, its days still count, and each report'
 No leave from Aurora is recorded, so that voyage is taken to end on 2027-01-08.
 ```
 
+A contract that starts before today is judged as if served from its start. The last line of the offer's heading says so, in case a year was mistyped.
+
 An offer goes by the routes that apply on the contract's last day. If the record plans a certificate's first issue after today and by then, those are the routes for keeping it, and a line under the verdict says so. To see whether the contract earns the certificate, leave that issue out of the record.
 
 It exits with 0 whatever the answer is, with 1 if it refuses what a file says or a certificate's name, and with 2 for a wrong command line or a file that can't be read.
@@ -96,6 +98,7 @@ pub fn is_worth_signing(rulebook: Rulebook, record: Record, offer: Contract, tod
 These give the facts behind the reports' cautions:
 
 - `dossier.open_voyage()` gives the ship of a voyage that has no leave, and the day on which it's taken to end.
+- `dossier.is_backdated(offer)` says whether the contract starts before today.
 - `dossier.planned_issue(certificate, offer)` gives the day of a first issue that makes the offer about keeping that certificate. It takes one of `dossier.rulebook.certificates`, which are in the same order as the outlooks.
 
 ## What's proved, and what's only tested
@@ -133,6 +136,6 @@ The proofs start from a rulebook, a record and a contract that have been read, a
 - That a split leaves the rest of an answer alone: an offer's verdict and dates, the voyage that a refusal names, and the lines of `explain`.
 - That the capitals in a ship's name leave the order of events alone, and an offer's verdict and dates, and the lines of `explain`.
 - Whether a one-day contract goes before or after another voyage of that same day.
-- The days that a contract adds, what a refusal says, the lines of `explain`, and every report: its wording, and which warnings it prints.
+- The days that a contract adds, whether it starts before today, what a refusal says, the lines of `explain`, and every report: its wording, and which warnings it prints.
 
 The tests also generate records. They compare totals and verdicts with a slow model, and each offer with `status` on a record that the test has written the contract into itself.

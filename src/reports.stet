@@ -60,6 +60,10 @@ pub fn offer(dossier: Dossier, contract: Contract) -> List<Text> {
     "{dossier.seafarer}, as {contract.rank} of {contract.ship}, {contract.period}",
     "The totals are for the contract's last day.",
   ])
+  if dossier.is_backdated(contract) {
+    lines.push("The contract starts before today, and is judged as if served from its start.")
+  }
+
   for position, outlook in dossier.try_offer(contract) {
     standing = outlook.with_contract
     lines += ["", "{standing.certificate}: {verdict_text(outlook)}"]

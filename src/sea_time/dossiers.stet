@@ -121,6 +121,9 @@ pub fn Dossier.planned_issue(self, certificate: Certificate, contract: Contract)
   if @today < first <= contract.period.to { first } else { none }
 }
 
+// Returns whether the contract starts before today. It's still judged as if served from its start.
+pub fn Dossier.is_backdated(self, contract: Contract) -> Bool { contract.period.from < @today }
+
 // Explains today's total for each route to keeping or seeking the certificate with this name.
 pub fn Dossier.statements(self, name: Str) -> List<Statement> fails NameError {
   certificate = @rulebook.certificates.first_where(certificate => certificate.name == name)
