@@ -419,3 +419,42 @@ test "offer says that a contract starts before today, after any line about a lea
     expect offer("Polaris", "2026-02-01", "2026-06-30") == CommandResult { stdout: expected }
   })
 }
+
+const master_for_life: Str = `{"event": "certificate", "name": "Master", "issued": "2010-06-01"}`
+
+test "a certificate that's held for life can be kept with no service" with scenarios {
+  with_events([master_for_life], () => {
+    expect seatime("status") == CommandResult {
+      stdout: "Ana Reyes, on 2027-01-08\n\nMaster: can be kept (never expires)\n",
+    }
+
+    expect offer("Polaris", "2027-03-01", "2027-03-31").stdout
+      .ends_with("last day.\n\nMaster: qualifies without the contract\n")
+  })
+}
+
+test "explain asks no service of a certificate that's held for life" with scenarios {
+  expected = """
+    Ana Reyes, on 2027-01-08
+    No leave from Aurora is recorded, so that voyage is taken to end on 2027-01-08.
+
+    Master: no service is needed
+
+    """
+  with_events([master_for_life, join("2026-12-01", "Aurora")], () => {
+    expect seatime("explain Master") == CommandResult { stdout: expected }
+  })
+}
+
+test "status doesn't warn of an expiry if an issue for life is planned by then" with scenarios {
+  issued = each("2029-12-31", "2030-01-01")
+  for_life = `{"event": "certificate", "name": "Officer of the Watch", "issued": "` + issued + `"},`
+  with_samples(() => {
+    write_file(
+      "record",
+      record.replace("2027-12-31", "2029-12-31").replace(`"events": [`, `"events": [` + for_life),
+    )
+    expect seatime("status").stdout.contains("too little will still count")
+      == (issued == "2030-01-01")
+  })
+}
