@@ -103,3 +103,25 @@ test "an offer's heading says just when the contract starts before today, and it
   expect offer(dossier(plan, [], today), offered)
     == if from < today { with_notice(on_its_first_day, notice) } else { on_its_first_day }
 }
+
+test "from the day of an issue for life, no report asks for service to keep it" (
+  plan: Plan,
+  issues: List<Granted>,
+  today: DayNumber,
+  last_day: DayNumber,
+) {
+  for_life = issues.filter(issue => issue.paper is :watch and issue.length is none)
+  first = for_life.map(issue => issue.on).min() else return
+  held = dossier(plan, issues.map(issue => issue.event()), today)
+  expect (section(status(held), :watch) == ["Watch: can be kept (never expires)"])
+    == (first <= today)
+  if first <= today {
+    expect section(explain(held, "Watch"), :watch) == ["Watch: no service is needed"]
+  }
+
+  if first <= last_day {
+    lines = section(offer(held, contract(last_day, last_day)), :watch)
+    expect lines.filter(line => not line.contains("already issued"))
+      == ["Watch: qualifies without the contract"]
+  }
+}

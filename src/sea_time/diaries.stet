@@ -4,7 +4,7 @@
 pub module
 
 import ./careers { Activity, Berth, Career, Stretch, is_held }
-import ./dates { Day, covers }
+import ./dates { Day, covers, latest_day }
 import ./records { Event, Join }
 
 // Whether the career has just the days and the certificates that the record gives.
@@ -39,6 +39,15 @@ pub spec fn trained(events: [Event], day: Day, activity: Activity) -> Bool {
 pub spec fn was_certified(events: [Event], day: Day, name: Text) -> Bool {
   any event in events {
     event is :certificate(issue) and issue.issued <= day <= issue.expires and issue.name == name
+  }
+}
+
+pub spec fn was_certified_for_life(events: [Event], day: Day, name: Text) -> Bool {
+  any event in events {
+    event is :certificate(issue)
+      and issue.issued <= day
+      and issue.expires == latest_day
+      and issue.name == name
   }
 }
 

@@ -4,7 +4,7 @@ pub module
 
 import ./careers { Career }
 import ./dates { Day }
-import ./diaries { has_same_papers, is_career_of, is_consistent }
+import ./diaries { has_same_papers, is_career_of, is_consistent, was_certified_for_life }
 import ./names { NameError, has_known_names }
 import ./offers { Clash, Contract, Outlook, has_room, is_outlook, is_written_in }
 import ./records { Event, OpenVoyage, Record, RecordError, is_open_voyage, log_of }
@@ -53,6 +53,13 @@ pub fn Dossier.status(self) -> List<Standing> {
   claim result.size == @rulebook.certificates.size
   claim every at, certificate in @rulebook.certificates {
     is_standing(result[at], certificate, @career, @today)
+  }
+
+  // A certificate that the record gives for life can always be kept, and nothing is asked for it.
+  claim every at, certificate in @rulebook.certificates {
+    if was_certified_for_life(@events, @today, certificate.name) {
+      result[at].qualifies() and result[at].routes.size == 0
+    }
   }
 
   @rulebook.certificates.map(certificate => standings.assess(certificate, @career, @today))

@@ -1,13 +1,22 @@
 // A slow model of the spec that shares no logic with the library, and small worlds to try it on.
 import ./careers { Activity, Career }
 import ./requirements { Credit, Route }
-import ./samples { as_mate, at_sea, cadet, in_yard, mate, on_course, rate, stretch, watch_held }
+import ./samples {
+  as_mate, at_sea, cadet, in_yard, mate, on_course, rate, stretch, watch_for_life, watch_held,
+}
 
 // There are so few days that entries often overlap.
 pub type DayNumber = Int where 1 <= it <= 95
 type ExtraDays = Int where 0 <= it <= 25
 
-pub type Doing = sailing_as_cadet | sailing_as_mate | refitting | training | holding_watch
+pub type Doing =
+  | sailing_as_cadet
+  | sailing_as_mate
+  | refitting
+  | training
+  | holding_watch
+  | given_watch_for_life
+
 pub data Entry { doing: Doing, from: DayNumber, extra_days: ExtraDays }
 
 // The model counts in sixths of a day.
@@ -39,6 +48,10 @@ pub fn career_of(entries: [Entry]) -> Career {
         career.holdings.push(watch_held(from, from + extra_days))
         continue
       }
+      :given_watch_for_life => {
+        career.holdings.push(watch_for_life(from))
+        continue
+      }
     }
 
     career.stretches.push(stretch(from, from + extra_days, activity))
@@ -51,12 +64,20 @@ pub fn was(entries: [Entry], doing: Doing, day: Int) -> Bool {
   entries.any(entry => entry.doing == doing and 0 <= day - entry.from <= entry.extra_days)
 }
 
+pub fn has_watch_for_life(entries: [Entry], day: Int) -> Bool {
+  entries.any(entry => entry.doing is :given_watch_for_life and entry.from <= day)
+}
+
+fn has_watch(entries: [Entry], day: Int) -> Bool {
+  was(entries, :holding_watch, day) or has_watch_for_life(entries, day)
+}
+
 pub fn sixths_earned(rules: [Rule], entries: [Entry], from: Int, to: Int) -> Int {
   var total = 0
   for day in from..=to {
     applicable = rules.filter(rule => match rule {
       :any_sea_day => was(entries, :sailing_as_cadet, day) or was(entries, :sailing_as_mate, day)
-      :certified_mate => was(entries, :sailing_as_mate, day) and was(entries, :holding_watch, day)
+      :certified_mate => was(entries, :sailing_as_mate, day) and has_watch(entries, day)
       :yard => was(entries, :refitting, day)
       :course => was(entries, :training, day)
     })
@@ -120,6 +141,6 @@ pub fn qualifies(plans: [Plan], entries: [Entry], day: Int) -> Bool {
   plans.is_empty() or plans.any(plan => {
     plan.sixths_counted(plan.rules + [plan.featured], entries, day) >= 6 * plan.days
       and plan.sixths_counted([plan.featured], entries, day) >= 6 * plan.min_days
-      and (not plan.needs_watch or was(entries, :holding_watch, day))
+      and (not plan.needs_watch or has_watch(entries, day))
   })
 }

@@ -1,7 +1,7 @@
 // Short ways to write the values that the library's tests share.
 import ./amounts { Rate }
 import ./careers { Activity, Berth, Holding, Stretch }
-import ./dates { Day, Period }
+import ./dates { Day, Period, latest_day }
 import ./requirements { BerthFilter, Credit }
 
 pub fn day(text: Str) -> Day { Day.read(text) else panic("not a date") }
@@ -21,6 +21,10 @@ pub fn stretch(from: Int, to: Int, take activity: Activity) -> Stretch {
 
 pub fn watch_held(from: Int, to: Int) -> Holding {
   Holding { certificate: "Watch", period: days(from, to) }
+}
+
+pub fn watch_for_life(from: Int) -> Holding {
+  Holding { certificate: "Watch", period: Period { from: march(from), to: latest_day } }
 }
 
 pub const cadet: Berth = Berth {

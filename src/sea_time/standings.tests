@@ -51,7 +51,9 @@ test "who qualifies matches the model" (
   }
 
   is_issued = entries.any(entry => entry.doing is :holding_watch and entry.from <= day)
-  expected = if is_issued {
+  expected = if model.has_watch_for_life(entries, day) {
+    true
+  } else if is_issued {
     model.qualifies([keep], entries, day)
   } else {
     model.qualifies(seek, entries, day)
