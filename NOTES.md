@@ -9,7 +9,6 @@
 - **Should rejoining a ship on the day of leaving her be able to cost that day?** The day goes to the new rank and waters, even if they earn less, so a contract can add -1 days. Changing ships gives the better of the two.
 - **May one day meet two minimums?** It counts once in a route's total, but toward the `min_days` of each credit that it fits, which "360 days, including 180 on the ocean and 90 as mate" needs. So a 10-day course taken at sea meets both a minimum of 10 days at sea and one of 10 in training. A strict reading of "at most once" would ask for 20 days.
 - **Whose is a yard stay that starts on the day of changing ships?** It names no ship, so it goes to the one joined last in the order listed. Listed before the new ship's join, it leaves all of her days at sea.
-- **Do the routes for keeping a certificate apply if it never expires?** We take it that they do, so a report can say "can't be kept (never expires)".
 
 ## Rules that must always hold
 1. A calendar day counts at most once toward a certificate, however many entries cover it.
@@ -21,6 +20,7 @@
 7. A contract is said to close the gap only if I'd qualify on its last day with it, and wouldn't without it. An offer gives the same figures as `status` will on that day, once the contract is in my record as served.
 8. Changing the capitals in a ship's name changes no total, verdict or refusal.
 9. I'm told that a voyage has no leave exactly when it has none, with the end date that the figures use.
+10. A certificate that I hold for life can always be kept.
 
 ## Other rules
 - Events are taken in order of date, and those of one day in the order listed.
@@ -31,7 +31,8 @@
 - A day in the yard isn't a day at sea. A yard stay goes on if the seafarer rejoins that ship before it ends.
 - An offer's heading spells the ship as the contract does. Elsewhere a report or a refusal may use any of the spellings given.
 - Training may overlap anything.
-- A certificate that can be kept gets a warning if, as the record stands, no route will be met on the day it expires. That may be for lack of service or of a prerequisite, even one that is valid today. The day is the expiry of the present issue, whatever renewal is planned.
+- A certificate that can be kept gets a warning if, as the record stands, no route will be met on the day it expires. That may be for lack of service or of a prerequisite, even one that is valid today. The day is the expiry of the present issue, whatever renewal is planned, but there's no warning if an issue for life is planned by then.
+- An expiry of 9999-12-31, the calendar's last day, is the same as none.
 - The 12 months that end on 2027-01-08 start on 2026-01-09. If the earlier month has no such date, they start on the first of the next.
 - A rate that can't be held exactly, such as 1/17, is refused and never rounded. Any denominator up to 16 works, and so do 24 and four decimal places.
 - Totals print as exact fractions. A gap is in days at the full rate, rounded up.

@@ -44,7 +44,7 @@ It exits with 0 whatever the answer is, with 1 if it refuses what a file says or
 
 All three are JSON, and samples/ has one of each. The sample requirements are made up, and aren't any flag state's. Every range of dates or tonnages includes both of its ends. An unknown field is refused, and so is a rank, waters, course or certificate that the rulebook doesn't list.
 
-**The rulebook** lists the `ranks`, `waters`, `courses` and `certificates`. A certificate has routes to `seek` it and routes to `keep` it. Any one route is enough, and an empty list asks for nothing.
+**The rulebook** lists the `ranks`, `waters`, `courses` and `certificates`. A certificate has routes to `seek` it and routes to `keep` it. Any one route is enough, and an empty list asks for nothing. From the day of an issue with no expiry, a certificate has no routes for keeping it.
 
 | A route has | |
 |-|-|
@@ -121,6 +121,7 @@ The proofs start from a rulebook, a record and a contract that have been read, a
 - Each total, minimum and amount that's too old is the exact sum over its days. A gap is the fewest full days that would close it, and the missing prerequisites are just those that aren't valid on the day.
 - A seafarer qualifies exactly when they meet some route's total, minimums and prerequisites, or there are no routes to meet.
 - A certificate is called held exactly when it's valid on the day, and its expiry is the latest of any issue so far. It's marked as short at that expiry exactly when they wouldn't qualify then.
+- From the day that the record gives a certificate for life, it can always be kept, and no route is asked of it.
 
 **Offers**
 

@@ -3,7 +3,7 @@
 
 pub module
 
-import ./dates { Day, Period, covers }
+import ./dates { Day, Period, covers, latest_day }
 
 pub type GrossTonnage = Int where it >= 1
 
@@ -40,6 +40,14 @@ pub data Career { stretches: List<Stretch> = [], holdings: List<Holding> = [] }
 pub spec fn is_held(certificate: Str, career: Career, day: Int) -> Bool {
   any holding in career.holdings {
     covers(holding.period, day) and holding.certificate == certificate
+  }
+}
+
+pub spec fn is_held_for_life(certificate: Str, career: Career, day: Day) -> Bool {
+  any holding in career.holdings {
+    holding.period.from <= day
+      and holding.period.to == latest_day
+      and holding.certificate == certificate
   }
 }
 

@@ -3,7 +3,7 @@
 
 pub module
 
-import ./careers { Activity, Berth, Career, Stretch, is_held }
+import ./careers { Activity, Berth, Career, Stretch, is_held, is_held_for_life }
 import ./dates { Day, covers, latest_day }
 import ./records { Event, Join }
 
@@ -18,6 +18,7 @@ pub spec fn is_career_of(career: Career, events: [Event], log: [Event]) -> Bool 
     and every day: Day {
       every name: Text {
         is_held(name, career, Int(day)) == was_certified(events, day, name)
+          and is_held_for_life(name, career, day) == was_certified_for_life(events, day, name)
       }
     }
 }

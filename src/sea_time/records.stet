@@ -6,12 +6,13 @@ part proofs/records
 
 import json { Json }
 import ./careers {
-  Activity, Berth, Career, GrossTonnage, Holding, Stretch, is_held, is_same_ship, ship_key,
+  Activity, Berth, Career, GrossTonnage, Holding, Stretch, is_held, is_held_for_life, is_same_ship,
+  ship_key,
 }
 import ./dates { Day, Period, latest_day }
 import ./diaries {
   has_day, has_same_papers, is_ashore, is_career_of, is_consistent, is_in_order, is_log,
-  latest_berth, page_for, served, ship_named, trained, was_certified,
+  latest_berth, page_for, served, ship_named, trained, was_certified, was_certified_for_life,
 }
 
 pub data Record { seafarer: Text, events: List<Event> }
@@ -170,6 +171,7 @@ fn courses_and_certificates(events: [Event]) -> Career {
   claim every day: Day {
     every name: Text {
       is_held(name, result, Int(day)) == was_certified(events, day, name)
+        and is_held_for_life(name, result, day) == was_certified_for_life(events, day, name)
     }
   }
 

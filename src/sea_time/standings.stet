@@ -2,7 +2,7 @@
 
 pub module
 
-import ./careers { Career, is_held }
+import ./careers { Career, is_held, is_held_for_life }
 import ./dates { Day, latest_day }
 import ./progress { Progress, Tracker, is_progress, meets }
 import ./requirements { Certificate, Route }
@@ -12,6 +12,7 @@ pub spec fn qualifies_for(certificate: Certificate, career: Career, day: Day) ->
 }
 
 pub spec fn routes_for(certificate: Certificate, career: Career, day: Day) -> [Route] {
+  if is_held_for_life(certificate.name, career, day) { return [] }
   if was_issued(certificate, career, day) { certificate.keep } else { certificate.seek }
 }
 
@@ -32,7 +33,7 @@ pub data Standing {
   certificate: Text,
   tenure: Tenure,
   routes: List<Progress>,
-  // The same routes on the day it expires. It's empty unless the tenure is `held_through`.
+  // The routes on the day it expires. It's empty unless the tenure is `held_through`.
   at_expiry: List<Progress>,
 }
 
@@ -54,7 +55,6 @@ pub spec fn is_standing(
   career: Career,
   day: Day,
 ) -> Bool {
-  routes = routes_for(certificate, career, day)
   standing.certificate == certificate.name
     and standing.qualifies() == qualifies_for(certificate, career, day)
     and (standing.tenure is :never_held) == not was_issued(certificate, career, day)
@@ -63,9 +63,9 @@ pub spec fn is_standing(
     and has_right_expiry(standing.tenure, certificate.name, career, day)
     and standing.is_short_at_expiry()
       == (standing.tenure is :held_through(last) and not qualifies_for(certificate, career, last))
-    and is_progress_of_each(standing.routes, routes, career, day)
+    and is_progress_of_each(standing.routes, routes_for(certificate, career, day), career, day)
     and if standing.tenure is :held_through(last) {
-      is_progress_of_each(standing.at_expiry, routes, career, last)
+      is_progress_of_each(standing.at_expiry, routes_for(certificate, career, last), career, last)
     } else {
       standing.at_expiry.size == 0
     }
@@ -100,11 +100,19 @@ pub fn assess(certificate: Certificate, career: Career, day: Day) -> Standing {
 
   held = tenure(certificate, career, day)
   trackers = open_routes(certificate, career, day).map(route => Tracker(route, career))
+
+  // The same routes apply at the expiry, unless an issue for life is planned by then.
+  at_expiry: List<Progress> = match held {
+    :held_through(last_day) if tenure(certificate, career, last_day) is not :held_for_life =>
+      progress_on(last_day, trackers)
+    else => []
+  }
+
   Standing {
     certificate: certificate.name,
     tenure: held,
     routes: progress_on(day, trackers),
-    at_expiry: if held is :held_through(last_day) { progress_on(last_day, trackers) } else { [] },
+    at_expiry,
   }
 }
 
@@ -116,7 +124,11 @@ fn progress_on(day: Day, trackers: [Tracker]) -> List<Progress> {
 pub fn open_routes(certificate: Certificate, career: Career, day: Day) -> List<Route> {
   claim result == routes_for(certificate, career, day)
 
-  if tenure(certificate, career, day) is :never_held { certificate.seek } else { certificate.keep }
+  match tenure(certificate, career, day) {
+    :never_held => certificate.seek
+    :held_for_life => []
+    :held_through(_) | :expired(_) => certificate.keep
+  }
 }
 
 fn tenure(certificate: Certificate, career: Career, day: Day) -> Tenure {

@@ -1,5 +1,5 @@
 // Two careers with the same kinds of days get the same answers.
-import ../careers { Career, is_held }
+import ../careers { Career, is_held, is_held_for_life }
 import ../dates { Day, covers }
 import ../ledgers { earns, total_worth, worth }
 import ../progress { counted_period, meets }
@@ -9,7 +9,10 @@ import ../standings { qualifies_for, routes_for }
 pub spec fn has_same_days(a: Career, b: Career) -> Bool {
   every day: Day {
     (every kind: ServiceKind { has_service(a, day, kind) == has_service(b, day, kind) })
-      and every name: Text { is_held(name, a, Int(day)) == is_held(name, b, Int(day)) }
+      and (every name: Text { is_held(name, a, Int(day)) == is_held(name, b, Int(day)) })
+      and every name: Text {
+        is_held_for_life(name, a, day) == is_held_for_life(name, b, day)
+      }
   }
 }
 
