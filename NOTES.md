@@ -1,17 +1,10 @@
 # Notes
 
 ## Open questions about the spec
-- **What is a part day?** We take it to be a day credited at a rate below 1, such as 2/3. The record has dates and no hours, so the days of joining and of leaving are both whole days aboard.
-- **May a rate be above 1?** Some flag states credit a 12-hour day as a day and a half. We refuse that, since a day "counts at most once".
-- **May one day serve two certificates?** We take it that it may, and counts at most once toward each.
-- **Does service count while the lower certificate has lapsed?** The spec only says "from the day that certificate was held". We take the stricter reading: it doesn't.
-- **Can an expired certificate be kept?** We judge it by the requirements for keeping it, and say that it has expired.
-- **Should rejoining a ship on the day of leaving her be able to cost that day?** The day goes to the new rank and waters, even if they earn less, so a contract can add -1 days. Changing ships gives the better of the two.
-- **May one day meet two minimums?** It counts once in a route's total, but toward the `min_days` of each credit that it fits, which "360 days, including 180 on the ocean and 90 as mate" needs. So a 10-day course taken at sea meets both a minimum of 10 days at sea and one of 10 in training. A strict reading of "at most once" would ask for 20 days.
-- **Whose is a yard stay that starts on the day of changing ships?** It names no ship, so it goes to the one joined last in the order listed. Listed before the new ship's join, it leaves all of her days at sea.
+None.
 
 ## Rules that must always hold
-1. A calendar day counts at most once toward a certificate, however many entries cover it.
+1. A calendar day counts at most once in a certificate's total, however many entries cover it.
 2. Each day earns the best rate that the requirements give for what I did that day, and nothing if they give none.
 3. Service that needs a lower certificate counts only on days when I held it.
 4. Service that has grown too old, or that I haven't served yet, doesn't count.
@@ -23,17 +16,23 @@
 10. A certificate that I hold for life can always be kept.
 
 ## Other rules
+- A part day is a day credited at a rate below 1, such as 2/3. The record has dates and no hours, so the days of joining and of leaving are both whole days aboard.
+- One day may serve two certificates, and counts at most once toward each.
+- One day may meet two minimums, though it counts once in the total. So a 10-day course taken at sea meets both a minimum of 10 days at sea and one of 10 in training.
+- Service that needs a lower certificate doesn't count while that has lapsed.
+- An expired certificate is judged by the routes for keeping it, and is said to have expired.
 - Events are taken in order of date, and those of one day in the order listed.
 - Joining a ship without having left the last is refused. So is a promotion, a change of waters, a leave or the start of a yard stay while ashore.
 - A voyage with no leave runs through today, or through the day of its last event aboard if that is later, even a split that leaves today and rejoins tomorrow. An offer ends it there too, both with the contract and without it.
 - Events dated after today are plans: they don't change today's totals, but an offer and the warning about expiry assume that they happen.
-- The day of a promotion or a change of waters belongs to the new rank or waters, and so does the day of leaving and rejoining one ship. The day of changing ships earns the better of the two.
-- A day in the yard isn't a day at sea. A yard stay goes on if the seafarer rejoins that ship before it ends.
+- The day of a promotion or a change of waters belongs to the new rank or waters, and so does the day of leaving and rejoining one ship. That holds even if they earn less, so a contract can add -1 days. The day of changing ships earns the better of the two.
+- A day in the yard isn't a day at sea. A yard stay goes on if the seafarer rejoins that ship before it ends. One that starts on the day of changing ships goes by the order listed.
 - An offer's heading spells the ship as the contract does. Elsewhere a report or a refusal may use any of the spellings given.
 - Training may overlap anything.
 - A certificate that can be kept gets a warning if, as the record stands, no route will be met on the day it expires. That may be for lack of service or of a prerequisite, even one that is valid today. The day is the expiry of the present issue, whatever renewal is planned, but there's no warning if an issue for life is planned by then.
 - An expiry of 9999-12-31, the calendar's last day, is the same as none.
 - The 12 months that end on 2027-01-08 start on 2026-01-09. If the earlier month has no such date, they start on the first of the next.
+- A rate above 1 is refused, even for a 12-hour day.
 - A rate that can't be held exactly, such as 1/17, is refused and never rounded. Any denominator up to 16 works, and so do 24 and four decimal places.
 - Totals print as exact fractions. A gap is in days at the full rate, rounded up.
 - A contract is refused if it overlaps a voyage, unless one ends on the day that the other starts. Leaving a ship and rejoining her that day or the next doesn't end a voyage, and the refusal gives the whole voyage's dates.

@@ -72,6 +72,8 @@ All three are JSON, and samples/ has one of each. The sample requirements are ma
 | `training` | `course`, `from`, `to` |
 | `certificate` | `name`, `issued`, and `expires` unless it never does. A renewal is another such event |
 
+A yard stay names no ship, and the events of one day are taken in the order listed. So if a stay starts on the day of changing ships, list it after the new ship's `join` if it's hers, and before the old ship's `leave` if it's that one's. Between the two it's refused.
+
 **A contract** has a `ship`, `gross_tonnage`, `waters`, `rank`, `period` and any planned `yard_stays`.
 
 **A ship** is known by her name, in the record and in a contract. Names that differ only in the case of the letters A to Z are one ship. Any other difference makes another ship, which doesn't share her yard stays: "MV Aurora" isn't "Aurora", a stray space counts, and "Åsa" isn't "åsa".

@@ -1,4 +1,4 @@
-import ./samples { as_mate, at_sea, cadet, in_yard, march, mate, stretch, watch_held }
+import ./samples { as_mate, at_sea, cadet, in_yard, march, mate, on_course, stretch, watch_held }
 
 fn route_of(days: DayCount, take credits: List<Credit>) -> Route {
   Route { name: "route", days, credits }
@@ -33,6 +33,14 @@ test "a minimum has to be met as well as the total, and its days aren't added tw
   progress = tracker.progress(march(15))
   expect progress.is_met()
   expect "{progress.total.earned} and {progress.minimums[0].earned}" == "15 and 5"
+}
+
+test "one day may meet two minimums, though it counts once in the total" {
+  route = route_of(10, [Credit { ..at_sea, min_days: 9 }, Credit { ..on_course, min_days: 6 }])
+  career = Career { stretches: [stretch(1, 9, :sea(cadet)), stretch(1, 9, :training("radar"))] }
+  progress = Tracker(route, career).progress(march(9))
+  expect progress.minimums.map(minimum => minimum.days_short()) == [0, 0]
+  expect "{progress.total.earned}" == "9"
 }
 
 test "a prerequisite has to be valid on the day" {

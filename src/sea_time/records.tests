@@ -35,6 +35,15 @@ test "a yard stay doesn't follow the seafarer ashore or to another ship" {
     == [stretch(1, 5, :yard(cadet)), stretch(5, 9, :sea(other))]
 }
 
+test "a yard stay that starts on the day of changing ships goes by the order listed" {
+  (other, stay) = (Berth { ..cadet, ship: "Borealis" }, Event.yard(days(5, 7)))
+  expect folded([join(1, cadet), leave(5), join(5, other), stay, leave(9)])
+    == [stretch(1, 5, :sea(cadet)), stretch(5, 7, :yard(other)), stretch(8, 9, :sea(other))]
+  expect folded([join(1, cadet), stay, leave(5), join(5, other), leave(9)])
+    == [stretch(1, 4, :sea(cadet)), stretch(5, 5, :yard(cadet)), stretch(5, 9, :sea(other))]
+  expect folded([join(1, cadet), leave(5), stay, join(5, other), leave(9)]) fails :not_aboard(_)
+}
+
 test "a voyage that hasn't ended runs through today, or through its last event" {
   expect folded([join(20, cadet)]) == [stretch(20, 31, :sea(cadet))]
   expect folded([join(40, cadet)]) == [stretch(40, 40, :sea(cadet))]
