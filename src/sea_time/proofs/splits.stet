@@ -39,21 +39,5 @@ proof fn same_pages_give_same_days(
 
   prove every day: Day {
     every kind: ServiceKind { has_service(a, day, kind) == has_service(b, day, kind) }
-  } by {
-    same_activities_give_same_service(a, b, day, kind)
-  }
-}
-
-proof fn same_activities_give_same_service(a: Career, b: Career, day: Day, kind: ServiceKind) {
-  require every activity: Activity {
-    has_day(a.stretches, day, activity) == has_day(b.stretches, day, activity)
-  }
-
-  claim has_service(a, day, kind) == has_service(b, day, kind)
-
-  prove every stretch in a.stretches + b.stretches {
-    if covers(stretch.period, Int(day)) {
-      has_day(a.stretches, day, stretch.activity) and has_day(b.stretches, day, stretch.activity)
-    }
   }
 }
