@@ -13,14 +13,16 @@ expect_text() {
 }
 
 # Prints a record of unbroken coastal service from the year 1: DAYS days, in voyages of LENGTH.
+# The certificate expires on EXPIRY, if that's given, and so has routes for keeping it.
 make_record() {
   python3 - "$@" <<'END'
 import datetime, json, sys
 
-days, length = map(int, sys.argv[1:])
+days, length = map(int, sys.argv[1:3])
 def date(number): return datetime.date.fromordinal(number).isoformat()
 
 events = [dict(event="certificate", name="Officer of the Watch", issued=date(1))]
+if len(sys.argv) > 3: events[0]["expires"] = sys.argv[3]
 for first in range(1, days + 1, length):
     events.append(dict(event="join", on=date(first), ship="Dutchman", gross_tonnage=900,
                        waters="coastal", rank="third mate"))
@@ -33,8 +35,8 @@ seatime offer "$samples/contract.json" --record "$samples/record.json" --today 2
 expect_text out "Chief Mate: the contract closes the gap, from 2027-08-04"
 
 # A voyage at the rate of 2/3, whole and then cut into single days.
-make_record 100000 100000 > whole.json
-make_record 100000 1 > split.json
+make_record 100000 100000 9999-12-30 > whole.json
+make_record 100000 1 9999-12-30 > split.json
 for name in whole split; do
   seatime status --record $name.json --today 0274-12-31 > $name.out
   seatime explain "Chief Mate" --record $name.json --today 0274-12-31 >> $name.out
@@ -56,7 +58,7 @@ expect_text whole.out "days added by the contract: 205"
 diff whole.out split.out
 
 # A voyage, and then a contract, that last until the calendar ends.
-make_record 3652059 3652059 > longest.json
+make_record 3652059 3652059 9999-12-30 > longest.json
 seatime status --record longest.json --today 9999-12-31 > out
 expect_text out "days too old to count: 3650233"
 
