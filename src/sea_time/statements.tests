@@ -1,4 +1,5 @@
 import ./amounts { full_rate }
+import ./careers { Berth }
 import ./model { DayNumber, Entry, Plan }
 import ./progress { Tracker }
 import ./samples { as_mate, cadet, days, march, mate, on_course, stretch, watch_held }
@@ -22,6 +23,19 @@ test "each day that earns nothing has its reason" {
     (days(10, 40), :credited("as mate", full_rate)),
     (days(20, 21), :counted_elsewhere),
   ]
+}
+
+test "two runs of days share a line if their berths differ only in the capitals of the ship" {
+  (next, line_count) = each(
+    (Berth { ..mate, ship: "AURORA" }, 1),
+    (Berth { ..mate, ship: "Aurora II" }, 2),
+    (Berth { ..mate, gross_tonnage: 1 }, 2),
+    (Berth { ..mate, waters: "coastal" }, 2),
+    (cadet, 2),
+  )
+  career = Career { stretches: [stretch(1, 2, :sea(mate)), stretch(3, 4, :sea(next))] }
+  route = Route { name: "route", days: 1, credits: [] }
+  expect Statement(route, career, march(4)).lines.size == line_count
 }
 
 test "the lines add up to the route's total" (plan: Plan, entries: List<Entry>, day: DayNumber) {
