@@ -105,7 +105,7 @@ These give the facts behind the reports' cautions:
 
 ## What's proved, and what's only tested
 
-The proofs start from a rulebook, a record and a contract that have been read, and end at what a `Dossier` returns. They cover the calls that return, and don't rule out a panic or running out of memory.
+The proofs start from a rulebook, a record and a contract that have been read, and end at what a `Dossier`'s `status`, `try_offer`, `open_voyage` and `planned_issue` return. They cover the calls that return, and don't rule out a panic or running out of memory.
 
 **From events to days**
 
