@@ -14,6 +14,8 @@ None.
 8. Changing the capitals in a ship's name changes no total, verdict or refusal.
 9. I'm told that a voyage has no leave exactly when it has none, with the end date that the figures use.
 10. A certificate that I hold for life can always be kept.
+11. On every day, a plan says what `status` will say that day, once its tours, its issues and any missing leave are in my record.
+12. I'm told to apply on the first allowed day on which I qualify, and a planned certificate counts for nothing before its issue.
 
 ## Other rules
 - A part day is a day credited at a rate below 1, such as 2/3. The record has dates and no hours, so the days of joining and of leaving are both whole days aboard.
@@ -23,14 +25,14 @@ None.
 - An expired certificate is judged by the routes for keeping it, and is said to have expired.
 - Events are taken in order of date, and those of one day in the order listed.
 - Joining a ship without having left the last is refused. So is a promotion, a change of waters, a leave or the start of a yard stay while ashore.
-- A voyage with no leave runs through today, or through the day of its last event aboard if that is later, even a split that leaves today and rejoins tomorrow. An offer ends it there too, both with the contract and without it.
-- Events dated after today are plans: they don't change today's totals, but an offer and the warning about expiry assume that they happen.
+- A voyage with no leave runs through today, or through the day of its last event aboard if that is later, even a split that leaves today and rejoins tomorrow. An offer ends it there too, both with the contract and without it. So does a plan, even with no postings.
+- Events dated after today are plans: they don't change today's totals, but an offer, a plan and the warning about expiry assume that they happen.
 - The day of a promotion or a change of waters belongs to the new rank or waters, and so does the day of leaving and rejoining one ship. That holds even if they earn less, so a contract can add -1 days. The day of changing ships earns the better of the two.
 - A day in the yard isn't a day at sea. A yard stay goes on if the seafarer rejoins that ship before it ends. One that starts on the day of changing ships goes by the order listed.
 - An offer's heading spells the ship as the contract does. Elsewhere a report or a refusal may use any of the spellings given.
 - Training may overlap anything.
 - A certificate that can be kept gets a warning if, as the record stands, no route will be met on the day it expires. That may be for lack of service or of a prerequisite, even one that is valid today. The day is the expiry of the present issue, whatever renewal is planned, but there's no warning if an issue for life is planned by then.
-- An expiry of 9999-12-31, the calendar's last day, is the same as none.
+- An expiry of 9999-12-31, the calendar's last day, is the same as none. A planned issue that would expire then "never expires".
 - The 12 months that end on 2027-01-08 start on 2026-01-09. If the earlier month has no such date, they start on the first of the next.
 - A rate above 1 is refused, even for a 12-hour day.
 - A rate that can't be held exactly, such as 1/17, is refused and never rounded. Any denominator up to 16 works, and so do 24 and four decimal places.
@@ -39,3 +41,11 @@ None.
 - An offer is judged by writing the contract into the record. So its days are at sea apart from its own yard stays and those that the record has for that ship.
 - A one-day contract comes after any voyage that ends on its day, and before one that goes on.
 - An offer assumes no new certificate or renewal that the record doesn't have.
+- A plan's tours are written into the record as an offer's contract is, in order of first day, ties as listed. Each is judged against the tours before it alone, and is checked even if it starts after `until`.
+- A tour that starts before today is refused for that, even if it also overlaps a voyage.
+- A rotation's yard stays keep their dates and don't repeat. Each has to start during the first tour, and goes on into any later one that it reaches.
+- A planned issue acts like one in the record, for the other applications too, however they're listed. An application doesn't wait for another of the same certificate, so two may be made on one day.
+- A planned issue expires the day before the same date `valid_months` later, or on that month's last day if it has no such date.
+- An application that's never made has no dates, so it isn't refused for one past 9999-12-31.
+- A plan's run goes on through a renewal, or an issue for life, if the certificate can still be kept.
+- A "can't" run shows figures for its first day if it directly follows a "can" run, and for its last day if that is `until`. A plan prints no expiry warnings.
