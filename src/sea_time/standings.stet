@@ -120,6 +120,48 @@ fn progress_on(day: Day, trackers: [Tracker]) -> List<Progress> {
   trackers.map(tracker => tracker.progress(day))
 }
 
+// What there is to qualify for: a first issue, one that's valid, or one that has expired.
+pub type Goal = sought | kept | renewed
+
+// What `status` says of a certificate, without its dates and figures.
+pub data Answer { qualifies: Bool, goal: Goal }
+
+// Keeps the trackers of all a certificate's routes, so that asking about many days is cheap.
+pub type Assessor {
+  pub readonly certificate: Certificate,
+  pub readonly career: Career,
+  seek: List<Tracker>,
+  keep: List<Tracker>,
+}
+
+pub fn Assessor.new(certificate: Certificate, career: Career) -> Assessor {
+  Assessor {
+    certificate,
+    career,
+    seek: certificate.seek.map(route => Tracker(route, career)),
+    keep: certificate.keep.map(route => Tracker(route, career)),
+  }
+}
+
+// Returns the figures of the routes that the seafarer is judged by on this day.
+pub fn Assessor.routes(self, day: Day) -> List<Progress> {
+  match tenure(@certificate, @career, day) {
+    :never_held => progress_on(day, @seek)
+    :held_for_life => []
+    :held_through(_) | :expired(_) => progress_on(day, @keep)
+  }
+}
+
+pub fn Assessor.answer(self, day: Day) -> Answer {
+  goal: Goal = match tenure(@certificate, @career, day) {
+    :never_held => :sought
+    :held_for_life | :held_through(_) => :kept
+    :expired(_) => :renewed
+  }
+
+  Answer { qualifies: is_enough(@routes(day)), goal }
+}
+
 // Returns the routes that the seafarer is judged by on this day.
 pub fn open_routes(certificate: Certificate, career: Career, day: Day) -> List<Route> {
   claim result == routes_for(certificate, career, day)
