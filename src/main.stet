@@ -9,6 +9,7 @@ import ./reports
 import ./sea_time/dates { Day }
 import ./sea_time/dossiers { Dossier }
 import ./sea_time/offers { Contract }
+import ./sea_time/plans { Plan }
 import ./sea_time/records { Record }
 import ./sea_time/requirements { Rulebook }
 
@@ -23,6 +24,7 @@ data Options {
 type Command =
   | status                      // show which certificates can be kept or sought
   | offer(contract: cli.File)   // show what a contract would add
+  | plan(file: cli.File)        // show what several contracts would lead to, and when to apply
   | explain(certificate: Text)  // show what each stretch earned toward a certificate
 
 Options is cli.Cli { today as "--today DATE", command as "COMMAND" }
@@ -44,6 +46,7 @@ fn answer(options: Options) -> List<Text> {
   match options.command {
     :status => reports.status(dossier)
     :offer(contract) => reports.offer(dossier, load<Contract>(contract))
+    :plan(file) => reports.plan(dossier, load<Plan>(file))
     :explain(certificate) => reports.explain(dossier, certificate)
   }
 }

@@ -458,3 +458,62 @@ test "status doesn't warn of an expiry if an issue for life is planned by then" 
       == (issued == "2030-01-01")
   })
 }
+
+// Returns a rulebook of these certificates, each of which is written by `certificate`.
+fn rulebook_of(certificates: List<Text>) -> Text {
+  `{"ranks": ["cadet", "mate"], "waters": ["ocean"], "certificates": [`
+    + certificates.join(", ")
+    + "]}"
+}
+
+fn certificate(name: Str, seek: Str = "", keep: Str = "") -> Text {
+  `{"name": "` + name + `", "seek": [` + seek + `], "keep": [` + keep + "]}"
+}
+
+const hundred_days_in_a_year: Str = `
+  {"name": "service", "days": 100, "within_months": 12,
+   "credits": [{"name": "at sea", "service": {"sea": {}}}]}
+  `
+
+fn try_plan(certificates: List<Text>, plan: Str) -> CommandResult {
+  write_file("rulebook", rulebook_of(certificates))
+  write_file("plan", plan)
+  seatime("plan plan")
+}
+
+test "plan says when the chance to apply ends" with scenarios {
+  expected = """
+    Ana Reyes, from 2027-01-08 to 2027-04-30
+
+    Master
+      2027-01-08 to 2027-03-20: can be sought
+      2027-03-21 to 2027-04-30: can't be sought
+        on 2027-03-21:
+          service: 99 of 100 days, 1 short
+            days too old to count: 21
+        on 2027-04-30:
+          service: 59 of 100 days, 41 short
+            days too old to count: 61
+
+    """
+  with_events([join("2026-03-01", "Aurora"), leave("2026-06-28")], () => {
+    expect try_plan([certificate("Master", hundred_days_in_a_year)], `{"until": "2027-04-30"}`)
+      == CommandResult { stdout: expected }
+  })
+}
+
+test "a plan may end today, but no earlier" with scenarios {
+  expected = """
+    Ana Reyes, from 2027-01-08 to 2027-01-08
+
+    Master
+      2027-01-08 to 2027-01-08: can be sought
+
+    """
+  with_events([], () => {
+    expect try_plan([certificate("Master")], `{"until": "2027-01-08"}`)
+      == CommandResult { stdout: expected }
+    expect try_plan([certificate("Master")], `{"until": "2027-01-07"}`)
+      == refusal("the plan ends on 2027-01-07, which is before today")
+  })
+}

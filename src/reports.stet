@@ -2,10 +2,12 @@
 import ./sea_time/careers { Activity }
 import ./sea_time/dossiers { Dossier }
 import ./sea_time/offers { Contract, Outlook }
+import ./sea_time/plans
 import ./sea_time/progress { Progress, Tally }
 import ./sea_time/records { OpenVoyage }
 import ./sea_time/standings { Standing }
 import ./sea_time/statements { Line }
+import ./sea_time/timelines { Run }
 
 // Every report starts with this, so that none can count a voyage with no leave and not say so.
 fn heading(dossier: Dossier, take title: List<Text>) -> List<Text> {
@@ -96,6 +98,28 @@ fn verdict_text(outlook: Outlook) -> Text {
     :qualifies_only(period) => "qualifies from {period}, but not when the contract ends"
     :falls_short => "the contract doesn't close the gap"
   }
+}
+
+pub fn plan(dossier: Dossier, planned: plans.Plan) -> List<Text> {
+  var lines = heading(dossier, ["{dossier.seafarer}, from {dossier.today} to {planned.until}"])
+  forecast = dossier.try_plan(planned)
+  for timeline in forecast.timelines {
+    lines += ["", timeline.certificate]
+    for run in timeline.runs { lines += run_lines(run) }
+  }
+
+  lines
+}
+
+fn run_lines(run: Run) -> List<Text> {
+  can = if run.answer.qualifies { "can" } else { "can't" }
+  var lines: List<Text> = ["  {run.period}: {can} be {run.answer.goal.name}"]
+  for figures in run.figures {
+    lines.push("    on {figures.day}:")
+    for route in figures.routes { lines += progress_lines(route).map(line => "    {line}") }
+  }
+
+  lines
 }
 
 fn progress_lines(route: Progress) -> List<Text> {

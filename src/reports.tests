@@ -14,7 +14,8 @@ fn contract(from: Int, to: Int) -> Contract {
 }
 
 fn all_reports(of: Dossier, offered: Contract) -> List<List<Text>> {
-  [status(of), offer(of, offered), explain(of, "Chief")]
+  ahead = plans.Plan { until: offered.period.to }
+  [status(of), offer(of, offered), plan(of, ahead), explain(of, "Chief")]
 }
 
 // Returns the lines before the first blank one.

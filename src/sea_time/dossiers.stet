@@ -3,14 +3,16 @@
 pub module
 
 import ./careers { Career }
-import ./dates { Day }
+import ./dates { Day, Period }
 import ./diaries { has_same_papers, is_career_of, is_consistent, was_certified_for_life }
 import ./names { NameError, has_known_names }
 import ./offers { Clash, Contract, Outlook, has_room, is_outlook, is_written_in }
+import ./plans { PlanError }
 import ./records { Event, OpenVoyage, Record, RecordError, is_open_voyage, log_of }
 import ./requirements { Certificate, Rulebook }
 import ./standings { Standing, is_standing, was_issued }
 import ./statements { Statement }
+import ./timelines { Timeline }
 
 // One seafarer's career, under one rulebook, as it stands on one day.
 pub type Dossier {
@@ -130,6 +132,28 @@ pub fn Dossier.planned_issue(self, certificate: Certificate, contract: Contract)
 
 // Returns whether the contract starts before today. It's still judged as if served from its start.
 pub fn Dossier.is_backdated(self, contract: Contract) -> Bool { contract.period.from < @today }
+
+// What comes of a plan.
+pub data Forecast {
+  timelines: List<Timeline>,  // Each certificate has one, in the rulebook's order.
+  at_end: Dossier,            // This is as of `until`, with the whole plan written into the record.
+}
+
+// Returns where the seafarer would stand on each day from today until the plan ends.
+pub fn Dossier.try_plan(self, plan: plans.Plan) -> Forecast fails PlanError {
+  if plan.until < @today { fail :ends_before_today(plan.until) }
+  period = Period { from: @today, to: plan.until }
+  at_end = @moved_to(plan.until)
+  timelines =
+    @rulebook.certificates.map(certificate => Timeline(certificate, at_end.career, period))
+  Forecast { timelines, at_end }
+}
+
+// Returns the dossier as of another day. A voyage with no leave is given one first, so that it
+// doesn't run on to that day.
+fn Dossier.moved_to(self, day: Day) -> Dossier {
+  Dossier { ..self, today: day, events: records.with_log(@events, log_of(@events, @today)) }
+}
 
 // Explains today's total for each route to keeping or seeking the certificate with this name.
 pub fn Dossier.statements(self, name: Str) -> List<Statement> fails NameError {
