@@ -517,3 +517,82 @@ test "a plan may end today, but no earlier" with scenarios {
       == refusal("the plan ends on 2027-01-07, which is before today")
   })
 }
+
+// `more` is any further fields of the contract. With no `rotation`, it's one tour.
+fn posting(ship: Str, from: Str, to: Str, more: Str = "", rotation: (Int, Int)? = none) -> Text {
+  period = `"period": {"from": "` + from + `", "to": "` + to + `"}`
+  start = `{"contract": {` + as_mate_of(ship) + ", " + period + more + "}"
+  (tours, days_off) = rotation else return start + "}"
+  start + `, "rotation": {"tours": ` + "{tours}" + `, "days_off": ` + "{days_off}" + "}}"
+}
+
+fn plan_of(until: Str, postings: List<Text>) -> Text {
+  `{"until": "` + until + `", "postings": [` + postings.join(", ") + "]}"
+}
+
+test "a rotation's yard stay doesn't repeat, but reaches into the next tour" with scenarios {
+  route = `
+    {"name": "service", "days": 60, "credits": [
+     {"name": "at sea", "service": {"sea": {}}, "min_days": 50},
+     {"name": "in the yard", "rate": "1/2", "service": {"yard": {}}}]}
+    `
+  stay = `, "yard_stays": [{"from": "2027-02-26", "to": "2027-03-16"}]`
+  plan = plan_of("2027-06-30", [posting("Polaris", "2027-02-01", "2027-03-02", stay, (3, 10))])
+  expected = """
+    Ana Reyes, from 2027-01-08 to 2027-06-30
+
+    Master
+      2027-01-08 to 2027-04-25: can't be sought
+      2027-04-26 to 2027-06-30: can be sought
+
+    """
+  with_events([], () => {
+    expect try_plan([certificate("Master", route)], plan) == CommandResult { stdout: expected }
+  })
+}
+
+test "a tour that can't be served is refused, even after the plan ends" with scenarios {
+  until = each("2027-12-31", "2027-01-08")
+  (from, rotation, message) = each(
+    (
+      "2027-02-01",
+      (3, 30),
+      "the contract overlaps service aboard Aurora, 2027-06-10 to 2027-07-31",
+    ),
+    ("2027-01-07", (1, 0), "a tour of Polaris starts on 2027-01-07, which is before today"),
+    ("2027-02-01", (500, 6000), "a tour of Polaris would end after 9999-12-31"),
+    ("2027-02-01", (0, 0), `plan: "postings[0].rotation.tours": must be 1 to 500`),
+    ("2027-02-01", (501, 0), `plan: "postings[0].rotation.tours": must be 1 to 500`),
+    ("2027-02-01", (2, -1), `plan: "postings[0].rotation.days_off": must be at least 0`),
+  )
+  plan = plan_of(until, [posting("Polaris", from, "2027-03-02", rotation: rotation)])
+  with_events([join("2027-06-10", "Aurora"), leave("2027-07-31")], () => {
+    expect try_plan([certificate("Master", hundred_days_in_a_year)], plan) == refusal(message)
+  })
+}
+
+test "of two tours that overlap, the one that starts later is refused" with scenarios {
+  postings: List<Text> = [
+    posting("Vega", "2027-02-15", "2027-02-16"),
+    posting("Polaris", "2027-02-01", "2027-02-10", rotation: (2, 0)),
+  ]
+  with_events([], () => {
+    expect try_plan([certificate("Master")], plan_of("2027-12-31", postings))
+      == refusal("the contract overlaps service aboard Polaris, 2027-02-01 to 2027-02-20")
+  })
+}
+
+test "a tour is refused for a name or a field, as a contract is" with scenarios {
+  (right, wrong, message) = each(
+    ("ocean", "deep sea", `the rulebook has no waters "deep sea"`),
+    (
+      `"days_off"`,
+      `"off"`,
+      `plan: "postings[0].rotation": line 1: the name at column 209 isn't allowed here. Did you mean days_off?`,
+    ),
+  )
+  plan = plan_of("2027-12-31", [posting("Polaris", "2027-02-01", "2027-02-10", rotation: (2, 0))])
+  with_events([], () => {
+    expect try_plan([certificate("Master")], plan.replace(right, wrong)) == refusal(message)
+  })
+}

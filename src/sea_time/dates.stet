@@ -25,6 +25,13 @@ pub fn Day.from_date(date: time.Date) -> Day { Day(date.day_number()) }
 
 pub fn Day.date(self) -> time.Date { time.Date.from_day_number(Int(self)) }
 
+// Returns none if that would pass the calendar's last day.
+pub fn Day.plus_days(self, count: Int) -> Day? {
+  require count >= 0
+
+  if count > Int(latest_day) - Int(self) { none } else { Day(Int(self) + count) }
+}
+
 // A run of days, which includes both of its ends.
 pub data Period { from: Day, to: Day } where from <= to, "can't end before it starts"
 

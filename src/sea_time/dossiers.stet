@@ -92,7 +92,7 @@ pub fn Dossier.after(self, contract: Contract) -> Dossier fails NameError | Clas
     panic("a contract is written in between two voyages")
   }
 
-  Dossier { ..self, today: contract.period.to, events, career }
+  Dossier { ..copy self, today: contract.period.to, events, career }
 }
 
 // Returns what the contract would do for each certificate, in the rulebook's order.
@@ -140,13 +140,24 @@ pub data Forecast {
 }
 
 // Returns where the seafarer would stand on each day from today until the plan ends.
-pub fn Dossier.try_plan(self, plan: plans.Plan) -> Forecast fails PlanError {
+pub fn Dossier.try_plan(self, plan: plans.Plan) -> Forecast fails PlanError | NameError | Clash {
   if plan.until < @today { fail :ends_before_today(plan.until) }
   period = Period { from: @today, to: plan.until }
-  at_end = @moved_to(plan.until)
+  at_end = @after_tours(plan.tours()).moved_to(plan.until)
   timelines =
     @rulebook.certificates.map(certificate => Timeline(certificate, at_end.career, period))
   Forecast { timelines, at_end }
+}
+
+// Writes each tour into the record in turn, just as an offer's contract is.
+fn Dossier.after_tours(self, tours: [Contract]) -> Dossier fails PlanError | NameError | Clash {
+  var served = self
+  for tour in tours {
+    if @is_backdated(tour) { fail :tour_before_today(tour.ship, tour.period.from) }
+    served = served.after(tour)
+  }
+
+  served
 }
 
 // Returns the dossier as of another day. A voyage with no leave is given one first, so that it

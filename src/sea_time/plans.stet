@@ -3,18 +3,59 @@
 pub module
 
 import json { Json }
-import ./dates { Day }
+import ./dates { Day, Period, latest_day }
+import ./offers { Contract }
+import ./requirements { DayCount }
 
-pub data Plan { until: Day }
+pub data Plan { until: Day, postings: List<Posting> = [] }
 
 pub Plan is Json
 
-pub type PlanError = ends_before_today(until: Day)
+// The contract is the first tour, and the only one if there's no rotation.
+pub data Posting { contract: Contract, rotation: Rotation? = none }
+
+pub data Rotation { tours: TourCount, days_off: DayCount }
+
+pub type TourCount = Int where 1 <= it <= 500
+
+pub type PlanError =
+  | ends_before_today(until: Day)
+  | tour_before_today(ship: Text, from: Day)
+  | tour_too_late(ship: Text)
 
 pub PlanError is Shown {
   fn text(self) -> Text {
     match self {
       :ends_before_today(until) => "the plan ends on {until}, which is before today"
+      :tour_before_today(ship, from) => "a tour of {ship} starts on {from}, which is before today"
+      :tour_too_late(ship) => "a tour of {ship} would end after {latest_day}"
     }
   }
+}
+
+// Returns every posting's tours in order of first day. Those of one day stay as they're listed.
+pub fn Plan.tours(self) -> List<Contract> fails PlanError {
+  var tours = List<Contract>()
+  for posting in @postings { tours += posting.tours() }
+  tours.sort_by(tour => tour.period.from)
+  tours
+}
+
+// Only the first tour lists the yard stays. They belong to the ship, so they reach any later one.
+pub fn Posting.tours(self) -> List<Contract> fails PlanError {
+  var tours: List<Contract> = [@contract]
+  rotation = @rotation else return tours
+  while tours.size < rotation.tours {
+    period = next_tour(tours[tours.size - 1].period, rotation.days_off)
+      else fail :tour_too_late(@contract.ship)
+    tours.push(Contract { ..@contract, period, yard_stays: [] })
+  }
+
+  tours
+}
+
+fn next_tour(tour: Period, days_off: DayCount) -> Period? {
+  eve = try tour.to.plus_days(days_off)
+  to = try eve.plus_days(tour.day_count())
+  Period { from: eve + 1, to }
 }
