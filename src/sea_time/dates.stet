@@ -69,3 +69,19 @@ pub fn months_ending(day: Day, months: Int) -> Period {
   before = day.date().plus_months(-months) else return Period { from: earliest_day, to: day }
   Period { from: Day.from_date(before) + 1, to: day }
 }
+
+// Returns the period of this many months that starts on `day`, unless it would pass the calendar's
+// last day. It ends the day before the same date, or with that month if it has no such date.
+pub fn months_starting(day: Day, months: Int) -> Period? {
+  require months >= 1
+
+  start = day.date()
+  end = if start.day == 1 {
+    // The same date isn't needed, and may be beyond the calendar when the day before it isn't.
+    (try start.plus_months(months - 1)).with_day(31)
+  } else {
+    try start.with_day(start.day - 1).plus_months(months)
+  }
+
+  Period { from: day, to: Day.from_date(end) }
+}

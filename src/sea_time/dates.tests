@@ -50,3 +50,34 @@ test "recent months start where a walk through the calendar says" {
     expect months_ending(start + Day(at), months).from == start + Day(first)
   }
 }
+
+test "months from a day end before the same date, or with a month that has none" {
+  (from, months, to) = each(
+    ("2027-04-01", 60, "2032-03-31"),
+    ("2027-03-01", 12, "2028-02-29"),
+    ("2027-01-28", 1, "2027-02-27"),
+    ("2027-01-29", 1, "2027-02-28"),
+    ("2027-01-31", 1, "2027-02-28"),
+    ("2028-02-29", 12, "2029-02-28"),
+    ("9999-01-01", 12, "9999-12-31"),
+  )
+  expect months_starting(day(from), months) == period(from, to)
+}
+
+test "months from a day can't pass the calendar's end" {
+  expect months_starting(day("9999-01-02"), 12) is none
+  expect months_starting(day(each("9999-01-01", "9999-01-02")), each(13, Int.max_value())) is none
+}
+
+test "months from a day end where a walk through the calendar says" {
+  months = each(1, 2, 6, 11, 12, 13, 48, 60)
+  (dates, start) = (calendar(), day("2096-01-01"))
+  var last = 0
+  for at, (year, month, date) in dates {
+    month_number = 12 * year + month + months
+    too_late = (month_number / 12, month_number % 12, date)
+    if too_late > dates[dates.size - 1] { break }
+    while dates[last + 1] < too_late { last += 1 }
+    expect months_starting(start + Day(at), months)?.to == start + Day(last)
+  }
+}
