@@ -526,8 +526,9 @@ fn posting(ship: Str, from: Str, to: Str, more: Str = "", rotation: (Int, Int)? 
   start + `, "rotation": {"tours": ` + "{tours}" + `, "days_off": ` + "{days_off}" + "}}"
 }
 
-fn plan_of(until: Str, postings: List<Text>) -> Text {
-  `{"until": "` + until + `", "postings": [` + postings.join(", ") + "]}"
+fn plan_of(until: Str, postings: List<Text>, applications: Str = "") -> Text {
+  lists = `"postings": [` + postings.join(", ") + `], "applications": [` + applications + "]"
+  `{"until": "` + until + `", ` + lists + "}"
 }
 
 test "a rotation's yard stay doesn't repeat, but reaches into the next tour" with scenarios {
@@ -594,5 +595,164 @@ test "a tour is refused for a name or a field, as a contract is" with scenarios 
   plan = plan_of("2027-12-31", [posting("Polaris", "2027-02-01", "2027-02-10", rotation: (2, 0))])
   with_events([], () => {
     expect try_plan([certificate("Master")], plan.replace(right, wrong)) == refusal(message)
+  })
+}
+
+test "one application makes way for another that's listed before it" with scenarios {
+  cadetship = `
+    {"name": "cadetship", "days": 40, "credits": [{"name": "at sea", "service": {"sea": {}}}]}
+    `
+  watchkeeping = `
+    {"name": "watchkeeping", "days": 45, "prerequisites": ["Mate"],
+     "credits": [{"name": "as mate", "holding": "Mate", "service": {"sea": {"ranks": ["mate"]}}}]}
+    `
+  postings: List<Text> = [
+    posting("Polaris", "2027-02-20", "2027-03-21", rotation: (2, 14)),
+    posting("Aurora", "2027-02-01", "2027-02-14").replace("mate", "cadet"),
+  ]
+  applications = `
+    {"certificate": "Master", "wait_days": 30},
+    {"certificate": "Mate", "wait_days": 19, "valid_months": 12}
+    `
+  expected = """
+    Ana Reyes, from 2027-01-08 to 2027-05-10
+
+    Mate
+      2027-01-08 to 2027-02-09: can't be sought
+      2027-02-10 to 2027-02-28: can be sought
+      2027-03-01 to 2027-05-10: can be kept
+      apply on 2027-02-10: issued 2027-03-01, expires 2028-02-29
+
+    Master
+      2027-01-08 to 2027-04-27: can't be sought
+      2027-04-28 to 2027-05-10: can be sought
+      apply on 2027-04-28: issued 2027-05-28, never expires
+
+    """
+  with_events([join("2026-12-01", "Aurora").replace("mate", "cadet"), leave("2026-12-30")], () => {
+    certificates: List<Text> = [certificate("Mate", cadetship), certificate("Master", watchkeeping)]
+    expect try_plan(certificates, plan_of("2027-05-10", postings, applications))
+      == CommandResult { stdout: expected }
+  })
+}
+
+test "a certificate is renewed twice, and counts for nothing while it has lapsed" with scenarios {
+  recent = hundred_days_in_a_year.replace(`"service", "days": 100`, `"recent", "days": 30`)
+  watchkeeping = `
+    {"name": "watchkeeping", "days": 70, "prerequisites": ["Mate"],
+     "credits": [{"name": "as mate", "holding": "Mate", "service": {"sea": {}}}]}
+    `
+  plan = plan_of("2027-06-30", [posting("Polaris", "2027-01-10", "2027-04-30")], `
+    {"certificate": "Mate", "not_before": "2027-03-11", "wait_days": 20, "valid_months": 1},
+    {"certificate": "Mate", "not_before": "2027-05-01", "wait_days": 10, "valid_months": 60}
+    `)
+  expected = """
+    Ana Reyes, from 2027-01-08 to 2027-06-30
+
+    Mate
+      2027-01-08 to 2027-02-07: can't be kept
+      2027-02-08 to 2027-02-28: can be kept
+      2027-03-01 to 2027-03-30: can be renewed
+      2027-03-31 to 2027-04-30: can be kept
+      2027-05-01 to 2027-05-10: can be renewed
+      2027-05-11 to 2027-06-30: can be kept
+      apply on 2027-03-11: issued 2027-03-31, expires 2027-04-30
+      apply on 2027-05-01: issued 2027-05-11, expires 2032-05-10
+
+    Master
+      2027-01-08 to 2027-04-18: can't be sought
+      2027-04-19 to 2027-04-30: can be sought
+      2027-05-01 to 2027-05-10: can't be sought
+        on 2027-05-01:
+          watchkeeping: 81 of 70 days, enough
+            needs a valid Mate certificate
+      2027-05-11 to 2027-06-30: can be sought
+
+    """
+  issue =
+    `{"event": "certificate", "name": "Mate", "issued": "2022-03-01", "expires": "2027-02-28"}`
+  with_events([issue], () => {
+    expect try_plan([certificate("Mate", keep: recent), certificate("Master", watchkeeping)], plan)
+      == CommandResult { stdout: expected }
+  })
+}
+
+const master_for_five_years: Str = `{"certificate": "Master", "wait_days": 7, "valid_months": 60}`
+
+test "a posting that starts today carries on a voyage with no leave" with scenarios {
+  seek = hundred_days_in_a_year.replace(`"within_months": 12,`, "")
+  keep = `
+    {"name": "recent", "days": 20, "within_months": 60,
+     "credits": [{"name": "at sea", "service": {"sea": {}}, "holding": "Master"}]}
+    `
+  plan =
+    plan_of("2027-03-31", [posting("Aurora", "2027-01-08", "2027-03-15")], master_for_five_years)
+  expected = """
+    Ana Reyes, from 2027-01-08 to 2027-03-31
+    No leave from Aurora is recorded, so that voyage is taken to end on 2027-01-08.
+
+    Master
+      2027-01-08 to 2027-02-07: can't be sought
+      2027-02-08 to 2027-02-14: can be sought
+      2027-02-15 to 2027-03-05: can't be kept
+        on 2027-02-15:
+          recent: 1 of 20 days, 19 short
+      2027-03-06 to 2027-03-31: can be kept
+      apply on 2027-02-08: issued 2027-02-15, expires 2032-02-14
+
+    """
+  with_events([join("2026-11-01", "Aurora")], () => {
+    expect try_plan([certificate("Master", seek, keep)], plan) == CommandResult { stdout: expected }
+  })
+}
+
+test "with no posting, a voyage with no leave ends today and gives no day to apply on"
+    with scenarios {
+  plan = `
+    {"until": "2027-11-10",
+     "applications": [{"certificate": "Master", "wait_days": 30, "valid_months": 60}]}
+    `
+  expected = """
+    Ana Reyes, from 2027-01-08 to 2027-11-10
+    No leave from Aurora is recorded, so that voyage is taken to end on 2027-01-08.
+
+    Master
+      2027-01-08 to 2027-11-10: can't be sought
+        on 2027-11-10:
+          service: 59 of 100 days, 41 short
+            days too old to count: 10
+      no day to apply on
+
+    """
+  with_events([join("2026-11-01", "Aurora")], () => {
+    expect try_plan([certificate("Master", hundred_days_in_a_year)], plan)
+      == CommandResult { stdout: expected }
+  })
+}
+
+test "an application is refused for a name, a number or a date past the calendar" with scenarios {
+  (right, wrong, message) = each(
+    ("Master", "master", `the rulebook has no certificate "master"`),
+    ("7", "0", `plan: "applications[0].wait_days": must be at least 1`),
+    ("60", "0", `plan: "applications[0].valid_months": must be at least 1`),
+    ("7", "9223372036854775807", "the Master certificate would be issued after 9999-12-31"),
+    ("60", "9223372036854775807", "the Master certificate would expire after 9999-12-31"),
+  )
+  plan = plan_of("2027-12-31", [], master_for_five_years.replace(right, wrong))
+  with_events([], () => {
+    expect try_plan([certificate("Master")], plan) == refusal(message)
+  })
+}
+
+test "an issue that lasts to the calendar's last day never expires" with scenarios {
+  (application, issued) = each(
+    (`{"certificate": "Master", "wait_days": 1, "valid_months": 12}`, "9999-01-01"),
+    (`{"certificate": "Master", "wait_days": 365}`, "9999-12-31"),
+  )
+  with_events([], () => {
+    write_file("rulebook", rulebook_of([certificate("Master")]))
+    write_file("plan", plan_of("9999-12-31", [], application))
+    expect seatime("plan plan", "9998-12-31").stdout
+      .ends_with("9999-12-31: can be kept\n  apply on 9998-12-31: issued {issued}, never expires\n")
   })
 }

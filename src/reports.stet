@@ -1,6 +1,8 @@
 // Words the library's answers, as lines for the command to print.
 import ./sea_time/careers { Activity }
+import ./sea_time/dates { latest_day }
 import ./sea_time/dossiers { Dossier }
+import ./sea_time/filings { Filing }
 import ./sea_time/offers { Contract, Outlook }
 import ./sea_time/plans
 import ./sea_time/progress { Progress, Tally }
@@ -106,6 +108,11 @@ pub fn plan(dossier: Dossier, planned: plans.Plan) -> List<Text> {
   for timeline in forecast.timelines {
     lines += ["", timeline.certificate]
     for run in timeline.runs { lines += run_lines(run) }
+    for at, application in planned.applications {
+      if application.certificate == timeline.certificate {
+        lines.push("  {filing_text(forecast.filings[at])}")
+      }
+    }
   }
 
   lines
@@ -120,6 +127,12 @@ fn run_lines(run: Run) -> List<Text> {
   }
 
   lines
+}
+
+fn filing_text(filing: Filing?) -> Text {
+  Filing { applied, issue } = filing else return "no day to apply on"
+  expiry = if issue.expires == latest_day { "never expires" } else { "expires {issue.expires}" }
+  "apply on {applied}: issued {issue.issued}, {expiry}"
 }
 
 fn progress_lines(route: Progress) -> List<Text> {

@@ -5,6 +5,7 @@ pub module
 import ./careers { Career }
 import ./dates { Day, Period }
 import ./diaries { has_same_papers, is_career_of, is_consistent, was_certified_for_life }
+import ./filings { Filing, file_all, with_issues }
 import ./names { NameError, has_known_names }
 import ./offers { Clash, Contract, Outlook, has_room, is_outlook, is_written_in }
 import ./plans { PlanError }
@@ -136,6 +137,7 @@ pub fn Dossier.is_backdated(self, contract: Contract) -> Bool { contract.period.
 // What comes of a plan.
 pub data Forecast {
   timelines: List<Timeline>,  // Each certificate has one, in the rulebook's order.
+  filings: List<Filing?>,     // Each application has one, as listed. It's none if it's never made.
   at_end: Dossier,            // This is as of `until`, with the whole plan written into the record.
 }
 
@@ -143,10 +145,12 @@ pub data Forecast {
 pub fn Dossier.try_plan(self, plan: plans.Plan) -> Forecast fails PlanError | NameError | Clash {
   if plan.until < @today { fail :ends_before_today(plan.until) }
   period = Period { from: @today, to: plan.until }
-  at_end = @after_tours(plan.tours()).moved_to(plan.until)
+  served = @after_tours(plan.tours()).moved_to(plan.until)
+  filed = file_all(plan.applications, @rulebook.certificates, served.career, period)
+  at_end = served.after_filings(filed)
   timelines =
     @rulebook.certificates.map(certificate => Timeline(certificate, at_end.career, period))
-  Forecast { timelines, at_end }
+  Forecast { timelines, filings: filed, at_end }
 }
 
 // Writes each tour into the record in turn, just as an offer's contract is.
@@ -164,6 +168,12 @@ fn Dossier.after_tours(self, tours: [Contract]) -> Dossier fails PlanError | Nam
 // doesn't run on to that day.
 fn Dossier.moved_to(self, day: Day) -> Dossier {
   Dossier { ..self, today: day, events: records.with_log(@events, log_of(@events, @today)) }
+}
+
+// Returns the dossier with an event for each issue.
+fn Dossier.after_filings(take self, filed: [Filing?]) -> Dossier {
+  issues = filed.filter_map(filing => filing.map(made => Event.certificate(made.issue)))
+  Dossier { ..self, events: @events + issues, career: with_issues(@career, filed) }
 }
 
 // Explains today's total for each route to keeping or seeking the certificate with this name.

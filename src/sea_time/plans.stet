@@ -5,9 +5,9 @@ pub module
 import json { Json }
 import ./dates { Day, Period, latest_day }
 import ./offers { Contract }
-import ./requirements { DayCount }
+import ./requirements { DayCount, MonthCount }
 
-pub data Plan { until: Day, postings: List<Posting> = [] }
+pub data Plan { until: Day, postings: List<Posting> = [], applications: List<Application> = [] }
 
 pub Plan is Json
 
@@ -18,10 +18,23 @@ pub data Rotation { tours: TourCount, days_off: DayCount }
 
 pub type TourCount = Int where 1 <= it <= 500
 
+pub data Application {
+  certificate: Text,
+  not_before: Day? = none,
+  wait_days: WaitDays,               // It's issued this long after the day of applying.
+  valid_months: MonthCount? = none,  // Without this, it's for life.
+}
+
+pub type WaitDays = Int where it >= 1
+
+pub fn Application.allows(self, day: Day) -> Bool { (@not_before else day) <= day }
+
 pub type PlanError =
   | ends_before_today(until: Day)
   | tour_before_today(ship: Text, from: Day)
   | tour_too_late(ship: Text)
+  | issued_too_late(certificate: Text)
+  | expires_too_late(certificate: Text)
 
 pub PlanError is Shown {
   fn text(self) -> Text {
@@ -29,6 +42,8 @@ pub PlanError is Shown {
       :ends_before_today(until) => "the plan ends on {until}, which is before today"
       :tour_before_today(ship, from) => "a tour of {ship} starts on {from}, which is before today"
       :tour_too_late(ship) => "a tour of {ship} would end after {latest_day}"
+      :issued_too_late(name) => "the {name} certificate would be issued after {latest_day}"
+      :expires_too_late(name) => "the {name} certificate would expire after {latest_day}"
     }
   }
 }

@@ -190,7 +190,11 @@ fn Event.course(self) -> Stretch? {
 
 fn Event.holding(self) -> Holding? {
   :certificate(issue) = self else return none
-  Holding { certificate: issue.name, period: Period { from: issue.issued, to: issue.expires } }
+  issue.holding()
+}
+
+internal fn Issue.holding(self) -> Holding {
+  Holding { certificate: @name, period: Period { from: @issued, to: @expires } }
 }
 
 fn stretches_aboard(log: [Event]) -> List<Stretch> fails RecordError {
