@@ -74,6 +74,11 @@ pub fn months_ending(day: Day, months: Int) -> Period {
 // last day. It ends the day before the same date, or with that month if it has no such date.
 pub fn months_starting(day: Day, months: Int) -> Period? {
   require months >= 1
+  claim if result is some(period) {
+    period.from == day and every other: Day {
+      if other >= day { (other <= period.to) == is_within_months(day, other, months) }
+    }
+  }
 
   start = day.date()
   end = if start.day == 1 {

@@ -90,7 +90,12 @@ spec fn lasts_through(last: Day, name: Text, career: Career, day: Day) -> Bool {
     }
 }
 
-spec fn is_progress_of_each(found: [Progress], routes: [Route], career: Career, day: Day) -> Bool {
+pub spec fn is_progress_of_each(
+  found: [Progress],
+  routes: [Route],
+  career: Career,
+  day: Day,
+) -> Bool {
   found.size == routes.size
     and every at, route in routes { is_progress(found[at], route, career, day) }
 }
@@ -126,6 +131,18 @@ pub type Goal = sought | kept | renewed
 // What `status` says of a certificate, without its dates and figures.
 pub data Answer { qualifies: Bool, goal: Goal }
 
+pub spec fn answer_on(certificate: Certificate, career: Career, day: Day) -> Answer {
+  goal: Goal = if is_held(certificate.name, career, Int(day)) {
+    :kept
+  } else if was_issued(certificate, career, day) {
+    :renewed
+  } else {
+    :sought
+  }
+
+  Answer { qualifies: qualifies_for(certificate, career, day), goal }
+}
+
 // Keeps the trackers of all a certificate's routes, so that asking about many days is cheap.
 pub type Assessor {
   pub readonly certificate: Certificate,
@@ -133,8 +150,17 @@ pub type Assessor {
   seek: List<Tracker>,
   keep: List<Tracker>,
 }
+  claim are_tracking(@seek, @certificate.seek, @career)
+  claim are_tracking(@keep, @certificate.keep, @career)
+
+spec fn are_tracking(trackers: [Tracker], routes: [Route], career: Career) -> Bool {
+  trackers.size == routes.size
+    and every at, tracker in trackers { tracker.route == routes[at] and tracker.career == career }
+}
 
 pub fn Assessor.new(certificate: Certificate, career: Career) -> Assessor {
+  claim result.certificate == certificate and result.career == career
+
   Assessor {
     certificate,
     career,
@@ -145,6 +171,9 @@ pub fn Assessor.new(certificate: Certificate, career: Career) -> Assessor {
 
 // Returns the figures of the routes that the seafarer is judged by on this day.
 pub fn Assessor.routes(self, day: Day) -> List<Progress> {
+  claim is_progress_of_each(result, routes_for(@certificate, @career, day), @career, day)
+  claim is_enough(result) == qualifies_for(@certificate, @career, day)
+
   match tenure(@certificate, @career, day) {
     :never_held => progress_on(day, @seek)
     :held_for_life => []
@@ -153,6 +182,8 @@ pub fn Assessor.routes(self, day: Day) -> List<Progress> {
 }
 
 pub fn Assessor.answer(self, day: Day) -> Answer {
+  claim result == answer_on(@certificate, @career, day)
+
   goal: Goal = match tenure(@certificate, @career, day) {
     :never_held => :sought
     :held_for_life | :held_through(_) => :kept
