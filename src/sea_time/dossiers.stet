@@ -2,18 +2,22 @@
 
 pub module
 
-import ./careers { Career }
-import ./dates { Day, Period }
-import ./diaries { has_same_papers, is_career_of, is_consistent, was_certified_for_life }
-import ./filings { Filing, file_all, with_issues }
+part proofs/dossiers
+
+import ./careers { Activity, Career, is_held, is_held_for_life }
+import ./dates { Day, Period, latest_day }
+import ./diaries {
+  has_same_papers, is_career_of, is_consistent, trained, was_certified, was_certified_for_life,
+}
+import ./filings { Filing, file_all, is_first_chance, is_with_issues, with_issues }
 import ./names { NameError, has_known_names }
 import ./offers { Clash, Contract, Outlook, has_room, is_outlook, is_written_in }
 import ./plans { PlanError }
-import ./records { Event, OpenVoyage, Record, RecordError, is_open_voyage, log_of }
+import ./records { Event, OpenVoyage, Record, RecordError, has_every_leave, is_open_voyage, log_of }
 import ./requirements { Certificate, Rulebook }
 import ./standings { Standing, is_standing, was_issued }
 import ./statements { Statement }
-import ./timelines { Timeline }
+import ./timelines { Timeline, is_timeline }
 
 // One seafarer's career, under one rulebook, as it stands on one day.
 pub type Dossier {
@@ -143,6 +147,40 @@ pub data Forecast {
 
 // Returns where the seafarer would stand on each day from today until the plan ends.
 pub fn Dossier.try_plan(self, plan: plans.Plan) -> Forecast fails PlanError | NameError | Clash {
+  claim if succeeds {
+    @today <= plan.until
+      and result.at_end.rulebook == @rulebook
+      and result.at_end.today == plan.until
+  }
+
+  // The record at the end has its own courses and certificates, the plan's issues, and no others.
+  claim if succeeds { has_papers_of(result.at_end.events, @events, result.filings) }
+  claim if succeeds { has_every_leave(result.at_end.events) }
+
+  // The timelines and the applications both go by that record.
+  claim if succeeds {
+    result.timelines.size == @rulebook.certificates.size
+      and every at, certificate in @rulebook.certificates {
+        is_timeline(result.timelines[at], certificate, result.at_end.career, Period {
+          from: @today,
+          to: plan.until,
+        })
+      }
+  }
+
+  claim if succeeds {
+    result.filings.size == plan.applications.size and every at, application in plan.applications {
+      is_first_chance(
+        result.filings[at],
+        application,
+        @rulebook.certificates,
+        result.at_end.career,
+        @today,
+        Int(plan.until) + 1,
+      )
+    }
+  }
+
   if plan.until < @today { fail :ends_before_today(plan.until) }
   period = Period { from: @today, to: plan.until }
   served = @after_tours(plan.tours()).moved_to(plan.until)
@@ -155,8 +193,14 @@ pub fn Dossier.try_plan(self, plan: plans.Plan) -> Forecast fails PlanError | Na
 
 // Writes each tour into the record in turn, just as an offer's contract is.
 fn Dossier.after_tours(self, tours: [Contract]) -> Dossier fails PlanError | NameError | Clash {
+  claim if succeeds {
+    result.rulebook == @rulebook and has_same_papers(result.events, @events)
+  }
+
   var served = self
   for tour in tours {
+    invariant served.rulebook == @rulebook and has_same_papers(served.events, @events)
+
     if @is_backdated(tour) { fail :tour_before_today(tour.ship, tour.period.from) }
     served = served.after(tour)
   }
@@ -167,13 +211,40 @@ fn Dossier.after_tours(self, tours: [Contract]) -> Dossier fails PlanError | Nam
 // Returns the dossier as of another day. A voyage with no leave is given one first, so that it
 // doesn't run on to that day.
 fn Dossier.moved_to(self, day: Day) -> Dossier {
+  claim result.rulebook == @rulebook and result.today == day
+  claim has_same_papers(result.events, @events) and has_every_leave(result.events)
+  claim log_of(result.events, day) == log_of(@events, @today)
+
   Dossier { ..self, today: day, events: records.with_log(@events, log_of(@events, @today)) }
 }
 
 // Returns the dossier with an event for each issue.
-fn Dossier.after_filings(take self, filed: [Filing?]) -> Dossier {
+fn Dossier.after_filings(self, filed: [Filing?]) -> Dossier {
+  claim result.rulebook == @rulebook and result.today == @today
+  claim result.career == with_issues(@career, filed)
+  claim has_papers_of(result.events, @events, filed)
+  claim result.events.filter(event => event.is_shipboard())
+    == @events.filter(event => event.is_shipboard())
+
   issues = filed.filter_map(filing => filing.map(made => Event.certificate(made.issue)))
-  Dossier { ..self, events: @events + issues, career: with_issues(@career, filed) }
+  (events, career) = (@events + issues, with_issues(@career, filed))
+  prove events.filter(event => event.is_shipboard())
+    == @events.filter(event => event.is_shipboard())
+  prove log_of(events, @today) == log_of(@events, @today)
+  prove has_papers_of(events, @events, filed)
+  proof issues_fit_their_events(@career, @events, career, events, filed, log_of(@events, @today))
+  Dossier { ..self, events, career }
+}
+
+// Whether the courses and certificates in `events` are those in `own`, and the filings' issues.
+pub spec fn has_papers_of(events: [Event], own: [Event], filed: [Filing?]) -> Bool {
+  every event: Event {
+    if not event.is_shipboard() {
+      events.has(event)
+        == (own.has(event)
+          or any filing in filed { filing is some(made) and event == :certificate(made.issue) })
+    }
+  }
 }
 
 // Explains today's total for each route to keeping or seeking the certificate with this name.

@@ -93,6 +93,11 @@ pub fn log_of(events: [Event], today: Day) -> List<Event> {
   log
 }
 
+// Whether the record has a leave for each voyage, so that its log is the same on any day.
+pub spec fn has_every_leave(events: [Event]) -> Bool {
+  is_log(events.filter(event => event.is_shipboard()))
+}
+
 // A voyage that has no leave in the record, and the day on which it's taken to end.
 pub data OpenVoyage { ship: Text, ends: Day }
 
