@@ -11,7 +11,7 @@ import ./diaries {
 }
 import ./filings { Filing, file_all, is_first_chance, is_with_issues, with_issues }
 import ./names { NameError, has_known_names }
-import ./offers { Clash, Contract, Outlook, has_room, is_outlook, is_written_in }
+import ./offers { Clash, Contract, Outlook, are_written_in, has_room, is_outlook, is_written_in }
 import ./plans { PlanError }
 import ./records { Event, OpenVoyage, Record, RecordError, has_every_leave, is_open_voyage, log_of }
 import ./requirements { Certificate, Rulebook }
@@ -157,6 +157,12 @@ pub fn Dossier.try_plan(self, plan: plans.Plan) -> Forecast fails PlanError | Na
   claim if succeeds { has_papers_of(result.at_end.events, @events, result.filings) }
   claim if succeeds { has_every_leave(result.at_end.events) }
 
+  // Its log is the present one with each tour written in, and none of those starts before today.
+  claim if succeeds {
+    are_written_in(plan.tours(), log_of(@events, @today), log_of(result.at_end.events, plan.until))
+      and every tour in plan.tours() { @today <= tour.period.from }
+  }
+
   // The timelines and the applications both go by that record.
   claim if succeeds {
     result.timelines.size == @rulebook.certificates.size
@@ -197,8 +203,18 @@ fn Dossier.after_tours(self, tours: [Contract]) -> Dossier fails PlanError | Nam
     result.rulebook == @rulebook and has_same_papers(result.events, @events)
   }
 
+  claim if succeeds {
+    are_written_in(tours, log_of(@events, @today), log_of(result.events, result.today))
+      and every tour in tours { @today <= tour.period.from }
+  }
+
   var served = self
-  for tour in tours {
+  for at, tour in tours {
+    invariant are_written_in(
+      tours[..at],
+      log_of(@events, @today),
+      log_of(served.events, served.today),
+    )
     invariant served.rulebook == @rulebook and has_same_papers(served.events, @events)
 
     if @is_backdated(tour) { fail :tour_before_today(tour.ship, tour.period.from) }

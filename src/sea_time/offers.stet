@@ -88,6 +88,16 @@ pub spec fn is_written_in(
   }
 }
 
+// Whether `extended` is the log with each of the contracts written in, one after another.
+pub spec fn are_written_in(contracts: [Contract], log: [Event], extended: [Event]) -> Bool {
+  last = contracts.last() else return extended == log
+  any before: List<Event> {
+    are_written_in(contracts[..contracts.size - 1], log, before) and any events: List<Event> {
+      last.is_served_by(events) and is_written_in(events, last.period, before, extended)
+    }
+  }
+}
+
 // Returns a record's events with the contract written in as served. It may share its first or last
 // day with another voyage, and one that hasn't ended is taken to end as `log_of` says.
 pub fn Contract.add_to(self, events: [Event], today: Day) -> List<Event> fails Clash {

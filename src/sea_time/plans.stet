@@ -58,15 +58,36 @@ pub fn Plan.tours(self) -> List<Contract> fails PlanError {
 
 // Only the first tour lists the yard stays. They belong to the ship, so they reach any later one.
 pub fn Posting.tours(self) -> List<Contract> fails PlanError {
+  claim if succeeds {
+    result.size == (@rotation?.tours else 1) and result[0] == @contract
+  }
+
+  claim if succeeds and @rotation is some(rotation) {
+    are_repeats(result, @contract, rotation.days_off)
+  }
+
   var tours: List<Contract> = [@contract]
   rotation = @rotation else return tours
   while tours.size < rotation.tours {
+    invariant 1 <= tours.size <= rotation.tours and tours[0] == @contract
+    invariant are_repeats(tours, @contract, rotation.days_off)
+
     period = next_tour(tours[tours.size - 1].period, rotation.days_off)
       else fail :tour_too_late(@contract.ship)
     tours.push(Contract { ..@contract, period, yard_stays: [] })
   }
 
   tours
+}
+
+// Whether each later tour has the same berth and length, no yard stays, and follows the days off.
+spec fn are_repeats(tours: [Contract], first: Contract, days_off: Int) -> Bool {
+  every at in 1..tours.size {
+    tours[at].berth() == first.berth()
+      and tours[at].period.day_count() == first.period.day_count()
+      and tours[at].yard_stays.size == 0
+      and Int(tours[at].period.from) - Int(tours[at - 1].period.to) - 1 == days_off
+  }
 }
 
 fn next_tour(tour: Period, days_off: DayCount) -> Period? {
