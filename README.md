@@ -1,6 +1,6 @@
 # Sea Time Toward Promotion
 
-A library that folds a seafarer's voyages into qualifying service for each certificate, by rank, vessel size and waters, and tests what an offered contract would add. A small command drives it.
+A library that folds a seafarer's voyages into qualifying service for each certificate, by rank, vessel size and waters, and tests what an offered contract would add, or where several would lead. A small command drives it.
 
 ## The command
 
@@ -11,6 +11,7 @@ seatime() { tmp/main "$@" --rulebook samples/rulebook.json --record samples/reco
 
 seatime status                       # which certificates can be kept or sought
 seatime offer samples/contract.json  # whether a contract would close the gap, and when
+seatime plan samples/plan.json       # where several contracts lead, and when to apply
 seatime explain "Chief Mate"         # what each stretch earned, or why it earned nothing
 ```
 
@@ -40,9 +41,69 @@ An offer goes by the routes that apply on the contract's last day. If the record
 
 It exits with 0 whatever the answer is, with 1 if it refuses what a file says or a certificate's name, and with 2 for a wrong command line or a file that can't be read.
 
+## Planning ahead
+
+A plan lists the postings that you mean to serve, and the certificates that you mean to apply for. This is samples/plan.json, with six tours of 90 days on and 90 off:
+
+```json
+{
+  "until": "2030-12-31",
+  "postings": [
+    {"contract": {"ship": "Polaris", "gross_tonnage": 52000, "waters": "ocean", "rank": "second mate",
+                  "period": {"from": "2027-02-01", "to": "2027-05-01"}},
+     "rotation": {"tours": 6, "days_off": 90}}
+  ],
+  "applications": [
+    {"certificate": "Officer of the Watch", "not_before": "2027-10-01", "wait_days": 30, "valid_months": 60},
+    {"certificate": "Chief Mate", "wait_days": 30, "valid_months": 60}
+  ]
+}
+```
+
+For each certificate, `plan` gives the runs of days on which `status` would say the same, from today through `until`, and then its applications:
+
+```text
+Chief Mate
+  2027-01-08 to 2027-10-25: can't be sought
+  2027-10-26 to 2027-11-24: can be sought
+  2027-11-25 to 2029-10-16: can't be kept
+    on 2027-11-25:
+      a year in the last five: 0 of 360 days, 360 short
+  2029-10-17 to 2030-12-31: can be kept
+  apply on 2027-10-26: issued 2027-11-25, expires 2032-11-24
+```
+
+A "can't" run has figures for its first day if it follows a "can" run, and for its last day if that is `until`. To see when the chance to apply would end, leave the application out.
+
+Either list may be left out.
+
+| A posting has | |
+|-|-|
+| `contract` | One tour, as `offer` reads it. It can't start before today |
+| `rotation` | Optional. There are then `tours` tours in all (1 to 500), of equal length, with `days_off` whole days between them. Yard stays keep their dates and don't repeat |
+
+| An application has | |
+|-|-|
+| `certificate` | It's made on the first day on which this can be sought, kept or renewed. List it again for each renewal |
+| `not_before` | Optional. Give one for a renewal, or it's made as soon as the certificate can be kept, which may be today |
+| `wait_days` | It's issued this many days later (1 or more), and counts from then, for the other applications too |
+| `valid_months` | Optional. It expires the day before the same date this many months after its issue, or on that month's last day if it has no such date. Without this, it's for life |
+
+A plan is refused if `offer` would refuse one of its tours, given the tours before it, if `until` is before today, or if a date would pass 9999-12-31.
+
+**What if I stay aboard?** A voyage with no leave doesn't run on through a plan. It ends on the day that the heading gives, which is today unless the record has a later event aboard. To stay on, add a posting in the same ship and berth, from that day until you'd leave:
+
+```json
+{"until": "2027-12-31",
+ "postings": [{"contract": {"ship": "Aurora", "gross_tonnage": 24000, "waters": "ocean", "rank": "third mate",
+                            "period": {"from": "2027-01-08", "to": "2027-06-30"}}}]}
+```
+
+The day that the two share counts once, and a yard stay that she's in goes on.
+
 ## The files
 
-All three are JSON, and samples/ has one of each. The sample requirements are made up, and aren't any flag state's. Every range of dates or tonnages includes both of its ends. An unknown field is refused, and so is a rank, waters, course or certificate that the rulebook doesn't list.
+All four are JSON, and samples/ has one of each. The sample requirements are made up, and aren't any flag state's. Every range of dates or tonnages includes both of its ends. An unknown field is refused, and so is a rank, waters, course or certificate that the rulebook doesn't list.
 
 **The rulebook** lists the `ranks`, `waters`, `courses` and `certificates`. A certificate has routes to `seek` it and routes to `keep` it. Any one route is enough, and an empty list asks for nothing. From the day of an issue with no expiry, a certificate has no routes for keeping it.
 
@@ -97,6 +158,8 @@ pub fn is_worth_signing(rulebook: Rulebook, record: Record, offer: Contract, tod
 
 `dossier.after(offer)` gives the dossier as it would stand on the contract's last day, with the contract written into the record.
 
+`dossier.try_plan(plan)` gives a `Forecast`. Its `timelines` have each certificate's runs and their figures, in the rulebook's order. Its `filings` have each application's day and issue, as listed, or none for one that's never made. `at_end` is the dossier as of `until`, with the tours, the issues and any missing leave in its record.
+
 These give the facts behind the reports' cautions:
 
 - `dossier.open_voyage()` gives the ship of a voyage that has no leave, and the day on which it's taken to end.
@@ -105,7 +168,7 @@ These give the facts behind the reports' cautions:
 
 ## What's proved, and what's only tested
 
-The proofs start from a rulebook, a record and a contract that have been read, and end at what a `Dossier`'s `status`, `try_offer`, `open_voyage` and `planned_issue` return. They cover the calls that return, and don't rule out a panic or running out of memory.
+The proofs start from a rulebook, a record, a contract and a plan that have been read, and end at what a `Dossier`'s `status`, `try_offer`, `try_plan`, `open_voyage` and `planned_issue` return. They cover the calls that return, and don't rule out a panic or running out of memory.
 
 **From events to days**
 
@@ -133,12 +196,23 @@ The proofs start from a rulebook, a record and a contract that have been read, a
 - A contract closes the gap exactly when they'd qualify on its last day with it and wouldn't without it. They'd meet one of that last day's routes on each of its days from the date given, and not on its day before that. The dates of "qualifies, but not when the contract ends" are exact in the same way.
 - `planned_issue` gives a day exactly when the certificate hasn't been issued today and will have been on the contract's last day. It's the day of the first issue.
 
+**Plans**
+
+These are about a plan that's accepted.
+
+- A posting has just its number of tours, of one berth and length, with its days off between them. Only the first lists the yard stays.
+- The record that a plan ends with is the present one, with any missing leave, each tour written in between voyages as a contract is, and the applications' issues. No tour starts before today.
+- Each day from today through `until` is in one run, and a run ends only with the plan or where the answer changes. On each day it says what `status` says for that record: whether they qualify, and whether it's sought, kept or renewed. It has figures for just the days described above, and they're the ones that `status` gives.
+- An application is made on the first allowed day on which they qualify, given that record with all of its issues, and is left unmade only if there's no such day. Its issue and expiry are on the dates described above.
+- An issue changes no total, and no answer to whether they qualify, on any day before it.
+
 **These are only tested**
 
 - Reading the files and their rates, and checking the names within a rulebook.
 - That a split leaves the rest of an answer alone: an offer's verdict and dates, the voyage that a refusal names, and the lines of `explain`.
 - That the capitals in a ship's name leave the order of events alone, and an offer's verdict and dates, and the lines of `explain`.
+- Which plans are refused, and gathering all the postings' tours in order of first day.
 - Whether a one-day contract goes before or after another voyage of that same day.
 - The days that a contract adds, whether it starts before today, what a refusal says, the lines of `explain`, and every report: its wording, and which warnings it prints.
 
-The tests also generate records. They compare totals and verdicts with a slow model, and each offer with `status` on a record that the test has written the contract into itself.
+The tests also generate records. They compare totals and verdicts with a slow model, and each offer with `status` on a record that the test has written the contract into itself. They compare each plan's whole report with one that's pieced together from `status`, a day at a time.

@@ -4,6 +4,7 @@ import server/scenarios { CommandResult, run_command, write_file }
 const rulebook: Str = embed "../samples/rulebook.json"
 const record: Str = embed "../samples/record.json"
 const contract: Str = embed "../samples/contract.json"
+const sample_plan: Str = embed "../samples/plan.json"
 
 fn with_samples(scene: fn()) {
   scenarios.run(
@@ -754,5 +755,31 @@ test "an issue that lasts to the calendar's last day never expires" with scenari
     write_file("plan", plan_of("9999-12-31", [], application))
     expect seatime("plan plan", "9998-12-31").stdout
       .ends_with("9999-12-31: can be kept\n  apply on 9998-12-31: issued {issued}, never expires\n")
+  })
+}
+
+test "plan shows the sample rotation, and when to apply" with scenarios {
+  // Two tours give the 180 days that make up for the 118 short and the 60 that grow too old. The
+  // new certificate has no service of its own until the four tours that follow.
+  expected = """
+    Ana Reyes, from 2027-01-08 to 2030-12-31
+
+    Officer of the Watch
+      2027-01-08 to 2030-12-31: can be kept
+      apply on 2027-10-01: issued 2027-10-31, expires 2032-10-30
+
+    Chief Mate
+      2027-01-08 to 2027-10-25: can't be sought
+      2027-10-26 to 2027-11-24: can be sought
+      2027-11-25 to 2029-10-16: can't be kept
+        on 2027-11-25:
+          a year in the last five: 0 of 360 days, 360 short
+      2029-10-17 to 2030-12-31: can be kept
+      apply on 2027-10-26: issued 2027-11-25, expires 2032-11-24
+
+    """
+  with_samples(() => {
+    write_file("plan", sample_plan)
+    expect seatime("plan plan") == CommandResult { stdout: expected }
   })
 }
