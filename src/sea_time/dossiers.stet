@@ -4,10 +4,10 @@ pub module
 
 part proofs/dossiers
 
-import ./careers { Activity, Career, is_held, is_held_for_life }
+import ./careers { Career, is_held, is_held_for_life }
 import ./dates { Day, Period, latest_day }
 import ./diaries {
-  has_same_papers, is_career_of, is_consistent, trained, was_certified, was_certified_for_life,
+  has_same_papers, is_career_of, is_consistent, was_certified, was_certified_for_life,
 }
 import ./filings { Filing, file_all, is_first_chance, is_with_issues, with_issues }
 import ./names { NameError, has_known_names }
@@ -209,14 +209,7 @@ fn Dossier.after_tours(self, tours: [Contract]) -> Dossier fails PlanError | Nam
   }
 
   var served = self
-  for at, tour in tours {
-    invariant are_written_in(
-      tours[..at],
-      log_of(@events, @today),
-      log_of(served.events, served.today),
-    )
-    invariant served.rulebook == @rulebook and has_same_papers(served.events, @events)
-
+  for tour in tours {
     if @is_backdated(tour) { fail :tour_before_today(tour.ship, tour.period.from) }
     served = served.after(tour)
   }
@@ -244,10 +237,6 @@ fn Dossier.after_filings(self, filed: [Filing?]) -> Dossier {
 
   issues = filed.filter_map(filing => filing.map(made => Event.certificate(made.issue)))
   (events, career) = (@events + issues, with_issues(@career, filed))
-  prove events.filter(event => event.is_shipboard())
-    == @events.filter(event => event.is_shipboard())
-  prove log_of(events, @today) == log_of(@events, @today)
-  prove has_papers_of(events, @events, filed)
   proof issues_fit_their_events(@career, @events, career, events, filed, log_of(@events, @today))
   Dossier { ..self, events, career }
 }

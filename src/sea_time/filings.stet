@@ -124,8 +124,6 @@ pub fn file_all(
     }
 
     for at, application in applications {
-      invariant planned == with_issues(career, filings)
-        and are_assessing(assessors, certificates, planned)
       invariant every i, other in applications {
         end = if i < at { Int(day) + 1 } else { Int(day) }
         is_first_chance(filings[i], other, certificates, planned, period.from, end)
@@ -161,16 +159,6 @@ proof fn a_filing_adds_only_its_issue(
   require every i in 0..filings.size { i == at or filings[i] == earlier[i] }
   require earlier[at] is none, filings[at] is some(made) and made.issue.issued > day
   claim is_same_through(day, before, after)
-
-  prove every holding in before.holdings { after.holdings.has(holding) } by {
-    prove before.holdings.has(holding)
-  }
-
-  prove every holding in after.holdings {
-    holding.period.from > day or before.holdings.has(holding)
-  } by {
-    prove after.holdings.has(holding)
-  }
 }
 
 fn position_of(name: Str, certificates: [Certificate]) -> Size fails NameError {

@@ -69,9 +69,6 @@ pub fn Posting.tours(self) -> List<Contract> fails PlanError {
   var tours: List<Contract> = [@contract]
   rotation = @rotation else return tours
   while tours.size < rotation.tours {
-    invariant 1 <= tours.size <= rotation.tours and tours[0] == @contract
-    invariant are_repeats(tours, @contract, rotation.days_off)
-
     period = next_tour(tours[tours.size - 1].period, rotation.days_off)
       else fail :tour_too_late(@contract.ship)
     tours.push(Contract { ..@contract, period, yard_stays: [] })

@@ -15,7 +15,7 @@ import ./proofs/same_days {
 import ./records { has_every_leave, log_of }
 import ./requirements { Certificate, Credit, Route, ServiceKind }
 import ./standings {
-  Standing, answer_on, is_progress_of_each, is_standing, qualifies_for, routes_for, was_issued,
+  Standing, is_progress_of_each, is_standing, qualifies_for, routes_for, was_issued,
 }
 import ./timelines { Run, Timeline, is_run, is_timeline }
 
@@ -63,7 +63,6 @@ pub proof fn a_plan_says_what_status_will(
   same_record_gives_same_days(at_end, later)
   same_days_give_same_answer(planned, real, certificate, day)
   same_days_give_same_routes(planned, real, certificate, day)
-  prove answer_on(certificate, planned, day) == run.answer
   prove every figures in run.figures {
     if figures.day == day { figures.routes == standing.routes }
   } by {
@@ -98,9 +97,6 @@ pub proof fn nothing_counts_before_its_issue(
   claim qualifies_for(certificate, planned, day) == qualifies_for(certificate, career, day)
   claim total_worth(credits, planned, start, Int(day) + 1)
     == total_worth(credits, career, start, Int(day) + 1)
-
-  prove every holding in planned.holdings { planned.holdings.has(holding) }
-  prove every holding in career.holdings { career.holdings.has(holding) }
 
   later_issues_change_no_answer(planned, career, day)
   later_issues_change_no_total(planned, career, credits, start, day)

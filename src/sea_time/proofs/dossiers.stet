@@ -14,12 +14,6 @@ proof fn issues_fit_their_events(
   claim is_career_of(after, events, log)
 
   prove every day: Day {
-    every activity: Activity {
-      trained(events, day, activity) == trained(own, day, activity)
-    }
-  }
-
-  prove every day: Day {
     every name: Text {
       is_held(name, after, Int(day)) == was_certified(events, day, name)
         and is_held_for_life(name, after, day) == was_certified_for_life(events, day, name)
@@ -53,11 +47,6 @@ proof fn holdings_gain_the_issues(
   claim is_held_for_life(name, after, day)
     == (is_held_for_life(name, before, day) or gives(filed, name, day, latest_day))
 
-  prove every holding in before.holdings {
-    before.holdings.has(holding) and after.holdings.has(holding)
-  }
-
-  prove every holding in after.holdings { after.holdings.has(holding) }
   prove every filing in filed {
     if filing is some(made) { after.holdings.has(made.issue.holding()) }
   }
@@ -76,8 +65,6 @@ proof fn events_gain_the_issues(
   claim was_certified_for_life(events, day, name)
     == (was_certified_for_life(own, day, name) or gives(filed, name, day, latest_day))
 
-  prove every event in own { event.is_shipboard() or events.has(event) }
-  prove every event in events { events.has(event) }
   prove every filing in filed {
     if filing is some(made) { events.has(:certificate(made.issue)) }
   }

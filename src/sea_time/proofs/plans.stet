@@ -5,7 +5,6 @@ proof fn same_record_gives_same_days(a: Dossier, b: Dossier) {
   require has_every_leave(a.events), b.events == a.events
   claim has_same_days(a.career, b.career)
 
-  prove log_of(a.events, a.today) == log_of(b.events, b.today)
   prove every day: Day {
     every kind: ServiceKind {
       has_service(a.career, day, kind) == has_service(b.career, day, kind)
@@ -50,20 +49,12 @@ proof fn same_days_give_same_progress(
   for_b: Progress,
 ) {
   require has_same_days(a, b), is_progress(for_a, route, a, day), is_progress(for_b, route, b, day)
-  claim for_a == for_b by {
-    unfold is_progress(for_a, route, a, day)
-    unfold is_progress(for_b, route, b, day)
-  }
+  claim for_a == for_b
 
   (start, end) = (Int(counted_period(route, day).from), Int(day) + 1)
   same_days_lack_the_same(a, b, route.prerequisites, day)
   same_days_give_same_total(a, b, route.credits, start, end)
   same_days_give_same_total(a, b, route.credits, Int(earliest_day), start)
-  prove every credit: Credit {
-    total_worth([credit], a, start, end) == total_worth([credit], b, start, end)
-  } by {
-    same_days_give_same_total(a, b, [credit], start, end)
-  }
 }
 
 proof fn same_days_lack_the_same(a: Career, b: Career, names: [Text], day: Day) {
