@@ -1,7 +1,7 @@
 # Notes
 
 ## Open questions about the spec
-None.
+- Should two tours of one ship with no days off count as one voyage before the second is written in? Today they don't, since each tour is judged against those before it alone. So a plan may go to another ship on the first tour's last day and come back the next, though `offer` refuses that once both tours are in the record. Rule 5 is taken not to apply, as those tours never form one voyage.
 
 ## Rules that must always hold
 1. A calendar day counts at most once in a certificate's total, however many entries cover it.

@@ -584,6 +584,19 @@ test "of two tours that overlap, the one that starts later is refused" with scen
   })
 }
 
+test "a tour may come between two that have no days off, as the later one isn't written in yet"
+    with scenarios {
+  postings: List<Text> = [
+    posting("Polaris", "2027-02-01", "2027-02-10", rotation: (2, 0)),
+    posting("Vega", "2027-02-10", "2027-02-11"),
+  ]
+  route = hundred_days_in_a_year.replace("100", "21")
+  with_events([], () => {
+    expect try_plan([certificate("Master", route)], plan_of("2027-12-31", postings)).stdout
+      .ends_with("service: 20 of 21 days, 1 short\n")
+  })
+}
+
 test "a tour is refused for a name or a field, as a contract is" with scenarios {
   (right, wrong, message) = each(
     ("ocean", "deep sea", `the rulebook has no waters "deep sea"`),
