@@ -1,7 +1,7 @@
 # Notes
 
 ## Open questions about the spec
-- Should two tours of one ship with no days off count as one voyage before the second is written in? Today they don't, since each tour is judged against those before it alone. So a plan may go to another ship on the first tour's last day and come back the next, though `offer` refuses that once both tours are in the record. Rule 5 is taken not to apply, as those tours never form one voyage.
+None.
 
 ## Rules that must always hold
 1. A calendar day counts at most once in a certificate's total, however many entries cover it.
@@ -16,6 +16,8 @@
 10. A certificate that I hold for life can always be kept.
 11. On every day, a plan says what `status` will say that day, once its tours, its issues and any missing leave are in my record.
 12. I'm told to apply on the first allowed day on which I qualify, and a planned certificate counts for nothing before its issue.
+13. A credit never pays for a day of its handover, and pays for every later day just as it would with none.
+14. A rulebook with no `handover_days` gives the same answers as if there were no handovers.
 
 ## Other rules
 - A part day is a day credited at a rate below 1, such as 2/3. The record has dates and no hours, so the days of joining and of leaving are both whole days aboard.
@@ -31,6 +33,8 @@
 - A day in the yard isn't a day at sea. A yard stay goes on if the seafarer rejoins that ship before it ends. One that starts on the day of changing ships goes by the order listed.
 - An offer's heading spells the ship as the contract does. Elsewhere a report or a refusal may use any of the spellings given.
 - Training may overlap anything.
+- A handover belongs to a voyage, so by rule 5, rejoining a ship on the day of leaving her or the next starts no new one, in any berth. That goes for a contract or a tour too. Joining another ship in between does end the voyage, even on the same day.
+- `explain` judges a handover by that ship's days alone. It says "of handover" even if the old ship or a course pays for the day, or another credit lacks only a certificate. If another credit would pay for that ship's day but for its age, it's "too old to count".
 - A certificate that can be kept gets a warning if, as the record stands, no route will be met on the day it expires. That may be for lack of service or of a prerequisite, even one that is valid today. The day is the expiry of the present issue, whatever renewal is planned, but there's no warning if an issue for life is planned by then.
 - An expiry of 9999-12-31, the calendar's last day, is the same as none. A planned issue that would expire then "never expires".
 - The 12 months that end on 2027-01-08 start on 2026-01-09. If the earlier month has no such date, they start on the first of the next.
@@ -41,7 +45,7 @@
 - An offer is judged by writing the contract into the record. So its days are at sea apart from its own yard stays and those that the record has for that ship.
 - A one-day contract comes after any voyage that ends on its day, and before one that goes on.
 - An offer assumes no new certificate or renewal that the record doesn't have.
-- A plan's tours are written into the record as an offer's contract is, in order of first day, ties as listed. Each is judged against the tours before it alone, and is checked even if it starts after `until`.
+- A plan's tours are written into the record as an offer's contract is, in order of first day, ties as listed. Each is judged against the tours before it alone, and is checked even if it starts after `until`. So a plan may go to another ship between two tours with no days off, though `offer` refuses that once both are in the record.
 - A tour that starts before today is refused for that, even if it also overlaps a voyage.
 - A rotation's yard stays keep their dates and don't repeat. Each has to start during the first tour, and goes on into any later one that it reaches.
 - A planned issue acts like one in the record, for the other applications too, however they're listed. An application doesn't wait for another of the same certificate, so two may be made on one day.
