@@ -29,7 +29,11 @@ pub fn Activity.is_same_as(self, other: Activity) -> Bool {
 }
 
 // A run of days that were all spent in the same way.
-pub data Stretch { period: Period, activity: Activity }
+pub data Stretch {
+  period: Period,
+  activity: Activity,
+  joined: Day,  // The first day of the voyage or the course that it's part of.
+}
 
 // One issue of a certificate, and the days for which it's valid. If it never expires, they run to
 // the calendar's latest day.

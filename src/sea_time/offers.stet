@@ -4,7 +4,7 @@ pub module
 
 import json { Json }
 import ./amounts { Gain }
-import ./careers { Berth, Career, GrossTonnage, is_same_ship }
+import ./careers { Berth, Career, GrossTonnage }
 import ./dates { Day, Period }
 import ./diaries {
   berth_of, has_same_papers, is_between_voyages, is_consistent, is_in_order, is_log, latest_berth,
@@ -146,11 +146,10 @@ fn place_for(period: Period, log: [Event]) -> Size fails Clash {
   start
 }
 
-// Leaving a ship, and rejoining her that day or the next, only splits a voyage.
 fn ends_voyage(event: Event, ship: Str, next: Event?) -> Bool {
   :leave(leave) = event else return false
   some(:join(join)) = next else return true
-  not is_same_ship(join.ship, ship) or Int(join.on) > Int(leave.on) + 1
+  not join.resumes(ship, leave.on)
 }
 
 // Old service keeps dropping out during a contract, so it's judged on its last day.

@@ -53,6 +53,12 @@ pub fn Event.day(self) -> Day {
   }
 }
 
+// Whether this carries on the voyage that they've just left. Leaving a ship, and rejoining her that
+// day or the next, only splits a voyage.
+internal fn Join.resumes(self, ship: Str, left: Day) -> Bool {
+  is_same_ship(@ship, ship) and Int(@on) <= Int(left) + 1
+}
+
 // An event that can't follow the ones before it. It usually means that one is missing, and any
 // guess at that could credit time that was never served.
 pub type RecordError = still_aboard(day: Day, ship: Text) | not_aboard(day: Day)
@@ -190,7 +196,7 @@ fn courses_and_certificates(events: [Event]) -> Career {
 
 fn Event.course(self) -> Stretch? {
   :training(Training { course, from, to }) = self else return none
-  Stretch { period: Period { from, to }, activity: :training(course) }
+  Stretch { period: Period { from, to }, activity: :training(course), joined: from }
 }
 
 fn Event.holding(self) -> Holding? {
@@ -226,8 +232,8 @@ fn stretches_aboard(log: [Event]) -> List<Stretch> fails RecordError {
   fold.stretches
 }
 
-// The latest berth, whose days aren't in the stretches yet.
-data Posting { berth: Berth, since: Day, left: Day? = none }
+// The latest berth, whose days aren't in the stretches yet. Its voyage began on `joined`.
+data Posting { berth: Berth, joined: Day, since: Day, left: Day? = none }
 
 type Fold {
   stretches: List<Stretch> = [],
@@ -267,21 +273,24 @@ fn Fold.aboard(self, day: Day) -> Posting fails RecordError {
 
 fn Fold.join(edit self, join: Join) fails RecordError {
   Join { on, ship, gross_tonnage, waters, rank } = join
+  var joined = on
   if @posting is some(earlier) {
     left = earlier.left else fail :still_aboard(on, earlier.berth.ship)
+    is_same_voyage = join.resumes(earlier.berth.ship, left)
+    if is_same_voyage { joined = earlier.joined }
 
     // Leaving and rejoining a ship on one day is just a change of berth, which gives that day to
     // the new one. Otherwise splitting a voyage there could change what the day earns.
-    is_same_voyage = left == on and is_same_ship(earlier.berth.ship, ship)
-    @add_stretches(earlier, if is_same_voyage { Int(on) - 1 } else { Int(left) })
+    @add_stretches(earlier, if is_same_voyage and left == on { Int(on) - 1 } else { Int(left) })
   }
 
-  @posting = Posting { berth: Berth { ship, gross_tonnage, waters, rank }, since: on }
+  @posting = Posting { berth: Berth { ship, gross_tonnage, waters, rank }, joined, since: on }
 }
 
-fn Fold.change_berth(edit self, day: Day, take berth: Berth) {
-  if @posting is some(earlier) { @add_stretches(earlier, Int(day) - 1) }
-  @posting = Posting { berth, since: day }
+fn Fold.change_berth(edit self, day: Day, take berth: Berth) fails RecordError {
+  earlier = @aboard(day)
+  @add_stretches(earlier, Int(day) - 1)
+  @posting = Posting { berth, joined: earlier.joined, since: day }
 }
 
 // Adds a posting's days through `last`. A yard stay starts a new posting, so any days in the yard
@@ -299,14 +308,14 @@ fn Fold.add_stretches(edit self, posting: Posting, last: Int) {
 
   var first = Int(posting.since)
   if @last_yard_days.get(ship_key(posting.berth.ship)) is some(last_in_yard) {
-    @add_if_any_days(first, min(last, Int(last_in_yard)), :yard(posting.berth))
+    @add_if_any_days(first, min(last, Int(last_in_yard)), :yard(posting.berth), posting.joined)
     first = max(first, Int(last_in_yard) + 1)
   }
 
-  @add_if_any_days(first, last, :sea(posting.berth))
+  @add_if_any_days(first, last, :sea(posting.berth), posting.joined)
 }
 
-fn Fold.add_if_any_days(edit self, first: Int, last: Int, take activity: Activity) {
+fn Fold.add_if_any_days(edit self, first: Int, last: Int, take activity: Activity, joined: Day) {
   if first > last { return }
-  @stretches.push(Stretch { period: Period { from: Day(first), to: Day(last) }, activity })
+  @stretches.push(Stretch { period: Period { from: Day(first), to: Day(last) }, activity, joined })
 }

@@ -8,8 +8,8 @@ test "a promotion or new waters start on their day, however the events are liste
   events: List<Event> = [join(1, cadet), promote(10, "mate"), coastal, leave(20)]
   expect folded(each(events, events.reversed())) == [
     stretch(1, 9, :sea(cadet)),
-    stretch(10, 14, :sea(mate)),
-    stretch(15, 20, :sea(Berth { ..mate, waters: "coastal" })),
+    stretch(10, 14, :sea(mate), joined: 1),
+    stretch(15, 20, :sea(Berth { ..mate, waters: "coastal" }), joined: 1),
   ]
 }
 
@@ -23,9 +23,9 @@ test "a yard stay takes the place of days at sea, and outlasts a promotion or a 
   ])
     == [
       stretch(1, 4, :sea(cadet)),
-      stretch(5, 7, :yard(cadet)),
-      stretch(8, 12, :yard(mate)),
-      stretch(13, 20, :sea(mate)),
+      stretch(5, 7, :yard(cadet), joined: 1),
+      stretch(8, 12, :yard(mate), joined: 1),
+      stretch(13, 20, :sea(mate), joined: 1),
     ]
 }
 
@@ -37,10 +37,16 @@ test "a yard stay doesn't follow the seafarer ashore or to another ship" {
 
 test "a yard stay that starts on the day of changing ships goes by the order listed" {
   (other, stay) = (Berth { ..cadet, ship: "Borealis" }, Event.yard(days(5, 7)))
-  expect folded([join(1, cadet), leave(5), join(5, other), stay, leave(9)])
-    == [stretch(1, 5, :sea(cadet)), stretch(5, 7, :yard(other)), stretch(8, 9, :sea(other))]
-  expect folded([join(1, cadet), stay, leave(5), join(5, other), leave(9)])
-    == [stretch(1, 4, :sea(cadet)), stretch(5, 5, :yard(cadet)), stretch(5, 9, :sea(other))]
+  expect folded([join(1, cadet), leave(5), join(5, other), stay, leave(9)]) == [
+    stretch(1, 5, :sea(cadet)),
+    stretch(5, 7, :yard(other)),
+    stretch(8, 9, :sea(other), joined: 5),
+  ]
+  expect folded([join(1, cadet), stay, leave(5), join(5, other), leave(9)]) == [
+    stretch(1, 4, :sea(cadet)),
+    stretch(5, 5, :yard(cadet), joined: 1),
+    stretch(5, 9, :sea(other)),
+  ]
   expect folded([join(1, cadet), leave(5), stay, join(5, other), leave(9)]) fails :not_aboard(_)
 }
 
@@ -48,7 +54,28 @@ test "a voyage that hasn't ended runs through today, or through its last event" 
   expect folded([join(20, cadet)]) == [stretch(20, 31, :sea(cadet))]
   expect folded([join(40, cadet)]) == [stretch(40, 40, :sea(cadet))]
   expect folded([join(20, cadet), promote(40, "mate")])
-    == [stretch(20, 39, :sea(cadet)), stretch(40, 40, :sea(mate))]
+    == [stretch(20, 39, :sea(cadet)), stretch(40, 40, :sea(mate), joined: 20)]
+}
+
+test "a voyage goes on if she's rejoined that day or the next, in any berth or capitals" {
+  (on, ship, joined) = each(
+    (5, "Aurora", 1),
+    (6, "Aurora", 1),
+    (6, "AURORA", 1),
+    (7, "Aurora", 7),
+    (5, "Borealis", 5),
+    (6, "Borealis", 6),
+  )
+  berth = Berth { ..mate, ship }
+  expect folded([join(1, cadet), leave(5), join(on, berth), leave(9)]).last()
+    == stretch(on, 9, :sea(berth), joined)
+}
+
+test "a voyage ends if another ship comes before she's rejoined" {
+  other = Berth { ..cadet, ship: "Borealis" }
+  on = each(5, 6)
+  expect folded([join(1, cadet), leave(5), join(5, other), leave(5), join(on, cadet), leave(9)])
+    == [stretch(1, 5, :sea(cadet)), stretch(5, 5, :sea(other)), stretch(on, 9, :sea(cadet))]
 }
 
 test "a missing join or leave is refused" {
@@ -105,8 +132,8 @@ test "a voyage has one activity for each day, as a diary would, wherever it's sp
   events.push(leave(diary.size))
 
   var found = List<Activity>()
-  for Stretch { period, activity } in folded(events) {
-    expect period.from == march(found.size + 1)
+  for Stretch { period, activity, joined } in folded(events) {
+    expect period.from == march(found.size + 1) and joined == march(1)
     found.grow_by(period.day_count(), activity)
   }
 

@@ -15,8 +15,9 @@ pub fn march(number: Int) -> Day { day("2026-03-01") + Day(number - 1) }
 
 pub fn days(from: Int, to: Int) -> Period { Period { from: march(from), to: march(to) } }
 
-pub fn stretch(from: Int, to: Int, take activity: Activity) -> Stretch {
-  Stretch { period: days(from, to), activity }
+// Unless `joined` is given, it starts its voyage.
+pub fn stretch(from: Int, to: Int, take activity: Activity, joined: Int? = none) -> Stretch {
+  Stretch { period: days(from, to), activity, joined: march(joined else from) }
 }
 
 pub fn watch_held(from: Int, to: Int) -> Holding {
