@@ -796,3 +796,131 @@ test "plan shows the sample rotation, and when to apply" with scenarios {
     expect seatime("plan plan") == CommandResult { stdout: expected }
   })
 }
+
+// Returns a route with these fields, whose "watchkeeping" credit at sea has these others.
+fn watchkeeping(route_fields: Str, credit_fields: Str, other_credit: Str? = none) -> Text {
+  var credits = `{"name": "watchkeeping", "service": {"sea": {}}, ` + credit_fields + "}"
+  if other_credit is some(other) { credits += ", {other}" }
+  `{"name": "service", ` + route_fields + `, "credits": [` + credits + "]}"
+}
+
+fn seek_master_by(route: Str) {
+  write_file("rulebook", rulebook_of([certificate("Master", route)]))
+}
+
+fn master_status(lines: Str) -> CommandResult {
+  CommandResult { stdout: "Ana Reyes, on 2027-01-08\n\nMaster: {lines}\n" }
+}
+
+test "a promotion starts no handover, and a short voyage is all handover" with scenarios {
+  events: List<Text> = [
+    join("2026-03-01", "Aurora").replace("mate", "cadet"),
+    `{"event": "promotion", "on": "2026-04-01", "rank": "mate"}`,
+    leave("2026-04-30"),
+    join("2026-06-01", "Kittiwake"),
+    leave("2026-06-02"),
+  ]
+  with_events(events, () => {
+    seek_master_by(watchkeeping(`"days": 60`, `"handover_days": 3`))
+    expect seatime("status") == master_status("can't be sought\n  service: 58 of 60 days, 2 short")
+  })
+}
+
+test "another credit may pay for a handover, but not toward the minimum" with scenarios {
+  aboard = `{"name": "aboard", "service": {"sea": {}}, "rate": "1/2"}`
+  expected = """
+    can't be sought
+      service: 29 1/2 of 29 days, enough
+        including watchkeeping: 28 of 30 days, 2 short
+    """
+  with_events([join("2026-03-01", "Aurora"), leave("2026-03-31")], () => {
+    seek_master_by(watchkeeping(`"days": 29`, `"handover_days": 3, "min_days": 30`, aboard))
+    expect seatime("status") == master_status(expected)
+  })
+}
+
+test "a handover isn't among the days too old to count" with scenarios {
+  expected = """
+    can be sought
+      service: 23 of 20 days, enough
+        days too old to count: 3
+    """
+  with_events([join("2026-01-01", "Aurora"), leave("2026-01-31")], () => {
+    seek_master_by(watchkeeping(`"days": 20, "within_months": 12`, `"handover_days": 5`))
+    expect seatime("status") == master_status(expected)
+  })
+}
+
+test "offer leaves out the contract's handover" with scenarios {
+  expected = """
+    Ana Reyes, as mate of Polaris, 2027-02-01 to 2027-02-28
+    The totals are for the contract's last day.
+
+    Master: the contract closes the gap, from 2027-02-23
+      service: 65 of 60 days, enough
+        days added by the contract: 25
+
+    """
+  with_events([join("2026-03-01", "Aurora"), leave("2026-04-12")], () => {
+    seek_master_by(watchkeeping(`"days": 60`, `"handover_days": 3`))
+    expect offer("Polaris", "2027-02-01", "2027-02-28") == CommandResult { stdout: expected }
+  })
+}
+
+test "a contract that carries on a voyage has no new handover" with scenarios {
+  (ship, from, added) = each(
+    ("Aurora", "2027-01-08", 12),
+    ("AURORA", "2027-01-09", 12),
+    ("Aurora", "2027-01-10", 8),
+    ("Polaris", "2027-01-09", 9),
+  )
+  with_events([join("2027-01-01", "Aurora")], () => {
+    seek_master_by(watchkeeping(`"days": 60`, `"handover_days": 3`))
+    expect offer(ship, from, "2027-01-20").stdout.ends_with("added by the contract: {added}\n")
+  })
+}
+
+test "plan leaves out each tour's handover, unless there are no days off" with scenarios {
+  (days_off, eve, applied, last_sought, issued) = each(
+    (28, "2027-09-24", "2027-09-25", "2027-10-24", "2027-10-25"),
+    (0, "2027-05-23", "2027-05-24", "2027-06-22", "2027-06-23"),
+  )
+  expected = """
+    Ana Reyes, from 2027-01-08 to 2027-12-31
+
+    Master
+      2027-01-08 to {eve}: can't be sought
+      {applied} to {last_sought}: can be sought
+      {issued} to 2027-12-31: can be kept
+      apply on {applied}: issued {issued}, never expires
+
+    """
+  plan = plan_of(
+    "2027-12-31",
+    [posting("Polaris", "2027-02-01", "2027-02-28", rotation: (6, days_off))],
+    `{"certificate": "Master", "wait_days": 30}`,
+  )
+  route = watchkeeping(`"days": 110`, `"handover_days": 3`)
+  with_events([], () => {
+    expect try_plan([certificate("Master", route)], plan) == CommandResult { stdout: expected }
+  })
+}
+
+test "a handover is refused unless it's a whole number, and 0 for training" with scenarios {
+  credit = `rulebook: "certificates[0].seek[0].credits[0]`
+  (service, days, message) = each(
+    (`{"sea": {}}`, "-1", `.handover_days": must be at least 0`),
+    (`{"yard": {}}`, "1.5", `.handover_days": must be a whole number`),
+    (`{"training": ["radar"]}`, "-1", `.handover_days": must be at least 0`),
+    (`{"training": ["radar"]}`, "1", `": a training credit can't have handover_days`),
+  )
+  route = watchkeeping(`"days": 60`, `"handover_days": DAYS`).replace(`{"sea": {}}`, service)
+  text =
+    rulebook_of([certificate("Master", route)]).replace(`"ranks"`, `"courses": ["radar"], "ranks"`)
+  with_events([], () => {
+    write_file("rulebook", text.replace("DAYS", "0"))
+    expect seatime("status") == master_status("can't be sought\n  service: 0 of 60 days, 60 short")
+    write_file("rulebook", text.replace("DAYS", days))
+    expect seatime("status") == refusal(credit + message)
+  })
+}

@@ -129,6 +129,7 @@ fn apply_credit(edit slots: [Int], start: Int, credit: Credit, career: Career) {
   for stretch in career.stretches {
     if not credit.service.accepts(stretch.activity) { continue }
     for day in stretch.period.from..=stretch.period.to {
+      if credit.is_handover(stretch, day) { continue }
       if credit.missing_certificate(career, day) is not none { continue }
       edit slot = slots[Int(day) - start]
       slot = max(slot, credit.rate.parts)

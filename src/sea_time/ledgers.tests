@@ -31,6 +31,22 @@ test "part days from separate stretches make whole ones" {
   expect earned([on_course], career) == "2"
 }
 
+test "a handover is the first calendar days of the voyage, whether or not they'd have counted" {
+  career = Career {
+    stretches: [stretch(1, 2, :yard(cadet)), stretch(3, 10, :sea(mate), joined: 1)],
+  }
+
+  (handover_days, total) =
+    each((0, "8"), (2, "8"), (3, "7"), (9, "1"), (10, "0"), (Int.max_value(), "0"))
+  expect earned([Credit { ..at_sea, handover_days }], career) == total
+}
+
+test "the old ship pays for the day of changing ships, once her own handover is over" {
+  (joined, total) = each((7, "9"), (8, "8"))
+  career = Career { stretches: [stretch(joined, 10, :sea(cadet)), stretch(10, 20, :sea(mate))] }
+  expect earned([Credit { ..at_sea, handover_days: 3 }], career) == total
+}
+
 test "any period's total matches the model's" (
   rules: List<Rule>,
   entries: List<Entry>,

@@ -4,7 +4,7 @@ pub module
 
 import json { Json }
 import ./amounts { Rate, full_rate }
-import ./careers { Activity, Berth, Career, GrossTonnage }
+import ./careers { Activity, Berth, Career, GrossTonnage, Stretch }
 import ./dates { Day }
 
 // The first three lists have every name that may be used, so that a misspelled one is noticed.
@@ -34,9 +34,12 @@ pub data Credit {
   name: Text,
   service: ServiceKind,
   rate: Rate = full_rate,
-  holding: Text? = none,   // A day counts only if this certificate was valid on it.
-  min_days: DayCount = 0,  // The route's days have to include this many of this kind.
+  holding: Text? = none,        // A day counts only if this certificate was valid on it.
+  min_days: DayCount = 0,       // The route's days have to include this many of this kind.
+  handover_days: DayCount = 0,  // It pays nothing for this many days at the start of each voyage.
 }
+  where handover_days == 0 or service is not :training(_),
+    "a training credit can't have handover_days"
 
 pub Credit is Json
 
@@ -59,6 +62,11 @@ pub type Names = List<Text> where not it.is_empty(), "can't be empty"
 // Returns the certificate that this credit needs, if it wasn't held on the day.
 pub fn Credit.missing_certificate(self, career: Career, day: Day) -> Str? {
   if @holding is some(needed) and not career.holds(needed, day) { needed } else { none }
+}
+
+// Whether this day of the stretch is among the first of its voyage, which this credit leaves out.
+pub fn Credit.is_handover(self, stretch: Stretch, day: Day) -> Bool {
+  0 <= Int(day) - Int(stretch.joined) < @handover_days
 }
 
 // What the claims mean by service of some kind. It mustn't call `accepts`, which it checks.
