@@ -924,3 +924,60 @@ test "a handover is refused unless it's a whole number, and 0 for training" with
     expect seatime("status") == refusal(credit + message)
   })
 }
+
+test "explain shows each credit's handover, even on a day that the old ship pays for"
+    with scenarios {
+  in_the_yard =
+    `{"name": "in the yard", "service": {"yard": {}}, "rate": "1/2", "handover_days": 1}`
+  events: List<Text> = [
+    join("2026-03-01", "Aurora"),
+    yard("2026-03-01", "2026-03-02"),
+    leave("2026-03-10"),
+    join("2026-03-10", "Kittiwake"),
+    leave("2026-03-20"),
+  ]
+  expected = """
+    Ana Reyes, on 2027-01-08
+
+    Master: service
+      2026-03-01 to 2026-03-01, mate of Aurora (5000 GT), in the yard
+        1 day of handover
+      2026-03-02 to 2026-03-02, mate of Aurora (5000 GT), in the yard
+        1 day x 1/2 = 1/2 (in the yard)
+      2026-03-03 to 2026-03-03, mate of Aurora (5000 GT), ocean
+        1 day of handover
+      2026-03-04 to 2026-03-10, mate of Aurora (5000 GT), ocean
+        7 days x 1 = 7 (watchkeeping)
+      2026-03-10 to 2026-03-12, mate of Kittiwake (5000 GT), ocean
+        3 days of handover
+      2026-03-13 to 2026-03-20, mate of Kittiwake (5000 GT), ocean
+        8 days x 1 = 8 (watchkeeping)
+
+    """
+  with_events(events, () => {
+    seek_master_by(watchkeeping(`"days": 60`, `"handover_days": 3`, in_the_yard))
+    expect seatime("explain Master") == CommandResult { stdout: expected }
+  })
+}
+
+test "explain names a missing certificate, and not the handover that passes meanwhile"
+    with scenarios {
+  issue = `{"event": "certificate", "name": "Mate", "issued": "2026-03-04"}`
+  route = watchkeeping(`"days": 60`, `"handover_days": 5, "holding": "Mate"`)
+  expected = """
+    Ana Reyes, on 2027-01-08
+
+    Master: service
+      2026-03-01 to 2026-03-03, mate of Aurora (5000 GT), ocean
+        3 days without a valid Mate certificate
+      2026-03-04 to 2026-03-05, mate of Aurora (5000 GT), ocean
+        2 days of handover
+      2026-03-06 to 2026-03-10, mate of Aurora (5000 GT), ocean
+        5 days x 1 = 5 (watchkeeping)
+
+    """
+  with_events([join("2026-03-01", "Aurora"), issue, leave("2026-03-10")], () => {
+    write_file("rulebook", rulebook_of([certificate("Mate"), certificate("Master", route)]))
+    expect seatime("explain Master") == CommandResult { stdout: expected }
+  })
+}

@@ -176,6 +176,7 @@ fn outcome_text(line: Line) -> Text {
     :credited(credit, rate) => "{days} x {rate} = {line.earned()} ({credit})"
     :not_accepted => "{days} of a kind that isn't accepted"
     :uncertified(needed) => "{days} without a valid {needed} certificate"
+    :handover => "{days} of handover"
     :too_old => "{days} too old to count"
     :counted_elsewhere => "{days} counted on another line"
   }

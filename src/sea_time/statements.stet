@@ -3,7 +3,7 @@
 pub module
 
 import ./amounts { Rate, Service }
-import ./careers { Activity, Career }
+import ./careers { Activity, Career, Stretch }
 import ./dates { Day, Period }
 import ./ledgers { Ledger }
 import ./progress { counted_period }
@@ -18,6 +18,7 @@ pub type Outcome =
   | credited(credit: Text, rate: Rate)
   | not_accepted
   | uncertified(needed: Text)
+  | handover  // A credit would pay for these days, however old, if it had no handover.
   | too_old
   | counted_elsewhere  // Another line has these days, at a rate that's at least as good.
 
@@ -34,7 +35,7 @@ pub fn Statement.new(route: Route, career: Career, today: Day) -> Statement {
   for stretch in career.stretches {
     for day in stretch.period.from..=min(stretch.period.to, today) {
       period = Period { from: day, to: day }
-      var outcome = best_credit(route.credits, stretch.activity, career, day)
+      var outcome = best_credit(route.credits, stretch, career, day)
       if outcome is :credited(_, rate) {
         if not counted.has(day) {
           outcome = :too_old
@@ -52,13 +53,15 @@ pub fn Statement.new(route: Route, career: Career, today: Day) -> Statement {
   Statement { route: route.name, lines: lines.sorted_by(line => line.period.from) }
 }
 
-// Returns what a day of this activity would earn if it were recent, and had no rival.
-fn best_credit(credits: [Credit], activity: Activity, career: Career, day: Day) -> Outcome {
+// Returns what a day of this stretch would earn if it were recent, and had no rival.
+fn best_credit(credits: [Credit], stretch: Stretch, career: Career, day: Day) -> Outcome {
   var best: Outcome = :not_accepted
   for credit in credits {
-    if not credit.service.accepts(activity) { continue }
+    if not credit.service.accepts(stretch.activity) { continue }
     if credit.missing_certificate(career, day) is some(needed) {
       if best is :not_accepted { best = :uncertified(needed) }
+    } else if credit.is_handover(stretch, day) {
+      if best is not :credited(_, _) { best = :handover }
     } else if not (best is :credited(_, rate) and rate.parts >= credit.rate.parts) {
       best = :credited(credit.name, credit.rate)
     }

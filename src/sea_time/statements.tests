@@ -2,7 +2,7 @@ import ./amounts { full_rate }
 import ./careers { Berth }
 import ./model { DayNumber, Entry, Plan }
 import ./progress { Tracker }
-import ./samples { as_mate, cadet, days, march, mate, on_course, stretch, watch_held }
+import ./samples { as_mate, at_sea, cadet, days, march, mate, on_course, rate, stretch, watch_held }
 
 test "each day that earns nothing has its reason" {
   route = Route { name: "route", days: 1, credits: [on_course, as_mate], within_months: 1 }
@@ -23,6 +23,23 @@ test "each day that earns nothing has its reason" {
     (days(10, 40), :credited("as mate", full_rate)),
     (days(20, 21), :counted_elsewhere),
   ]
+}
+
+test "a day is of handover, however old, only if that alone keeps a credit from paying" {
+  new_aboard = Credit { ..at_sea, handover_days: 2 }
+  slow = Credit { ..at_sea, name: "slow", rate: rate("1/2") }
+  (other, today, outcome) = each(
+    (on_course, 2, Outcome.handover),
+    (on_course, 99, Outcome.handover),
+    (as_mate, 2, Outcome.handover),
+    (slow, 2, Outcome.credited("slow", slow.rate)),
+    (slow, 99, Outcome.too_old),
+  )
+  credits: List<Credit> = each([new_aboard, other], [other, new_aboard])
+  route = Route { name: "route", days: 1, credits, within_months: 1 }
+  career = Career { stretches: [stretch(1, 2, :sea(mate)), stretch(1, 2, :training("radar"))] }
+  expect Statement(route, career, march(today)).lines[0]
+    == Line { period: days(1, 2), activity: :sea(mate), outcome }
 }
 
 test "two runs of days share a line if their berths differ only in the capitals of the ship" {
