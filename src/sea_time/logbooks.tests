@@ -51,7 +51,7 @@ pub type Logbook {
   pub voyages: List<Voyage> = [],
   pub aboard: (Ship, Rank)? = none,
   pub last_shipboard_event: Int = 1,  // The day of the last one in `whole`.
-  left_today: List<(Ship, Doing)> = [],
+  left_today: List<(Ship, Entry)> = [],
   yard_days: List<(Ship, Int)> = [],
 }
 
@@ -112,7 +112,7 @@ fn Logbook.write(edit self, event: Event) {
 
 fn Logbook.take_leave(edit self) {
   (ship, rank) = @aboard else return
-  @left_today.push((ship, @doing(ship, rank)))
+  @left_today.push((ship, @entry(ship, rank)))
   @aboard = none
   @write(leave(@today))
 }
@@ -122,10 +122,15 @@ fn Logbook.doing(self, ship: Ship, rank: Rank) -> Doing {
   if rank is :mate { :sailing_as_mate } else { :sailing_as_cadet }
 }
 
+// Returns today's entry for the latest voyage.
+fn Logbook.entry(self, ship: Ship, rank: Rank) -> Entry {
+  days_aboard = @today - @voyages[@voyages.size - 1].from
+  Entry { doing: @doing(ship, rank), from: @today, extra_days: 0, days_aboard }
+}
+
 fn Logbook.write_up_day(edit self) {
-  var doings = @left_today.map(((_, doing)) => doing)
-  if @aboard is some((ship, rank)) { doings.push(@doing(ship, rank)) }
-  for doing in doings { @entries.push(Entry { doing, from: @today, extra_days: 0 }) }
+  for (_, entry) in @left_today { @entries.push(entry) }
+  if @aboard is some((ship, rank)) { @entries.push(@entry(ship, rank)) }
 }
 
 fn Logbook.next_day(edit self) {

@@ -8,6 +8,8 @@ import ./samples {
 // There are so few days that entries often overlap.
 pub type DayNumber = Int where 1 <= it <= 95
 type ExtraDays = Int where 0 <= it <= 25
+type DaysAboard = Int where 0 <= it <= 95
+type HandoverDays = Int where 0 <= it <= 5
 
 pub type Doing =
   | sailing_as_cadet
@@ -17,28 +19,33 @@ pub type Doing =
   | holding_watch
   | given_watch_for_life
 
-pub data Entry { doing: Doing, from: DayNumber, extra_days: ExtraDays }
+// `days_aboard` is how many days of its voyage came before it.
+pub data Entry { doing: Doing, from: DayNumber, extra_days: ExtraDays, days_aboard: DaysAboard = 0 }
 
 // The model counts in sixths of a day.
-pub table Rule   | sixths: Int {
+pub table Kind   | sixths: Int {
   any_sea_day    | 2
   certified_mate | 6
   yard           | 3
   course         | 4
 }
 
+// A course has no handover, whatever this gives.
+pub data Rule { kind: Kind, handover_days: HandoverDays }
+
 pub fn Rule.credit(self) -> Credit {
-  match self {
-    :any_sea_day => Credit { ..at_sea, rate: rate("1/3") }
-    :certified_mate => as_mate
-    :yard => in_yard
+  handover_days = @handover_days
+  match @kind {
+    :any_sea_day => Credit { ..at_sea, rate: rate("1/3"), handover_days }
+    :certified_mate => Credit { ..as_mate, handover_days }
+    :yard => Credit { ..in_yard, handover_days }
     :course => on_course
   }
 }
 
 pub fn career_of(entries: [Entry]) -> Career {
   var career = Career {}
-  for Entry { doing, from, extra_days } in entries {
+  for Entry { doing, from, extra_days, days_aboard } in entries {
     activity: Activity = match doing {
       :sailing_as_cadet => :sea(cadet)
       :sailing_as_mate => :sea(mate)
@@ -54,14 +61,18 @@ pub fn career_of(entries: [Entry]) -> Career {
       }
     }
 
-    career.stretches.push(stretch(from, from + extra_days, activity))
+    career.stretches.push(stretch(from, from + extra_days, activity, joined: from - days_aboard))
   }
 
   career
 }
 
-pub fn was(entries: [Entry], doing: Doing, day: Int) -> Bool {
-  entries.any(entry => entry.doing == doing and 0 <= day - entry.from <= entry.extra_days)
+// Whether they were doing this on the day, and it wasn't one of its voyage's first `after`.
+pub fn was(entries: [Entry], doing: Doing, day: Int, after: Int = 0) -> Bool {
+  entries.any(entry => {
+    day_of_voyage = entry.days_aboard + (day - entry.from) + 1
+    entry.doing == doing and 0 <= day - entry.from <= entry.extra_days and day_of_voyage > after
+  })
 }
 
 pub fn has_watch_for_life(entries: [Entry], day: Int) -> Bool {
@@ -75,14 +86,16 @@ fn has_watch(entries: [Entry], day: Int) -> Bool {
 pub fn sixths_earned(rules: [Rule], entries: [Entry], from: Int, to: Int) -> Int {
   var total = 0
   for day in from..=to {
-    applicable = rules.filter(rule => match rule {
-      :any_sea_day => was(entries, :sailing_as_cadet, day) or was(entries, :sailing_as_mate, day)
-      :certified_mate => was(entries, :sailing_as_mate, day) and has_watch(entries, day)
-      :yard => was(entries, :refitting, day)
+    applicable = rules.filter(rule => match rule.kind {
+      :any_sea_day => was(entries, :sailing_as_cadet, day, after: rule.handover_days)
+        or was(entries, :sailing_as_mate, day, after: rule.handover_days)
+      :certified_mate =>
+        was(entries, :sailing_as_mate, day, after: rule.handover_days) and has_watch(entries, day)
+      :yard => was(entries, :refitting, day, after: rule.handover_days)
       :course => was(entries, :training, day)
     })
 
-    total += applicable.map(rule => rule.sixths).max() else 0
+    total += applicable.map(rule => rule.kind.sixths).max() else 0
   }
 
   total
