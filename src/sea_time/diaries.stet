@@ -4,15 +4,18 @@
 pub module
 
 import ./careers { Activity, Berth, Career, Stretch, is_held, is_held_for_life }
-import ./dates { Day, covers, latest_day }
+import ./dates { Day, covers, earliest_day, latest_day }
 import ./records { Event, Join }
+
+// What the seafarer did on a day, and the first day of the voyage or the course that it was part
+// of.
+pub data Duty { activity: Activity, joined: Day }
 
 // Whether the career has just the days and the certificates that the record gives.
 pub spec fn is_career_of(career: Career, events: [Event], log: [Event]) -> Bool {
   (every day: Day {
-    every activity: Activity {
-      has_day(career.stretches, day, activity)
-        == (trained(events, day, activity) or served(log, day, activity))
+    every duty: Duty {
+      has_day(career.stretches, day, duty) == (trained(events, day, duty) or served(log, day, duty))
     }
   })
     and every day: Day {
@@ -23,17 +26,19 @@ pub spec fn is_career_of(career: Career, events: [Event], log: [Event]) -> Bool 
     }
 }
 
-pub spec fn has_day(stretches: [Stretch], day: Day, activity: Activity) -> Bool {
+pub spec fn has_day(stretches: [Stretch], day: Day, duty: Duty) -> Bool {
   any stretch in stretches {
-    covers(stretch.period, Int(day)) and stretch.activity == activity
+    covers(stretch.period, Int(day))
+      and stretch.activity == duty.activity
+      and stretch.joined == duty.joined
   }
 }
 
-pub spec fn trained(events: [Event], day: Day, activity: Activity) -> Bool {
+pub spec fn trained(events: [Event], day: Day, duty: Duty) -> Bool {
   any event in events {
     event is :training(training)
       and training.from <= day <= training.to
-      and activity == :training(training.course)
+      and duty == Duty { activity: :training(training.course), joined: training.from }
   }
 }
 
@@ -59,9 +64,9 @@ pub spec fn has_same_papers(a: [Event], b: [Event]) -> Bool {
 }
 
 // Whether the seafarer spent any of the day in this way aboard a ship.
-pub spec fn served(log: [Event], day: Day, activity: Activity) -> Bool {
+pub spec fn served(log: [Event], day: Day, duty: Duty) -> Bool {
   page = page_for(log, day)
-  page.earlier.has(activity) or page.berth is some(berth) and page.activity_in(berth) == activity
+  page.earlier.has(duty) or page.berth is some(berth) and page.duty_in(berth) == duty
 }
 
 // The ship that a name stands for. Names that differ only in the case of A to Z are one ship.
@@ -69,30 +74,33 @@ pub spec fn ship_named(name: Text) -> Text { name.lower_ascii() }
 
 // A diary's page for one day.
 pub spec data Page {
-  berth: Berth? = none,          // The day's latest berth.
-  earlier: List<Activity> = [],  // What they did that day, before they changed ships.
+  berth: Berth? = none,        // The day's latest berth.
+  joined: Day = earliest_day,  // The first day of that berth's voyage.
+  earlier: List<Duty> = [],    // What they did that day, before they changed ships.
   ships_in_yard: List<Text> = [],
 }
 
-pub spec fn Page.activity_in(self, berth: Berth) -> Activity {
-  if @ships_in_yard.has(ship_named(berth.ship)) { :yard(berth) } else { :sea(berth) }
+pub spec fn Page.duty_in(self, berth: Berth) -> Duty {
+  is_in_yard = @ships_in_yard.has(ship_named(berth.ship))
+  Duty { activity: if is_in_yard { :yard(berth) } else { :sea(berth) }, joined: @joined }
 }
 
 pub spec fn page_for(log: [Event], day: Day) -> Page {
   last = log.last() else return Page {}
-  page_for(log[..log.size - 1], day).after(last, day)
+  page_for(log[..log.size - 1], day).after(last, voyage_start(log), day)
 }
 
-pub spec fn Page.after(self, event: Event, day: Day) -> Page {
+// `joined` is the first day of the event's voyage.
+pub spec fn Page.after(self, event: Event, joined: Day, day: Day) -> Page {
   if event.day() > day { return self }
   if event is :join(join) {
     earlier = if @berth is some(last) and ship_named(last.ship) != ship_named(join.ship) {
-      @earlier + [@activity_in(last)]
+      @earlier + [@duty_in(last)]
     } else {
       @earlier
     }
 
-    return Page { ..self, earlier, berth: berth_of(join) }
+    return Page { ..self, earlier, berth: berth_of(join), joined }
   }
 
   berth = @berth else return self
@@ -141,6 +149,12 @@ pub spec fn is_between_voyages(log: [Event], at: Int) -> Bool {
     and not (latest_berth(log[..at]) is some(berth)
       and ship_named(berth.ship) == ship_named(join.ship)
       and Int(join.on) - Int(leave.on) <= 1)
+}
+
+// The first day of the voyage that they're on after these events, or were last on if they've left.
+pub spec fn voyage_start(log: [Event]) -> Day {
+  last = log.last() else return earliest_day
+  if is_between_voyages(log, log.size - 1) { last.day() } else { voyage_start(log[..log.size - 1]) }
 }
 
 // The berth that they have after these events, or last had if they've left it.

@@ -7,10 +7,17 @@ import ./careers { Career, Stretch, is_held }
 import ./dates { Day, Period, covers }
 import ./requirements { Credit, is_accepted }
 
-// Whether the day was spent in a way that the credit accepts, with any certificate that it needs.
+// Whether the day was spent in a way that the credit pays for, with any certificate that it needs.
 pub spec fn earns(credit: Credit, career: Career, day: Int) -> Bool {
-  is_certified(credit, career, day) and any stretch in career.stretches {
-    covers(stretch.period, day) and is_accepted(stretch.activity, credit.service)
+  is_certified(credit, career, day) and has_service(career, day, credit)
+}
+
+// Whether the day has service that the credit accepts, outside the handover of that voyage.
+pub spec fn has_service(career: Career, day: Int, credit: Credit) -> Bool {
+  any stretch in career.stretches {
+    covers(stretch.period, day)
+      and is_accepted(stretch.activity, credit.service)
+      and not (Int(stretch.joined) <= day < Int(stretch.joined) + credit.handover_days)
   }
 }
 

@@ -51,6 +51,8 @@ pub proof fn splitting_changes_nothing(
 spec fn is_split(whole: Stretch, first: Stretch, second: Stretch) -> Bool {
   first.activity == whole.activity
     and second.activity == whole.activity
+    and first.joined == whole.joined
+    and second.joined == whole.joined
     and first.period.from == whole.period.from
     and second.period.to == whole.period.to
     and 0 <= Int(second.period.from) - Int(first.period.to) <= 1

@@ -2,7 +2,9 @@
 // into the log as these lemmas require.
 import ./careers { Activity }
 import ./dates { Day, Period, covers }
-import ./diaries { is_ashore, is_consistent, is_log, page_for, served, ship_named }
+import ./diaries {
+  Duty, is_ashore, is_consistent, is_log, page_for, served, ship_named, voyage_start,
+}
 import ./offers { Contract, fits_at }
 import ./records { Event }
 
@@ -12,7 +14,7 @@ pub proof fn no_contract_overlaps_a_voyage(log: [Event], at: Int, contract: Peri
     is_consistent(log),
     fits_at(log, at, contract),
     contract.from < day < contract.to
-  claim every activity: Activity { not served(log, day, activity) }
+  claim every duty: Duty { not served(log, day, duty) }
 
   later_events_change_no_page(log[..at], log[at..], day)
   nothing_is_left_earlier(log[..at], day)
@@ -31,8 +33,8 @@ pub proof fn a_contract_leaves_earlier_days_alone(
     fits_at(log, at, contract.period),
     contract.is_served_by(events)
   require day < contract.period.from
-  claim every activity: Activity {
-    served(log[..at] + events + log[at..], day, activity) == served(log, day, activity)
+  claim every duty: Duty {
+    served(log[..at] + events + log[at..], day, duty) == served(log, day, duty)
   }
 
   later_events_change_no_page(log[..at], log[at..], day)
@@ -57,14 +59,15 @@ pub proof fn a_contract_gives_its_own_days(
     contract.is_served_by(events)
   require contract.period.from < day < contract.period.to
 
-  claim every activity: Activity {
-    served(log[..at] + events + log[at..], day, activity)
-      == (activity
-        == if is_in_yard {
-          Activity.yard(contract.berth())
-        } else {
-          Activity.sea(contract.berth())
-        })
+  claim every duty: Duty {
+    served(log[..at] + events + log[at..], day, duty)
+      == (duty.joined == voyage_start(log[..at] + [events[0]])
+        and duty.activity
+          == if is_in_yard {
+            Activity.yard(contract.berth())
+          } else {
+            Activity.sea(contract.berth())
+          })
   }
 
   (joined, stays, rest) =
@@ -93,7 +96,9 @@ proof fn yard_stays_change_only_the_yard(log: [Event], stays: [Event], ship: Tex
   require before.berth is some(berth) and berth.ship == ship
   require every event in stays { event is :yard(_) }
 
-  claim after.berth == before.berth and after.earlier == before.earlier
+  claim after.berth == before.berth
+    and after.joined == before.joined
+    and after.earlier == before.earlier
   claim after.ships_in_yard.has(ship_named(ship))
     == (before.ships_in_yard.has(ship_named(ship))
       or any event in stays { event is :yard(stay) and covers(stay, Int(day)) })

@@ -4,17 +4,17 @@ part proofs/spellings
 import ./careers { Activity, Berth, Career }
 import ./dates { Day, Period }
 import ./diaries {
-  Page, berth_of, has_day, has_same_papers, is_career_of, is_consistent, latest_berth, page_for,
-  ship_named,
+  Duty, Page, berth_of, has_day, has_same_papers, is_career_of, is_consistent, latest_berth,
+  page_for, ship_named, voyage_start,
 }
 import ./dossiers { Dossier }
-import ./ledgers { total_worth }
+import ./ledgers { has_service, total_worth }
 import ./offers { fits_at, has_room }
 import ./proofs/same_days {
-  has_same_days, has_service, same_days_give_same_answer, same_days_give_same_total,
+  has_same_days, stretches_have_their_days, same_days_give_same_answer, same_days_give_same_total,
 }
 import ./records { Event, log_of }
-import ./requirements { Certificate, Credit, ServiceKind }
+import ./requirements { Certificate, Credit }
 import ./standings { qualifies_for }
 
 // Whether two logs are the same, apart from the capitals in their ships' names.

@@ -5,16 +5,17 @@ import ./careers { Activity, Career, is_held }
 import ./dates { Day, Period, covers }
 import ./diaries {
   berth_of, has_day, has_same_papers, is_ashore, is_career_of, is_consistent, is_in_order, is_log,
-  latest_berth, page_for, served, trained, was_certified,
+  latest_berth, page_for, served, trained, voyage_start, was_certified,
 }
 import ./dossiers { Dossier }
 import ./ledgers { earns, total_worth, worth }
 import ./offers { fits_at, has_room }
 import ./proofs/same_days {
-  has_same_days, has_service, same_days_give_same_answer, same_days_give_same_total,
+  has_same_days, same_duties_give_same_service, same_days_give_same_answer,
+  same_days_give_same_total,
 }
 import ./records { Event, log_of }
-import ./requirements { Certificate, Credit, ServiceKind }
+import ./requirements { Certificate, Credit }
 import ./standings { qualifies_for, routes_for, was_issued }
 
 // Whether `split` is `whole`, except that at this position the seafarer leaves, and rejoins in the

@@ -11,8 +11,9 @@ import ./careers {
 }
 import ./dates { Day, Period, latest_day }
 import ./diaries {
-  has_day, has_same_papers, is_ashore, is_career_of, is_consistent, is_in_order, is_log,
-  latest_berth, page_for, served, ship_named, trained, was_certified, was_certified_for_life,
+  Duty, has_day, has_same_papers, is_ashore, is_career_of, is_consistent, is_in_order, is_log,
+  latest_berth, page_for, served, ship_named, trained, voyage_start, was_certified,
+  was_certified_for_life,
 }
 
 pub data Record { seafarer: Text, events: List<Event> }
@@ -174,8 +175,8 @@ pub fn career_of(events: [Event], today: Day) -> Career fails RecordError {
 
 fn courses_and_certificates(events: [Event]) -> Career {
   claim every day: Day {
-    every activity: Activity {
-      has_day(result.stretches, day, activity) == trained(events, day, activity)
+    every duty: Duty {
+      has_day(result.stretches, day, duty) == trained(events, day, duty)
     }
   }
 
@@ -213,7 +214,7 @@ fn stretches_aboard(log: [Event]) -> List<Stretch> fails RecordError {
   claim succeeds == is_consistent(log)
   claim if succeeds {
     every day: Day {
-      every activity: Activity { has_day(result, day, activity) == served(log, day, activity) }
+      every duty: Duty { has_day(result, day, duty) == served(log, day, duty) }
     }
   }
 
@@ -297,12 +298,10 @@ fn Fold.change_berth(edit self, day: Day, take berth: Berth) fails RecordError {
 // come first.
 fn Fold.add_stretches(edit self, posting: Posting, last: Int) {
   claim every day: Day {
-    every activity: Activity {
-      has_day(@stretches, day, activity)
-        == (has_day(old @stretches, day, activity)
-          or posting.since <= day
-            and Int(day) <= last
-            and activity == @activity_on(day, posting.berth))
+    every duty: Duty {
+      has_day(@stretches, day, duty)
+        == (has_day(old @stretches, day, duty)
+          or posting.since <= day and Int(day) <= last and duty == @duty_on(day, posting))
     }
   }
 

@@ -5,11 +5,7 @@ proof fn same_record_gives_same_days(a: Dossier, b: Dossier) {
   require has_every_leave(a.events), b.events == a.events
   claim has_same_days(a.career, b.career)
 
-  prove every day: Day {
-    every kind: ServiceKind {
-      has_service(a.career, day, kind) == has_service(b.career, day, kind)
-    }
-  }
+  same_duties_give_same_service(a.career, b.career)
 }
 
 proof fn same_days_give_same_routes(a: Career, b: Career, certificate: Certificate, day: Day) {

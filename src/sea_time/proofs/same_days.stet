@@ -1,14 +1,17 @@
 // Two careers with the same kinds of days get the same answers.
 import ../careers { Career, is_held, is_held_for_life }
 import ../dates { Day, covers }
-import ../ledgers { earns, total_worth, worth }
+import ../diaries { Duty, has_day }
+import ../ledgers { earns, has_service, total_worth, worth }
 import ../progress { counted_period, meets }
-import ../requirements { Certificate, Credit, Route, ServiceKind, is_accepted }
+import ../requirements { Certificate, Credit, Route }
 import ../standings { qualifies_for, routes_for }
 
 pub spec fn has_same_days(a: Career, b: Career) -> Bool {
   every day: Day {
-    (every kind: ServiceKind { has_service(a, day, kind) == has_service(b, day, kind) })
+    (every credit: Credit {
+      has_service(a, Int(day), credit) == has_service(b, Int(day), credit)
+    })
       and (every name: Text { is_held(name, a, Int(day)) == is_held(name, b, Int(day)) })
       and every name: Text {
         is_held_for_life(name, a, day) == is_held_for_life(name, b, day)
@@ -16,10 +19,32 @@ pub spec fn has_same_days(a: Career, b: Career) -> Bool {
   }
 }
 
-pub spec fn has_service(career: Career, day: Day, kind: ServiceKind) -> Bool {
-  any stretch in career.stretches {
-    covers(stretch.period, Int(day)) and is_accepted(stretch.activity, kind)
+// Names each stretch's duty, so that what's known of every duty can be applied to it.
+pub proof fn stretches_have_their_days(career: Career) {
+  claim every day: Day {
+    every stretch in career.stretches {
+      if covers(stretch.period, Int(day)) {
+        has_day(career.stretches, day, Duty { activity: stretch.activity, joined: stretch.joined })
+      }
+    }
   }
+}
+
+pub proof fn same_duties_give_same_service(a: Career, b: Career) {
+  require every day: Day {
+    every duty: Duty {
+      has_day(a.stretches, day, duty) == has_day(b.stretches, day, duty)
+    }
+  }
+
+  claim every day: Day {
+    every credit: Credit {
+      has_service(a, Int(day), credit) == has_service(b, Int(day), credit)
+    }
+  }
+
+  stretches_have_their_days(a)
+  stretches_have_their_days(b)
 }
 
 proof fn same_days_earn_the_same(a: Career, b: Career, credit: Credit, day: Int) {

@@ -16,9 +16,13 @@ spec fn is_same_activity(a: Activity, b: Activity) -> Bool {
 
 spec fn is_same_page(a: Page, b: Page) -> Bool {
   is_same_berth_or_none(a.berth, b.berth)
+    and a.joined == b.joined
     and a.ships_in_yard == b.ships_in_yard
     and a.earlier.size == b.earlier.size
-    and every at in 0..a.earlier.size { is_same_activity(a.earlier[at], b.earlier[at]) }
+    and every at in 0..a.earlier.size {
+      is_same_activity(a.earlier[at].activity, b.earlier[at].activity)
+        and a.earlier[at].joined == b.earlier[at].joined
+    }
 }
 
 proof fn capitals_change_no_berth(a: [Event], b: [Event]) {
@@ -28,11 +32,22 @@ proof fn capitals_change_no_berth(a: [Event], b: [Event]) {
   if a.size > 0 { capitals_change_no_berth(a[..a.size - 1], b[..b.size - 1]) }
 }
 
+proof fn capitals_change_no_voyage(a: [Event], b: [Event]) {
+  require is_respelling(a, b)
+  claim voyage_start(a) == voyage_start(b)
+
+  if a.size > 0 {
+    capitals_change_no_berth(a[..a.size - 1], b[..b.size - 1])
+    capitals_change_no_voyage(a[..a.size - 1], b[..b.size - 1])
+  }
+}
+
 proof fn capitals_change_no_page(a: [Event], b: [Event], day: Day) {
   require is_respelling(a, b)
   claim is_same_page(page_for(a, day), page_for(b, day))
 
   if a.size > 0 {
+    capitals_change_no_voyage(a, b)
     capitals_change_no_page(a[..a.size - 1], b[..b.size - 1], day)
   }
 }
@@ -45,16 +60,17 @@ proof fn capitals_lose_no_service(
   b_events: [Event],
   b_log: [Event],
   day: Day,
-  kind: ServiceKind,
+  credit: Credit,
 ) {
   require is_career_of(a, a_events, a_log), is_career_of(b, b_events, b_log)
   require is_respelling(a_log, b_log), has_same_papers(a_events, b_events)
-  claim if has_service(a, day, kind) { has_service(b, day, kind) }
+  claim if has_service(a, Int(day), credit) { has_service(b, Int(day), credit) }
 
   capitals_change_no_page(a_log, b_log, day)
+  stretches_have_their_days(a)
   page = page_for(b_log, day)
-  prove every activity in page.earlier { has_day(b.stretches, day, activity) }
-  prove if page.berth is some(berth) { has_day(b.stretches, day, page.activity_in(berth)) }
+  prove every duty in page.earlier { has_day(b.stretches, day, duty) }
+  prove if page.berth is some(berth) { has_day(b.stretches, day, page.duty_in(berth)) }
 }
 
 proof fn capitals_change_no_day(
@@ -70,9 +86,11 @@ proof fn capitals_change_no_day(
   claim has_same_days(a, b)
 
   prove every day: Day {
-    every kind: ServiceKind { has_service(a, day, kind) == has_service(b, day, kind) }
+    every credit: Credit {
+      has_service(a, Int(day), credit) == has_service(b, Int(day), credit)
+    }
   } by {
-    capitals_lose_no_service(a, a_events, a_log, b, b_events, b_log, day, kind)
-    capitals_lose_no_service(b, b_events, b_log, a, a_events, a_log, day, kind)
+    capitals_lose_no_service(a, a_events, a_log, b, b_events, b_log, day, credit)
+    capitals_lose_no_service(b, b_events, b_log, a, a_events, a_log, day, credit)
   }
 }

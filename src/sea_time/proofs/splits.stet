@@ -6,17 +6,35 @@ proof fn splitting_changes_no_page(at: Int, whole: [Event], split: [Event], day:
   claim page_for(split, day) == page_for(whole, day)
 
   if split[at].day() <= day { page_has_latest_berth(whole[..at], day) }
+  prove voyage_start(split[..at + 1]) == voyage_start(whole[..at])
+  prove is_same_voyage(split[..at + 2], whole[..at])
   same_sequel_gives_same_page(split[..at + 2], whole[..at], whole[at..], day)
 }
 
 proof fn page_has_latest_berth(log: [Event], day: Day) {
   require is_consistent(log), every event in log { event.day() <= day }
   claim if not is_ashore(log, log.size) { page_for(log, day).berth == latest_berth(log) }
+  claim page_for(log, day).joined == voyage_start(log)
+}
+
+// Whether both logs leave the seafarer aboard, in one berth, on a voyage that began on one day.
+spec fn is_same_voyage(a: [Event], b: [Event]) -> Bool {
+  not is_ashore(a, a.size)
+    and not is_ashore(b, b.size)
+    and latest_berth(a) == latest_berth(b)
+    and voyage_start(a) == voyage_start(b)
 }
 
 proof fn same_sequel_gives_same_page(a: [Event], b: [Event], sequel: [Event], day: Day) {
-  require page_for(a, day) == page_for(b, day)
+  require is_same_voyage(a, b), page_for(a, day) == page_for(b, day)
+  claim voyage_start(a + sequel) == voyage_start(b + sequel)
   claim page_for(a + sequel, day) == page_for(b + sequel, day)
+
+  if sequel.size > 0 {
+    earlier = sequel[..sequel.size - 1]
+    same_sequel_gives_same_berth(a, b, earlier)
+    same_sequel_gives_same_page(a, b, earlier, day)
+  }
 }
 
 proof fn same_sequel_gives_same_berth(a: [Event], b: [Event], sequel: [Event]) {
@@ -37,7 +55,5 @@ proof fn same_pages_give_same_days(
   require every day: Day { page_for(a_log, day) == page_for(b_log, day) }
   claim has_same_days(a, b)
 
-  prove every day: Day {
-    every kind: ServiceKind { has_service(a, day, kind) == has_service(b, day, kind) }
-  }
+  same_duties_give_same_service(a, b)
 }
