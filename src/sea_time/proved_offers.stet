@@ -83,7 +83,7 @@ proof fn later_events_change_no_page(log: [Event], later: [Event], day: Day) {
   claim page_for(log + later, day) == page_for(log, day)
 }
 
-proof fn nothing_is_left_earlier(log: [Event], day: Day) {
+internal proof fn nothing_is_left_earlier(log: [Event], day: Day) {
   require is_consistent(log), every event in log { event.day() < day }
   claim page_for(log, day).earlier.size == 0
   claim if is_ashore(log, log.size) { page_for(log, day).berth is none }
