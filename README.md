@@ -120,6 +120,9 @@ All four are JSON, and samples/ has one of each. The sample requirements are mad
 | `rate` | Optional. The share of a day that a day earns, such as `"2/3"` or `0.75`, if it isn't 1 |
 | `holding` | Optional. A day counts only if this certificate was valid on it |
 | `min_days` | Optional. The total has to include this many days of this kind, at its rate. "360 days, at most 60 of them ashore" is a `min_days` of 300 at sea |
+| `handover_days` | Optional, and 0 if left out. The credit pays nothing for this many days at the start of each voyage, toward the total or its `min_days`. It can't be negative, or above 0 for training |
+
+**A handover** starts on the day of joining, and is in calendar days: they pass at sea or in the yard, in any rank or waters, and whether or not they'd have counted. A promotion starts no new one, and nor does rejoining a ship on the day of leaving her or the next, since that's still one voyage. Another credit may pay for those days, and so may the old ship on the day of changing ships. What a handover takes away isn't among the "days too old to count". Where it's all that keeps a ship's days from being paid, `explain` says `3 days of handover`, however old they are.
 
 **The record** has the `seafarer` and their `events`.
 
@@ -172,7 +175,7 @@ The proofs start from a rulebook, a record, a contract and a plan that have been
 
 **From events to days**
 
-- Each day has just the berths, yard time, courses and certificates that the record gives it. src/sea_time/diaries.stet says what that means, a day at a time.
+- Each day has just the berths, yard time, courses and certificates that the record gives it, and each berth has the day on which its voyage began. src/sea_time/diaries.stet says what that means, a day at a time.
 - Once the rulebook is accepted, a record is refused exactly when it joins a ship while aboard, needs one while ashore, or has a name that the rulebook doesn't list.
 - `open_voyage` gives a voyage exactly when the last one has no leave, with its ship and the end date that the totals use.
 - Splitting a voyage, by leaving and rejoining the same berth that day or the next, changes no total and no answer to whether they qualify. Nor does it change whether a record or a contract is accepted. That leaves out a split that's planned beyond the end of a voyage with no leave, which makes the voyage longer.
@@ -181,6 +184,7 @@ The proofs start from a rulebook, a record, a contract and a plan that have been
 **From days to totals**
 
 - A credit accepts just the ranks, tonnages, waters or courses that it lists. One that needs a certificate earns only on days when that was valid.
+- A credit accepts no day of a voyage's handover, though the old ship's day of changing ships goes by her own voyage. On every other day it pays just as it would with no handover, and a `handover_days` of 0 takes nothing away.
 - A day earns the best rate among the credits that accept it, once, and nothing if none does. So a total is never more than the calendar days served, and adding a stretch never lowers it.
 - A route counts just the days that are within its months, through the day asked about.
 - Each total, minimum and amount that's too old is the exact sum over its days. A gap is the fewest full days that would close it, and the missing prerequisites are just those that aren't valid on the day.
@@ -208,7 +212,7 @@ These are about a plan that's accepted.
 
 **These are only tested**
 
-- Reading the files and their rates, and checking the names within a rulebook.
+- Reading the files, with their rates and handovers, and checking the names within a rulebook.
 - That a split leaves the rest of an answer alone: an offer's verdict and dates, the voyage that a refusal names, and the lines of `explain`.
 - That the capitals in a ship's name leave the order of events alone, and an offer's verdict and dates, and the lines of `explain`.
 - Which plans are refused, and gathering all the postings' tours in order of first day.

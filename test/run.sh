@@ -3,9 +3,10 @@
 set -eu
 
 samples=$(dirname "$0")/../samples
+rulebook=$samples/rulebook.json
 
 seatime() {
-  "$PROGRAM" "$@" --rulebook "$samples/rulebook.json"
+  "$PROGRAM" "$@" --rulebook "$rulebook"
 }
 
 expect_text() {
@@ -96,3 +97,19 @@ make_plan 9999-12-31 500 2900 > plan.json
 seatime plan plan.json --record "$samples/record.json" --today 2027-01-08 > out
 expect_text out "apply on 2027-07-28: issued 2027-08-27, never expires"
 expect_text out "2027-08-27 to 9999-12-31: can be kept"
+
+# With a handover of three days at sea, a voyage loses just those, however long or often split.
+sed 's/"service": {"sea"/"handover_days": 3, &/' "$samples/rulebook.json" > handover.json
+rulebook=handover.json
+for name in whole split; do
+  seatime status --record $name.json --today 0274-12-31 > $name.out
+  seatime explain "Chief Mate" --record $name.json --today 0274-12-31 >> $name.out
+done
+expect_text whole.out "days too old to count: 65498"
+expect_text whole.out "3 days of handover"
+diff whole.out split.out
+
+seatime status --record longest.json --today 9999-12-31 > out
+expect_text out "days too old to count: 3650230"
+seatime offer contract.json --record shortest.json > out
+expect_text out "Chief Mate: the contract closes the gap, from 0002-06-28"
