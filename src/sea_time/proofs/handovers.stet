@@ -15,7 +15,6 @@ proof fn no_duty_is_older(log: [Event], at: Int, size: Int, day: Day) {
   if size > at + 1 {
     no_duty_is_older(log, at, size - 1, day)
   } else {
-    prove is_between_voyages(log[..size], at)
     nothing_is_left_earlier(log[..at], day)
   }
 }
@@ -31,9 +30,5 @@ proof fn no_duty_is_new(log: [Event], size: Int, count: Int, day: Day) {
   claim page.berth is none or not (0 <= Int(day) - Int(page.joined) < count)
   claim every duty in page.earlier { not (0 <= Int(day) - Int(duty.joined) < count) }
 
-  if size > 0 {
-    no_duty_is_new(log, size - 1, count, day)
-    prove not is_among_first_days(log, size - 1, count, day)
-    prove is_between_voyages(log[..size], size - 1) == is_between_voyages(log, size - 1)
-  }
+  if size > 0 { no_duty_is_new(log, size - 1, count, day) }
 }

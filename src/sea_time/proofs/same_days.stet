@@ -66,7 +66,7 @@ pub proof fn same_days_give_same_total(
     prove every credit in credits { earns(credit, a, day) == earns(credit, b, day) } by {
       // Each career earns on any day that the other does.
       same_days_earn_the_same(a, b, credit, day)
-      same_days_earn_the_same(b, a, credit, day)
+      same_days_earn_the_same(b, a, credit, day)  // This is the other direction.
     }
   }
 }

@@ -6,8 +6,6 @@ proof fn splitting_changes_no_page(at: Int, whole: [Event], split: [Event], day:
   claim page_for(split, day) == page_for(whole, day)
 
   if split[at].day() <= day { page_has_latest_berth(whole[..at], day) }
-  prove voyage_start(split[..at + 1]) == voyage_start(whole[..at])
-  prove is_same_voyage(split[..at + 2], whole[..at])
   same_sequel_gives_same_page(split[..at + 2], whole[..at], whole[at..], day)
 }
 
