@@ -171,52 +171,57 @@ These give the facts behind the reports' cautions:
 
 ## What's proved, and what's only tested
 
-The proofs start from a rulebook, a record, a contract and a plan that have been read, and end at what a `Dossier`'s `status`, `try_offer`, `try_plan`, `open_voyage` and `planned_issue` return. They cover the calls that return, and don't rule out a panic or running out of memory.
+The proofs cover the answers of a `Dossier`'s `status`, `try_offer`, `try_plan`, `open_voyage` and `planned_issue`. Reading the files, printing the reports and all of `explain` are only tested. No proof rules out a panic or running out of memory.
+
+Below, a berth is a ship with her tonnage, waters and the seafarer's rank. A voyage runs from joining a ship to leaving her, and goes on if they rejoin her that day or the next, with no other ship in between.
 
 **From events to days**
 
-- Each day has just the berths, yard time, courses and certificates that the record gives it, and each berth has the day on which its voyage began. src/sea_time/diaries.stet says what that means, a day at a time.
+- Each day has just the berths, yard time, courses and certificates that the record gives it, and each voyage starts on the right day. src/sea_time/diaries.stet spells that out.
 - Once the rulebook is accepted, a record is refused exactly when it joins a ship while aboard, needs one while ashore, or has a name that the rulebook doesn't list.
 - `open_voyage` gives a voyage exactly when the last one has no leave, with its ship and the end date that the totals use.
-- Splitting a voyage, by leaving and rejoining the same berth that day or the next, changes no total and no answer to whether they qualify. Nor does it change whether a record or a contract is accepted. That leaves out a split that's planned beyond the end of a voyage with no leave, which makes the voyage longer.
-- Once a record's events are in order of date, changing the capitals in a ship's name changes no total and no answer to whether they qualify, nor whether the events fit together or leave room for a contract.
+- Splitting a voyage in the record, by leaving and rejoining the same berth that day or the next, changes no total and no answer to whether they qualify. Nor does it change whether the events fit together, or leave room for a contract. The exception is a voyage with no leave: a split that's planned beyond its end makes it longer.
+- Changing the capitals A to Z in a ship's name changes none of those things either.
 
 **From days to totals**
 
 - A credit accepts just the ranks, tonnages, waters or courses that it lists. One that needs a certificate earns only on days when that was valid.
-- A credit accepts no day of a voyage's handover, though the old ship's day of changing ships goes by her own voyage. On every other day it pays just as it would with no handover, and a `handover_days` of 0 takes nothing away.
-- A day earns the best rate among the credits that accept it, once, and nothing if none does. So a total is never more than the calendar days served, and adding a stretch never lowers it.
+- A credit pays nothing for a voyage's handover, though it may still pay for the old ship on the day of changing ships. On every other day it pays just as it would with no handover. A `handover_days` of 0 takes nothing away.
+- A day earns the best rate among the credits that accept it, once, and nothing if none does. So a total is never more than the calendar days served.
+- More service never lowers a total, as long as the other days keep their berths, yard time and handovers. Adding a voyage to the record can change those, and so can lower it: a day in another ship, between leaving one and rejoining her, starts a new handover.
 - A route counts just the days that are within its months, through the day asked about.
-- Each total, minimum and amount that's too old is the exact sum over its days. A gap is the fewest full days that would close it, and the missing prerequisites are just those that aren't valid on the day.
+- Totals, the days toward each minimum and the days too old to count are exact sums. A gap is the fewest full days that would close it. The missing prerequisites are just those that aren't valid on the day.
 - A seafarer qualifies exactly when they meet some route's total, minimums and prerequisites, or there are no routes to meet.
-- A certificate is called held exactly when it's valid on the day, and its expiry is the latest of any issue so far. It's marked as short at that expiry exactly when they wouldn't qualify then.
+- A certificate is called held exactly when it's valid on the day, and its expiry is the latest of any issue so far. The library marks it as short at that expiry exactly when they wouldn't qualify then.
 - From the day that the record gives a certificate for life, it can always be kept, and no route is asked of it.
 
 **Offers**
 
 - A contract is accepted exactly when it fits between voyages, and the rulebook lists its rank and waters. It's then written into the record, where nothing else changes but that a voyage with no leave is given one.
-- The days before a contract are left alone. Between its first and last days the seafarer had no other voyage, and is now in its berth: at sea, unless the contract or the record has that ship in the yard.
-- The standing that an offer gives is the one that `status` gives for that record on the contract's last day.
-- A contract closes the gap exactly when they'd qualify on its last day with it and wouldn't without it. They'd meet one of that last day's routes on each of its days from the date given, and not on its day before that. The dates of "qualifies, but not when the contract ends" are exact in the same way.
-- `planned_issue` gives a day exactly when the certificate hasn't been issued today and will have been on the contract's last day. It's the day of the first issue.
+- A contract changes no day before it. Only its first and last days can be shared with another voyage. The rest are spent in its berth, and at sea unless the contract or the record has that ship in the yard.
+- An offer's figures are those that `status` gives on the contract's last day, with the contract in the record.
+- A contract closes the gap exactly when they'd qualify on its last day with it and wouldn't without it.
+- The date given is the earliest in the contract from which they'd qualify on every day until it ends. The dates of "qualifies, but not when the contract ends" are its last unbroken run of such days. Both go by the routes that apply on the contract's last day.
+- `planned_issue` gives a day exactly when the certificate hasn't been issued by today, and will have been by the contract's last day. It's the day of the first issue.
 
 **Plans**
 
 These are about a plan that's accepted.
 
 - A posting has just its number of tours, of one berth and length, with its days off between them. Only the first lists the yard stays.
-- The record that a plan ends with is the present one, with any missing leave, each tour written in between voyages as a contract is, and the applications' issues. No tour starts before today.
-- Each day from today through `until` is in one run, and a run ends only with the plan or where the answer changes. On each day it says what `status` says for that record: whether they qualify, and whether it's sought, kept or renewed. It has figures for just the days described above, and they're the ones that `status` gives.
-- An application is made on the first allowed day on which they qualify, given that record with all of its issues, and is left unmade only if there's no such day. Its issue and expiry are on the dates described above.
+- The planned record is the present one with three things added: any missing leave, the tours and the applications' issues. Each tour goes in between voyages, as a contract does, and none starts before today.
+- Each day from today through `until` is in one run, and a run ends only with the plan or where the answer changes. On each day it says what `status` says for the planned record: whether they qualify, and whether it's sought, kept or renewed. It has figures for just the days described above, and they're the ones that `status` gives.
+- An application is made on the first allowed day on which they qualify by the planned record, and is left unmade only if there's no such day. Its issue and expiry are on the dates described above.
 - An issue changes no total, and no answer to whether they qualify, on any day before it.
 
 **These are only tested**
 
 - Reading the files, with their rates and handovers, and checking the names within a rulebook.
-- That a split leaves the rest of an answer alone: an offer's verdict and dates, the voyage that a refusal names, and the lines of `explain`.
-- That the capitals in a ship's name leave the order of events alone, and an offer's verdict and dates, and the lines of `explain`.
+- That a split or a change of capitals leaves an offer's verdict and dates alone, and the lines of `explain`.
+- That a split doesn't change the voyage that a refusal names, and that capitals don't change how events are put in order.
 - Which plans are refused, and gathering all the postings' tours in order of first day.
 - Whether a one-day contract goes before or after another voyage of that same day.
-- The days that a contract adds, whether it starts before today, what a refusal says, the lines of `explain`, and every report: its wording, and which warnings it prints.
+- The days that a contract adds, and whether it starts before today.
+- The lines of `explain`, what a refusal says, and each report's wording and warnings.
 
 The tests also generate records. They compare totals and verdicts with a slow model, and each offer with `status` on a record that the test has written the contract into itself. They compare each plan's whole report with one that's pieced together from `status`, a day at a time.
