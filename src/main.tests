@@ -981,3 +981,38 @@ test "explain names a missing certificate, and not the handover that passes mean
     expect seatime("explain Master") == CommandResult { stdout: expected }
   })
 }
+
+// She changes from Aurora to Borealis overnight, and leaves Borealis as her yard stay ends.
+fn with_stay_of(ship: Str, from: Str, scene: fn()) {
+  events: List<Text> = [
+    join("2026-01-01", "Aurora"),
+    leave("2026-01-31"),
+    join("2026-02-01", "Borealis"),
+    yard(from, "2026-04-30").replace("}", `, "ship": "` + ship + `"}`),
+    leave("2026-04-30"),
+  ]
+  with_events(events, scene)
+}
+
+test "a yard stay is refused if it would go to a ship other than the one that it names"
+    with scenarios {
+  message = "a yard stay from 2026-01-25 names Borealis, but the seafarer is aboard Aurora then"
+  with_stay_of("Borealis", "2026-01-25", () => {
+    expect seatime(each("status", "explain Master", "offer contract")) == refusal(message)
+  })
+}
+
+test "a yard stay may name its ship in any capitals" with scenarios {
+  with_stay_of(each("Borealis", "BOREALIS"), "2026-02-01", () => {
+    expect seatime("status")
+      == master_status("can't be sought\n  service: 31 of 100 days, 69 short")
+  })
+}
+
+test "a contract's yard stay takes no ship" with scenarios {
+  with_samples(() => {
+    write_file("contract", contract.replace(`[{"from"`, `[{"ship": "Polaris", "from"`))
+    found = seatime("offer contract")
+    expect found.exit_code == 1 and found.stderr.contains(`"yard_stays[0]"`)
+  })
+}
