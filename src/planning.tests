@@ -46,7 +46,7 @@ fn with_tours(take events: List<Event>, tours: [Contract]) -> List<Event> {
   for tour in tours.sorted_by(tour => (tour.period.from, tour.period.to)) {
     Contract { ship, gross_tonnage, waters, rank, period, yard_stays } = tour
     events.push(join(number_of(period.from), Berth { ship, gross_tonnage, waters, rank }))
-    for stay in yard_stays { events.push(:yard(stay)) }
+    for stay in yard_stays { events.push(Event.yard_stay(stay)) }
     events.push(leave(number_of(period.to)))
   }
 

@@ -3,7 +3,7 @@ import ./amounts { parts_per_day }
 import ./careers { Berth }
 import ./logbooks { Length, Logbook, Rank, Ship, Steps, berth_of, dossier, join, leave }
 import ./model { Plan }
-import ./records { Join }
+import ./records { Join, YardStay }
 import ./samples { days }
 
 type DaysAgo = Int where 0 <= it <= 6
@@ -58,7 +58,7 @@ fn statuses_once_served(
 ) -> List<List<Standing>> {
   to = from + offer.extra_days
   var served: List<Event> = [join(from, berth_of(offer.ship, offer.rank))]
-  for stay in offer.starting(from).yard_stays { served.push(:yard(stay)) }
+  for stay in offer.starting(from).yard_stays { served.push(Event.yard_stay(stay)) }
   served.push(leave(to))
 
   var statuses = List<List<Standing>>()
@@ -154,4 +154,35 @@ test "the capitals in a ship's name change no total, explanation, verdict or ref
       answer(varied, Contract { ..contract, ship: in_contract.spell(contract.ship) })
     expect (outlooks, refusal.lower_ascii()) == answer(plain, contract)
   }
+}
+
+test "naming a yard stay's ship changes nothing if it's hers, and is refused if it isn't" (
+  plan: Plan,
+  steps: Steps,
+  ships: [Ship?; 3],
+  capitals: Capitals,
+) {
+  book = Logbook(steps)
+  var named = copy book.split, stay_count = 0, mistakes = List<Text>()
+  for edit event in named {
+    :yard(stay) = event else continue
+    (right, given) = (book.stay_ships[stay_count], ships[stay_count % ships.size])
+    stay_count += 1
+    ship = given else continue
+    name = capitals.spell(ship.name)
+    if ship != right {
+      mistakes.push(
+        "a yard stay from {stay.from} names {name}, but the seafarer is aboard {right.name} then"
+      )
+    }
+
+    event = :yard(YardStay { ..stay, ship: name })
+  }
+
+  found = dossier(plan, named, book.today) catch refusal {
+    expect mistakes.first() == "{refusal}"
+    return
+  }
+
+  expect mistakes.is_empty() and found.career == dossier(plan, book.split, book.today).career
 }

@@ -22,6 +22,8 @@ pub fn join(on: Int, berth: Berth) -> Event {
 
 pub fn promote(on: Int, rank: Str) -> Event { :promotion(Promotion { on: march(on), rank }) }
 
+pub fn yard(from: Int, to: Int) -> Event { Event.yard_stay(days(from, to)) }
+
 pub fn leave(on: Int) -> Event { :leave(Leave { on: march(on) }) }
 
 // A step that needs a ship does nothing ashore, and a join first leaves the last ship.
@@ -49,6 +51,7 @@ pub type Logbook {
   pub split: List<Event> = [],
   pub entries: List<Entry> = [],
   pub voyages: List<Voyage> = [],
+  pub stay_ships: List<Ship> = [],  // The ship of each yard stay, in order.
   pub aboard: (Ship, Rank)? = none,
   pub last_shipboard_event: Int = 1,  // The day of the last one in `whole`.
   left_today: List<(Ship, Entry)> = [],
@@ -86,7 +89,8 @@ fn Logbook.take_step(edit self, step: Step) {
     }
     :yard(length) => if @aboard is some((ship, _)) {
       for day in today..=today + length { @yard_days.push((ship, day)) }
-      @write(:yard(days(today, today + length)))
+      @stay_ships.push(ship)
+      @write(yard(today, today + length))
     }
     :course(length) => {
       @entries.push(Entry { doing: :training, from: today, extra_days: length })

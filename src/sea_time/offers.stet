@@ -10,7 +10,7 @@ import ./diaries {
   berth_of, has_same_papers, is_between_voyages, is_consistent, is_in_order, is_log, latest_berth,
 }
 import ./progress { Tracker }
-import ./records { Event, Join, Leave, log_of }
+import ./records { Event, Join, Leave, YardStay, log_of }
 import ./requirements { Certificate, Route }
 import ./standings {
   Standing, assess, is_standing, meets_any, open_routes, qualifies_for, routes_for,
@@ -42,8 +42,12 @@ pub spec fn Contract.is_served_by(self, events: [Event]) -> Bool {
     and berth_of(join) == @berth()
     and events[events.size - 1] is :leave(leave)
     and leave.on == @period.to
-    and (every at in 1..events.size - 1 { events[at] is :yard(stay) and @yard_stays.has(stay) })
-    and every stay in @yard_stays { events.has(:yard(stay)) }
+    and (every at in 1..events.size - 1 {
+      events[at] is :yard(stay)
+        and stay.ship is none
+        and @yard_stays.has(Period { from: stay.from, to: stay.to })
+    })
+    and every stay in @yard_stays { events.has(:yard(YardStay { from: stay.from, to: stay.to })) }
 }
 
 // Returns what serving the contract would add to a record, in order of date.
@@ -52,7 +56,7 @@ pub fn Contract.events(self) -> List<Event> {
 
   Contract { ship, gross_tonnage, waters, rank, period, yard_stays } = self
   var events: List<Event> = [:join(Join { on: period.from, ship, gross_tonnage, waters, rank })]
-  events += yard_stays.sorted_by(stay => stay.from).map(stay => Event.yard(stay))
+  events += yard_stays.sorted_by(stay => stay.from).map(stay => Event.yard_stay(stay))
   events.push(:leave(Leave { on: period.to }))
   events
 }

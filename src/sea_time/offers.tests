@@ -1,4 +1,4 @@
-import ./logbooks { join, leave, promote }
+import ./logbooks { join, leave, promote, yard }
 import ./model { Entry, Plan }
 import ./records { Issue }
 import ./requirements { Credit, DayCount, MonthCount }
@@ -86,7 +86,7 @@ test "a contract can't run over a planned join, or a voyage that's still going t
 
 test "a yard stay in the record goes on if the contract rejoins that ship" {
   routes: List<Route> = [Route { name: "route", days: 21, credits: [at_sea] }]
-  events: List<Event> = [join(1, mate), :yard(days(11, 42)), leave(11)]
+  events: List<Event> = [join(1, mate), yard(11, 42), leave(11)]
   found = try_offer(routes, events, Contract { ..contract(11, 21), ship: "Aurora" })
   expect found.verdict == :falls_short
   expect "{found.with_contract.routes[0].total.earned}" == "10"

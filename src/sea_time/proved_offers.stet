@@ -101,5 +101,5 @@ proof fn yard_stays_change_only_the_yard(log: [Event], stays: [Event], ship: Tex
     and after.earlier == before.earlier
   claim after.ships_in_yard.has(ship_named(ship))
     == (before.ships_in_yard.has(ship_named(ship))
-      or any event in stays { event is :yard(stay) and covers(stay, Int(day)) })
+      or any event in stays { event is :yard(stay) and stay.from <= day <= stay.to })
 }

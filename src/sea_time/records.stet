@@ -22,7 +22,7 @@ pub type Event =
   | join(Join)
   | promotion(Promotion)
   | waters(NewWaters)
-  | yard(Period)
+  | yard(YardStay)
   | leave(Leave)
   | training(Training)
   | certificate(Issue)
@@ -32,6 +32,10 @@ pub data Promotion { on: Day, rank: Text }
 pub data NewWaters { on: Day, waters: Text }
 pub data Leave { on: Day }
 
+// It belongs to the ship that the seafarer is aboard on its first day. `ship` only checks that.
+pub data YardStay { from: Day, to: Day, ship: Text? = none }
+  where from <= to, "can't end before it starts"
+
 pub data Training { course: Text, from: Day, to: Day }
   where from <= to, "can't end before it starts"
 
@@ -40,6 +44,11 @@ pub data Issue { name: Text, issued: Day, expires: Day = latest_day }
 
 pub Record is Json
 pub Event is Json { tag = :member("event") }
+
+// Returns the event for a yard stay that names no ship.
+pub fn Event.yard_stay(period: Period) -> Event {
+  :yard(YardStay { from: period.from, to: period.to })
+}
 
 // Returns the day on which the event happens or starts.
 pub fn Event.day(self) -> Day {

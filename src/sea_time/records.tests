@@ -1,4 +1,4 @@
-import ./logbooks { join, leave, promote }
+import ./logbooks { join, leave, promote, yard }
 import ./samples { cadet, days, march, mate, stretch }
 
 fn folded(events: [Event]) -> List<Stretch> { career_of(events, march(31)).stretches }
@@ -14,29 +14,22 @@ test "a promotion or new waters start on their day, however the events are liste
 }
 
 test "a yard stay takes the place of days at sea, and outlasts a promotion or a shorter stay" {
-  expect folded([
-    join(1, cadet),
-    :yard(days(5, 12)),
-    promote(8, "mate"),
-    :yard(days(8, 9)),
-    leave(20),
-  ])
-    == [
-      stretch(1, 4, :sea(cadet)),
-      stretch(5, 7, :yard(cadet), joined: 1),
-      stretch(8, 12, :yard(mate), joined: 1),
-      stretch(13, 20, :sea(mate), joined: 1),
-    ]
+  expect folded([join(1, cadet), yard(5, 12), promote(8, "mate"), yard(8, 9), leave(20)]) == [
+    stretch(1, 4, :sea(cadet)),
+    stretch(5, 7, :yard(cadet), joined: 1),
+    stretch(8, 12, :yard(mate), joined: 1),
+    stretch(13, 20, :sea(mate), joined: 1),
+  ]
 }
 
 test "a yard stay doesn't follow the seafarer ashore or to another ship" {
   other = Berth { ..cadet, ship: "Borealis" }
-  expect folded([join(1, cadet), :yard(days(1, 25)), leave(5), join(5, other), leave(9)])
+  expect folded([join(1, cadet), yard(1, 25), leave(5), join(5, other), leave(9)])
     == [stretch(1, 5, :yard(cadet)), stretch(5, 9, :sea(other))]
 }
 
 test "a yard stay that starts on the day of changing ships goes by the order listed" {
-  (other, stay) = (Berth { ..cadet, ship: "Borealis" }, Event.yard(days(5, 7)))
+  (other, stay) = (Berth { ..cadet, ship: "Borealis" }, yard(5, 7))
   expect folded([join(1, cadet), leave(5), join(5, other), stay, leave(9)]) == [
     stretch(1, 5, :sea(cadet)),
     stretch(5, 7, :yard(other)),
@@ -80,7 +73,7 @@ test "a voyage ends if another ship comes before she's rejoined" {
 
 test "a missing join or leave is refused" {
   expect folded([join(1, cadet), join(9, mate)]) fails :still_aboard(_, "Aurora")
-  event = each(leave(9), promote(9, "mate"), Event.yard(days(9, 10)))
+  event = each(leave(9), promote(9, "mate"), yard(9, 10))
   expect folded([event]) fails :not_aboard(_)
   expect folded([join(1, cadet), leave(5), event]) fails :not_aboard(_)
 }
@@ -116,7 +109,7 @@ test "a voyage has one activity for each day, as a diary would, wherever it's sp
         events.push(promote(today, berth.rank))
       }
       :yard(length) => {
-        events.push(:yard(days(today, today + length)))
+        events.push(yard(today, today + length))
         for number in today..=today + length { yard_days.add(number) }
       }
       :split_overnight => events.extend([leave(today), join(today + 1, berth)])
