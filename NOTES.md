@@ -18,6 +18,7 @@ None.
 12. I'm told to apply on the first allowed day on which I qualify, and a planned certificate counts for nothing before its issue.
 13. A credit never pays for a day of its handover, and pays for every later day just as it would with none.
 14. A rulebook with no `handover_days` gives the same answers as if there were no handovers.
+15. A yard stay that names a ship never counts as another ship's.
 
 ## Other rules
 - A part day is a day credited at a rate below 1, such as 2/3. The record has dates and no hours, so the days of joining and of leaving are both whole days aboard.

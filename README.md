@@ -131,14 +131,16 @@ All four are JSON, and samples/ has one of each. The sample requirements are mad
 | `join` | `on`, `ship`, `gross_tonnage`, `waters`, `rank` |
 | `promotion` | `on`, `rank` |
 | `waters` | `on`, `waters` |
-| `yard` | `from`, `to` |
+| `yard` | `from`, `to`, and optionally `ship` |
 | `leave` | `on` |
 | `training` | `course`, `from`, `to` |
 | `certificate` | `name`, `issued`, and `expires` unless it never does. A renewal is another such event |
 
-A yard stay names no ship, and the events of one day are taken in the order listed. So if a stay starts on the day of changing ships, list it after the new ship's `join` if it's hers, and before the old ship's `leave` if it's that one's. Between the two it's refused.
+**A yard stay** goes to the ship that you're aboard on its first day. Name her in `ship`: the record is then refused if the stay would go to another, and the name changes nothing else. An unnamed stay can't be checked. If a stay began before you joined her, date it from the day of joining, or it would go to your last ship and its days would count as sea time.
 
-**A contract** has a `ship`, `gross_tonnage`, `waters`, `rank`, `period` and any planned `yard_stays`.
+The events of one day are taken in the order listed. So if a stay starts on the day of changing ships, list it after the new ship's `join` if it's hers, and before the old ship's `leave` if it's that one's. Between the two it's refused.
+
+**A contract** has a `ship`, `gross_tonnage`, `waters`, `rank`, `period` and any planned `yard_stays`. Those are her own, and take no `ship`.
 
 **A ship** is known by her name, in the record and in a contract. Names that differ only in the case of the letters A to Z are one ship. Any other difference makes another ship, which doesn't share her yard stays: "MV Aurora" isn't "Aurora", a stray space counts, and "Åsa" isn't "åsa".
 
@@ -178,7 +180,8 @@ Below, a berth is a ship with her tonnage, waters and the seafarer's rank. A voy
 **From events to days**
 
 - Each day has just the berths, yard time, courses and certificates that the record gives it, and each voyage starts on the right day. src/sea_time/diaries.stet spells that out.
-- Once the rulebook is accepted, a record is refused exactly when it joins a ship while aboard, needs one while ashore, or has a name that the rulebook doesn't list.
+- Once the rulebook is accepted, a record is refused exactly when it joins a ship while aboard, needs one while ashore, has a yard stay that names another ship than the one they're aboard, or has a name that the rulebook doesn't list.
+- A day counts as spent in the yard only if a stay has that day, and names that ship or none.
 - `open_voyage` gives a voyage exactly when the last one has no leave, with its ship and the end date that the totals use.
 - Splitting a voyage in the record, by leaving and rejoining the same berth that day or the next, changes no total and no answer to whether they qualify. Nor does it change whether the events fit together, or leave room for a contract. The exception is a voyage with no leave: a split that's planned beyond its end makes it longer.
 - Changing the capitals A to Z in a ship's name changes none of those things either.
@@ -218,6 +221,7 @@ These are about a plan that's accepted.
 
 - Reading the files, with their rates and handovers, and checking the names within a rulebook.
 - That a split or a change of capitals leaves an offer's verdict and dates alone, and the lines of `explain`.
+- That naming a yard stay's own ship changes nothing.
 - That a split doesn't change the voyage that a refusal names, and that capitals don't change how events are put in order.
 - Which plans are refused, and gathering all the postings' tours in order of first day.
 - Whether a one-day contract goes before or after another voyage of that same day.

@@ -127,9 +127,18 @@ pub spec fn is_in_order(events: [Event]) -> Bool {
   }
 }
 
-// Whether they join a ship only from ashore, and everything else happens aboard.
+// Whether they join a ship only from ashore, everything else happens aboard, and no yard stay names
+// the wrong ship.
 pub spec fn is_consistent(log: [Event]) -> Bool {
-  every at, event in log { (event is :join(_)) == is_ashore(log, at) }
+  (every at, event in log { (event is :join(_)) == is_ashore(log, at) })
+    and every at, event in log { names_right_ship(event, log[..at]) }
+}
+
+// Whether any ship that a yard stay names is the one that they're in after the earlier events.
+pub spec fn names_right_ship(event: Event, earlier: [Event]) -> Bool {
+  :yard(stay) = event else return true
+  name = stay.ship else return true
+  latest_berth(earlier) is some(berth) and ship_named(berth.ship) == ship_named(name)
 }
 
 // Whether they're ashore once this many of the log's events have happened.

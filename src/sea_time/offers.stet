@@ -2,12 +2,15 @@
 
 pub module
 
+part proofs/offers
+
 import json { Json }
 import ./amounts { Gain }
 import ./careers { Berth, Career, GrossTonnage }
 import ./dates { Day, Period }
 import ./diaries {
   berth_of, has_same_papers, is_between_voyages, is_consistent, is_in_order, is_log, latest_berth,
+  names_right_ship,
 }
 import ./progress { Tracker }
 import ./records { Event, Join, Leave, YardStay, log_of }
@@ -120,6 +123,7 @@ pub fn Contract.add_to(self, events: [Event], today: Day) -> List<Event> fails C
   at = place_for(@period, log)
   extended = log[..at] + @events() + log[at..]
   prove is_log(extended)
+  proof stays_keep_their_ships(log, at, @events(), extended)
   prove is_consistent(extended)
   records.with_log(events, extended)
 }

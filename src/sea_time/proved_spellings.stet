@@ -5,7 +5,7 @@ import ./careers { Activity, Berth, Career }
 import ./dates { Day, Period }
 import ./diaries {
   Duty, Page, berth_of, has_day, has_same_papers, is_career_of, is_consistent, latest_berth,
-  page_for, ship_named, voyage_start,
+  names_right_ship, page_for, ship_named, voyage_start,
 }
 import ./dossiers { Dossier }
 import ./ledgers { has_service, total_worth }
@@ -23,8 +23,15 @@ pub spec fn is_respelling(a: [Event], b: [Event]) -> Bool {
 }
 
 spec fn is_same_event(a: Event, b: Event) -> Bool {
-  :join(join) = a else return a == b
-  b is :join(other) and join.on == other.on and is_same_berth(berth_of(join), berth_of(other))
+  match a {
+    :join(join) =>
+      b is :join(other) and join.on == other.on and is_same_berth(berth_of(join), berth_of(other))
+    :yard(stay) => b is :yard(other)
+      and stay.from == other.from
+      and stay.to == other.to
+      and stay.ship.map(name => ship_named(name)) == other.ship.map(name => ship_named(name))
+    else => a == b
+  }
 }
 
 spec fn is_same_berth(a: Berth, b: Berth) -> Bool {
@@ -36,6 +43,12 @@ pub proof fn capitals_change_no_refusal(a: [Event], b: [Event], contract: Period
   require is_respelling(a, b)
   claim is_consistent(a) == is_consistent(b)
   claim has_room(a, contract) == has_room(b, contract)
+
+  prove every at in 0..a.size {
+    names_right_ship(a[at], a[..at]) == names_right_ship(b[at], b[..at])
+  } by {
+    capitals_change_no_berth(a[..at], b[..at])
+  }
 
   prove every at in 0..=a.size { fits_at(a, at, contract) == fits_at(b, at, contract) } by {
     capitals_change_no_berth(a[..at], b[..at])

@@ -5,7 +5,7 @@ import ./careers { Activity, Career, is_held }
 import ./dates { Day, Period, covers }
 import ./diaries {
   berth_of, has_day, has_same_papers, is_ashore, is_career_of, is_consistent, is_in_order, is_log,
-  latest_berth, page_for, served, trained, voyage_start, was_certified,
+  latest_berth, names_right_ship, page_for, served, trained, voyage_start, was_certified,
 }
 import ./dossiers { Dossier }
 import ./ledgers { earns, total_worth, worth }
@@ -35,6 +35,8 @@ pub spec fn is_split_at(at: Int, whole: [Event], split: [Event]) -> Bool {
 pub proof fn splitting_changes_no_refusal(at: Int, whole: [Event], split: [Event]) {
   require is_split_at(at, whole, split)
   claim is_consistent(split) == is_consistent(whole)
+
+  splitting_moves_no_stay(at, whole, split)
 }
 
 // Two dossiers that differ only by a split have the same totals, and the same yes or no, on any

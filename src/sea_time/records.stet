@@ -12,8 +12,8 @@ import ./careers {
 import ./dates { Day, Period, latest_day }
 import ./diaries {
   Duty, has_day, has_same_papers, is_ashore, is_career_of, is_consistent, is_in_order, is_log,
-  latest_berth, page_for, served, ship_named, trained, voyage_start, was_certified,
-  was_certified_for_life,
+  latest_berth, names_right_ship, page_for, served, ship_named, trained, voyage_start,
+  was_certified, was_certified_for_life,
 }
 
 pub data Record { seafarer: Text, events: List<Event> }
@@ -71,13 +71,18 @@ internal fn Join.resumes(self, ship: Str, left: Day) -> Bool {
 
 // An event that can't follow the ones before it. It usually means that one is missing, and any
 // guess at that could credit time that was never served.
-pub type RecordError = still_aboard(day: Day, ship: Text) | not_aboard(day: Day)
+pub type RecordError =
+  | still_aboard(day: Day, ship: Text)
+  | not_aboard(day: Day)
+  | other_ships_stay(day: Day, named: Text, aboard: Text)
 
 pub RecordError is Shown {
   fn text(self) -> Text {
     match self {
       :still_aboard(day, ship) => "the seafarer joins a ship on {day} without having left {ship}"
       :not_aboard(day) => "an event on {day} needs a ship, but the seafarer isn't aboard one"
+      :other_ships_stay(day, named, aboard) =>
+        "a yard stay from {day} names {named}, but the seafarer is aboard {aboard} then"
     }
   }
 }
@@ -230,6 +235,7 @@ fn stretches_aboard(log: [Event]) -> List<Stretch> fails RecordError {
   var fold = Fold {}
   for at, event in log {
     invariant every i in 0..at { (log[i] is :join(_)) == is_ashore(log, i) }
+    invariant every i in 0..at { names_right_ship(log[i], log[..i]) }
     invariant fold.has_read(log[..at])
 
     fold.apply(event, proof_only(log[..at]))
@@ -258,7 +264,8 @@ fn Fold.apply(edit self, event: Event, done: ProofOnly<List<Event>>) fails Recor
   proved require @has_read(done)
   proved require event.is_shipboard()
   proved require if done.last() is some(latest) { latest.day() <= event.day() }
-  claim succeeds == ((event is :join(_)) == is_ashore(done, done.size))
+  claim succeeds
+    == ((event is :join(_)) == is_ashore(done, done.size) and names_right_ship(event, done))
   claim if succeeds { @has_read(done + [event]) }
 
   match event {
@@ -267,6 +274,10 @@ fn Fold.apply(edit self, event: Event, done: ProofOnly<List<Event>>) fails Recor
     :waters(NewWaters { on, waters }) => @change_berth(on, Berth { ..@aboard(on).berth, waters })
     :yard(stay) => {
       berth = @aboard(stay.from).berth
+      if stay.ship is some(named) and not is_same_ship(named, berth.ship) {
+        fail :other_ships_stay(stay.from, named, berth.ship)
+      }
+
       @change_berth(stay.from, berth)
       edit last = @last_yard_days.get_or_insert(ship_key(berth.ship), stay.to)
       last = max(last, stay.to)

@@ -1,0 +1,28 @@
+// Writing a contract into a log takes no yard stay away from its ship.
+part of offers
+
+proof fn stays_keep_their_ships(log: [Event], at: Int, added: [Event], extended: [Event]) {
+  require is_consistent(log), is_between_voyages(log, at)
+  require every event in added {
+    if event is :yard(stay) { stay.ship is none }
+  }
+
+  require extended == log[..at] + added + log[at..]
+  claim every i, event in extended { names_right_ship(event, extended[..i]) } by {
+    if i < at {
+      prove extended[..i] == log[..i]
+    } else if i > at + added.size {
+      later = log[at..i - added.size]
+      prove extended[..i] == log[..at] + added + later
+      prove log[..i - added.size] == log[..at] + later
+      a_join_replaces_the_berth(log[..at] + added, log[..at], later)
+    }
+  }
+}
+
+proof fn a_join_replaces_the_berth(a: [Event], b: [Event], sequel: [Event]) {
+  require sequel.first() is some(:join(_))
+  claim latest_berth(a + sequel) == latest_berth(b + sequel)
+
+  if sequel.size > 1 { a_join_replaces_the_berth(a, b, sequel[..sequel.size - 1]) }
+}
