@@ -1016,3 +1016,53 @@ test "a contract's yard stay takes no ship" with scenarios {
     expect found.exit_code == 1 and found.stderr.contains(`"yard_stays[0]"`)
   })
 }
+
+// With no `expires`, it's for life.
+fn master_issued(issued: Str, expires: Str? = none) -> Text {
+  start = `{"event": "certificate", "name": "Master", "issued": "` + issued + `"`
+  last = expires else return start + "}"
+  start + `, "expires": "` + last + `"}`
+}
+
+fn conflict(for_life: Str, later: Str) -> CommandResult {
+  refusal(
+    "the Master certificate's issue of {for_life} is for life, but its issue of {later} expires"
+  )
+}
+
+test "an issue that expires is refused after one for life, even if it's only planned"
+    with scenarios {
+  (issued, expires) = each(("2021-01-01", "2025-12-31"), ("2030-01-01", "2034-12-31"))
+  events: List<Text> = [
+    master_issued(issued, expires),
+    each(master_issued("2020-01-01"), master_issued("2020-01-01", "9999-12-31")),
+  ]
+  with_events(each(events, events.reversed()), () => {
+    expect seatime("status") == conflict("2020-01-01", issued)
+  })
+}
+
+test "an issue for life may follow any other, or share its day" with scenarios {
+  events: List<Text> = [
+    master_issued("2015-01-01", "2019-12-31"),
+    master_issued("2020-01-01"),
+    master_issued("2020-01-01", "2024-12-31"),
+    master_issued("2025-01-01", "9999-12-31"),
+  ]
+  with_events(events, () => {
+    expect seatime("status") == master_status("can be kept (never expires)")
+  })
+}
+
+test "a plan is refused if an issue that expires would follow one for life" with scenarios {
+  for_life = `{"certificate": "Master", "wait_days": 1}`
+  until = each("2027-12-31", "2027-01-08")
+  (events, applications, expected): (List<Text>, Text, CommandResult) = each(
+    ([master_issued("2020-01-01")], master_for_five_years, conflict("2020-01-01", "2027-01-15")),
+    ([master_issued("2030-01-01", "2034-12-31")], for_life, conflict("2027-01-09", "2030-01-01")),
+    ([], "{master_for_five_years}, {for_life}", conflict("2027-01-09", "2027-01-15")),
+  )
+  with_events(events, () => {
+    expect try_plan([certificate("Master")], plan_of(until, [], applications)) == expected
+  })
+}
