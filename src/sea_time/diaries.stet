@@ -57,6 +57,25 @@ pub spec fn was_certified_for_life(events: [Event], day: Day, name: Text) -> Boo
   }
 }
 
+// Whether every issue that's dated later than one for life, of the same certificate, is for life.
+pub spec fn do_issues_agree(events: [Event]) -> Bool {
+  every event in events {
+    if event is :certificate(issue) and issue.expires == latest_day {
+      not expires_later(events, issue.name, issue.issued)
+    }
+  }
+}
+
+// Whether the certificate has an issue that's dated after this day, and expires.
+pub spec fn expires_later(events: [Event], name: Text, day: Day) -> Bool {
+  any event in events {
+    event is :certificate(issue)
+      and issue.name == name
+      and issue.issued > day
+      and issue.expires < latest_day
+  }
+}
+
 // Whether two records have the same courses and certificates.
 pub spec fn has_same_papers(a: [Event], b: [Event]) -> Bool {
   (every event in a { event.is_shipboard() or b.has(event) })

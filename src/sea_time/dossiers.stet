@@ -7,7 +7,8 @@ part proofs/dossiers
 import ./careers { Career, is_held, is_held_for_life }
 import ./dates { Day, Period, latest_day }
 import ./diaries {
-  has_same_papers, is_career_of, is_consistent, was_certified, was_certified_for_life,
+  do_issues_agree, expires_later, has_same_papers, is_career_of, is_consistent, was_certified,
+  was_certified_for_life,
 }
 import ./filings { Filing, file_all, is_first_chance, is_with_issues, with_issues }
 import ./names { NameError, has_known_names }
@@ -29,6 +30,7 @@ pub type Dossier {
 }
   claim is_consistent(log_of(@events, @today))
   claim is_career_of(@career, @events, log_of(@events, @today))
+  claim do_issues_agree(@events)
 
 pub fn Dossier.new(take rulebook: Rulebook, take record: Record, today: Day) -> Dossier
     fails NameError | RecordError {
@@ -66,6 +68,18 @@ pub fn Dossier.status(self) -> List<Standing> {
   claim every at, certificate in @rulebook.certificates {
     if was_certified_for_life(@events, @today, certificate.name) {
       result[at].qualifies() and result[at].routes.size == 0
+    }
+  }
+
+  // It's said never to expire only if it has an issue for life, and no later one that expires.
+  claim every standing in result {
+    if standing.tenure is :held_for_life {
+      any event in @events {
+        event is :certificate(issue)
+          and issue.name == standing.certificate
+          and issue.expires == latest_day
+          and not expires_later(@events, issue.name, issue.issued)
+      }
     }
   }
 
