@@ -19,6 +19,7 @@ None.
 13. A credit never pays for a day of its handover, and pays for every later day just as it would with none.
 14. A rulebook with no `handover_days` gives the same answers as if there were no handovers.
 15. A yard stay that names a ship never counts as another ship's.
+16. I'm never told that a certificate never expires when a later issue of it does.
 
 ## Other rules
 - A part day is a day credited at a rate below 1, such as 2/3. The record has dates and no hours, so the days of joining and of leaving are both whole days aboard.
@@ -38,6 +39,7 @@ None.
 - `explain` judges a handover by that ship's days alone. It says "of handover" even if the old ship or a course pays for the day, or another credit lacks only a certificate. If another credit would pay for that ship's day but for its age, it's "too old to count".
 - A certificate that can be kept gets a warning if, as the record stands, no route will be met on the day it expires. That may be for lack of service or of a prerequisite, even one that is valid today. The day is the expiry of the present issue, whatever renewal is planned, but there's no warning if an issue for life is planned by then.
 - An expiry of 9999-12-31, the calendar's last day, is the same as none. A planned issue that would expire then "never expires".
+- If several issues expire after one for life, the refusal names the earliest, and that certificate's first issue for life.
 - The 12 months that end on 2027-01-08 start on 2026-01-09. If the earlier month has no such date, they start on the first of the next.
 - A rate above 1 is refused, even for a 12-hour day.
 - A rate that can't be held exactly, such as 1/17, is refused and never rounded. Any denominator up to 16 works, and so do 24 and four decimal places.

@@ -89,7 +89,7 @@ Either list may be left out.
 | `wait_days` | It's issued this many days later (1 or more), and counts from then, for the other applications too |
 | `valid_months` | Optional. It expires the day before the same date this many months after its issue, or on that month's last day if it has no such date. Without this, it's for life |
 
-A plan is refused if `offer` would refuse one of its tours, given the tours before it, if `until` is before today, or if a date would pass 9999-12-31.
+A plan is refused if `offer` would refuse one of its tours, given the tours before it, if its issues would make a record that's refused, even after `until`, if `until` is before today, or if a date would pass 9999-12-31.
 
 **What if I stay aboard?** A voyage with no leave doesn't run on through a plan. It ends on the day that the heading gives, which is today unless the record has a later event aboard. To stay on, add a posting in the same ship and berth, from that day until you'd leave:
 
@@ -136,6 +136,8 @@ All four are JSON, and samples/ has one of each. The sample requirements are mad
 | `training` | `course`, `from`, `to` |
 | `certificate` | `name`, `issued`, and `expires` unless it never does. A renewal is another such event |
 
+**An issue** with no `expires`, or with 9999-12-31, is for life. The record is refused if an issue of that certificate that does expire is dated later, even after today, since an `expires` has probably been forgotten. Two issues on one day are accepted.
+
 **A yard stay** goes to the ship that you're aboard on its first day. Name her in `ship`: the record is then refused if the stay would go to another, and the name changes nothing else. An unnamed stay can't be checked. If a stay began before you joined her, date it from the day of joining, or it would go to your last ship and its days would count as sea time.
 
 The events of one day are taken in the order listed. So if a stay starts on the day of changing ships, list it after the new ship's `join` if it's hers, and before the old ship's `leave` if it's that one's. Between the two it's refused.
@@ -180,7 +182,7 @@ Below, a berth is a ship with her tonnage, waters and the seafarer's rank. A voy
 **From events to days**
 
 - Each day has just the berths, yard time, courses and certificates that the record gives it, and each voyage starts on the right day. src/sea_time/diaries.stet spells that out.
-- Once the rulebook is accepted, a record is refused exactly when it joins a ship while aboard, needs one while ashore, has a yard stay that names another ship than the one they're aboard, or has a name that the rulebook doesn't list.
+- Once the rulebook is accepted, a record is refused exactly when it joins a ship while aboard, needs one while ashore, has a yard stay that names another ship than the one they're aboard, has an issue that expires dated later than one for life, or has a name that the rulebook doesn't list.
 - A day counts as spent in the yard only if a stay has that day, and names that ship or none.
 - `open_voyage` gives a voyage exactly when the last one has no leave, with its ship and the end date that the totals use.
 - Splitting a voyage in the record, by leaving and rejoining the same berth that day or the next, changes no total and no answer to whether they qualify. Nor does it change whether the events fit together, or leave room for a contract. The exception is a voyage with no leave: a split that's planned beyond its end makes it longer.
@@ -196,6 +198,7 @@ Below, a berth is a ship with her tonnage, waters and the seafarer's rank. A voy
 - Totals, the days toward each minimum and the days too old to count are exact sums. A gap is the fewest full days that would close it. The missing prerequisites are just those that aren't valid on the day.
 - A seafarer qualifies exactly when they meet some route's total, minimums and prerequisites, or there are no routes to meet.
 - A certificate is called held exactly when it's valid on the day, and its expiry is the latest of any issue so far. The library marks it as short at that expiry exactly when they wouldn't qualify then.
+- A certificate is said never to expire only if it has an issue for life, and no later one that expires. No accepted plan adds such an issue either.
 - From the day that the record gives a certificate for life, it can always be kept, and no route is asked of it.
 
 **Offers**

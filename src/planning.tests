@@ -4,6 +4,7 @@ import ./reports
 import ./sea_time/careers { Berth }
 import ./sea_time/dates { Day, latest_day, months_ending }
 import ./sea_time/dossiers { Dossier }
+import ./sea_time/issues { IssueConflict }
 import ./sea_time/logbooks { Length, Logbook, Rank, Ship, Steps, berth_of, join, leave }
 import ./sea_time/model
 import ./sea_time/offers { Contract }
@@ -125,7 +126,8 @@ fn run_lines(
   lines
 }
 
-// Returns the report below its heading, given a record that has the plan's tours.
+// Returns the report below its heading, given a record that has the plan's tours. It fails if the
+// plan's issues make that a record that's refused.
 fn expected_lines(
   routes: [model.Plan],
   take events: List<Event>,
@@ -191,6 +193,15 @@ test "a plan is refused as its tours' offers would be, and else says what status
 
   heading = ["Ana, from {march(today)} to {plan.until}"]
     + reports.status(start).filter(line => line.starts_with("No leave"))
-  expect reports.plan(start, plan)
-    == heading + expected_lines(routes, with_tours(closed, tours), plan, march(today))
+  expected = expected_lines(
+    routes,
+    with_tours(closed, tours),
+    plan,
+    march(today),
+  ) catch IssueConflict(_) {
+    expect reports.plan(start, plan) fails IssueConflict { .. }
+    return
+  }
+
+  expect reports.plan(start, plan) == heading + expected
 }

@@ -1,6 +1,7 @@
 // These try the reports on generated records.
 import ./sea_time/careers { Berth }
 import ./sea_time/dates { latest_day }
+import ./sea_time/issues { IssueConflict }
 import ./sea_time/logbooks { Length, Logbook, Steps, dossier, leave }
 import ./sea_time/model { Plan }
 import ./sea_time/records { Event, Issue }
@@ -62,6 +63,35 @@ fn Granted.event(self) -> Event {
   :certificate(Issue { name: @paper.title(), issued: march(@on), expires })
 }
 
+fn first_for_life(paper: Paper, issues: [Granted]) -> Int? {
+  issues.filter(issue => issue.paper == paper and issue.length is none).map(issue => issue.on).min()
+}
+
+fn Granted.expires_after_life(self, issues: [Granted]) -> Bool {
+  @length is not none and first_for_life(@paper, issues) is some(first) and first < @on
+}
+
+// Leaves out the issues that would get the record refused.
+fn acceptable(issues: [Granted]) -> List<Granted> {
+  issues.filter(issue => not issue.expires_after_life(issues))
+}
+
+test "a record is refused just if an issue expires after one for life, and the earliest is named" (
+  plan: Plan,
+  issues: List<Granted>,
+  today: DayNumber,
+) {
+  events = issues.map(issue => issue.event())
+  later = issues.filter(issue => issue.expires_after_life(issues)).min_by(issue => issue.on) else {
+    expect dossier(plan, events, today).events == events
+    return
+  }
+
+  expect dossier(plan, events, today) fails IssueConflict { certificate, for_life, expiring }
+    and (certificate, expiring) == (later.paper.title(), march(later.on))
+    and first_for_life(later.paper, issues).map(first => march(first)) == for_life
+}
+
 // Returns the verdict on this certificate, and the lines below it.
 fn section(report: [Text], paper: Paper) -> List<Text> {
   start = report.find_where(line => line.starts_with("{paper.title()}: ")) else panic("no verdict")
@@ -70,11 +100,12 @@ fn section(report: [Text], paper: Paper) -> List<Text> {
 
 test "an offer says that it's judged as issued just if the first issue comes by the contract's end" (
   plan: Plan,
-  issues: List<Granted>,
+  drawn: List<Granted>,
   today: DayNumber,
   from: DayNumber,
   length: Length,
 ) {
+  issues = acceptable(drawn)
   report =
     offer(dossier(plan, issues.map(issue => issue.event()), today), contract(from, from + length))
   for paper in Paper.all {
@@ -107,12 +138,12 @@ test "an offer's heading says just when the contract starts before today, and it
 
 test "from the day of an issue for life, no report asks for service to keep it" (
   plan: Plan,
-  issues: List<Granted>,
+  drawn: List<Granted>,
   today: DayNumber,
   last_day: DayNumber,
 ) {
-  for_life = issues.filter(issue => issue.paper is :watch and issue.length is none)
-  first = for_life.map(issue => issue.on).min() else return
+  issues = acceptable(drawn)
+  first = first_for_life(:watch, issues) else return
   held = dossier(plan, issues.map(issue => issue.event()), today)
   expect (section(status(held), :watch) == ["Watch: can be kept (never expires)"])
     == (first <= today)

@@ -11,6 +11,7 @@ import ./diaries {
   was_certified_for_life,
 }
 import ./filings { Filing, file_all, is_first_chance, is_with_issues, with_issues }
+import ./issues { IssueConflict, check_issues }
 import ./names { NameError, has_known_names }
 import ./offers { Clash, Contract, Outlook, are_written_in, has_room, is_outlook, is_written_in }
 import ./plans { PlanError }
@@ -33,7 +34,7 @@ pub type Dossier {
   claim do_issues_agree(@events)
 
 pub fn Dossier.new(take rulebook: Rulebook, take record: Record, today: Day) -> Dossier
-    fails NameError | RecordError {
+    fails NameError | RecordError | IssueConflict {
   claim if succeeds {
     result.rulebook == rulebook and result.events == record.events and result.today == today
   }
@@ -41,12 +42,14 @@ pub fn Dossier.new(take rulebook: Rulebook, take record: Record, today: Day) -> 
   claim succeeds
     == ((names.check_rulebook(rulebook) succeeds)
       and is_consistent(log_of(record.events, today))
+      and do_issues_agree(record.events)
       and every event in record.events { has_known_names(event, rulebook) })
   claim if fails RecordError(_) { not is_consistent(log_of(record.events, today)) }
 
   names.check_rulebook(rulebook)
   names.check_events(rulebook, record.events)
   career = records.career_of(record.events, today)
+  check_issues(record.events)
   Dossier { seafarer: record.seafarer, today, rulebook, events: record.events, career }
 }
 
@@ -160,7 +163,8 @@ pub data Forecast {
 }
 
 // Returns where the seafarer would stand on each day from today until the plan ends.
-pub fn Dossier.try_plan(self, plan: plans.Plan) -> Forecast fails PlanError | NameError | Clash {
+pub fn Dossier.try_plan(self, plan: plans.Plan) -> Forecast
+    fails PlanError | NameError | Clash | IssueConflict {
   claim if succeeds {
     @today <= plan.until
       and result.at_end.rulebook == @rulebook
@@ -242,15 +246,19 @@ fn Dossier.moved_to(self, day: Day) -> Dossier {
 }
 
 // Returns the dossier with an event for each issue.
-fn Dossier.after_filings(self, filed: [Filing?]) -> Dossier {
-  claim result.rulebook == @rulebook and result.today == @today
-  claim result.career == with_issues(@career, filed)
-  claim has_papers_of(result.events, @events, filed)
-  claim result.events.filter(event => event.is_shipboard())
-    == @events.filter(event => event.is_shipboard())
+fn Dossier.after_filings(self, filed: [Filing?]) -> Dossier fails IssueConflict {
+  claim if succeeds {
+    result.rulebook == @rulebook
+      and result.today == @today
+      and result.career == with_issues(@career, filed)
+      and has_papers_of(result.events, @events, filed)
+      and result.events.filter(event => event.is_shipboard())
+        == @events.filter(event => event.is_shipboard())
+  }
 
   issues = filed.filter_map(filing => filing.map(made => Event.certificate(made.issue)))
   (events, career) = (@events + issues, with_issues(@career, filed))
+  check_issues(events)
   proof issues_fit_their_events(@career, @events, career, events, filed, log_of(@events, @today))
   Dossier { ..self, events, career }
 }
