@@ -386,7 +386,7 @@ test "offer says when it judges a certificate whose first issue is only planned"
     Ana Reyes, as mate of Polaris, 2027-01-08 to 2027-06-30
     The totals are for the contract's last day.
 
-    Master: the contract doesn't close the gap
+    Master: qualifies from 2027-03-17 to 2027-05-31, but not when the contract ends
       It's judged as already issued, since the record plans that for 2027-06-01.
       recent: 205 of 360 days, 155 short
         days added by the contract: 174
@@ -1064,5 +1064,30 @@ test "a plan is refused if an issue that expires would follow one for life" with
   )
   with_events(events, () => {
     expect try_plan([certificate("Master")], plan_of(until, [], applications)) == expected
+  })
+}
+
+fn days_at_sea(name: Str, days: Int) -> Text {
+  credits = `"credits": [{"name": "at sea", "service": {"sea": {}}}]`
+  `{"name": "` + name + `", "days": ` + "{days}, {credits}" + "}"
+}
+
+test "an offer goes by the routes for seeking until a planned first issue" with scenarios {
+  (to_seek, from) = each((150, "2027-06-30"), (10, "2027-02-10"), (999, "2027-08-01"))
+  expected = """
+    Ana Reyes, as mate of Borealis, 2027-02-01 to 2027-08-31
+    The totals are for the contract's last day.
+
+    Master: the contract closes the gap, from {from}
+      It's judged as already issued, since the record plans that for 2027-08-01.
+      recent: 212 of 30 days, enough
+        days added by the contract: 212
+      On the day it expires, enough will count with the contract, but not without.
+
+    """
+  master = certificate("Master", days_at_sea("sea time", to_seek), days_at_sea("recent", 30))
+  with_events([master_issued("2027-08-01", "2032-07-31")], () => {
+    write_file("rulebook", rulebook_of([master]))
+    expect offer("Borealis", "2027-02-01", "2027-08-31") == CommandResult { stdout: expected }
   })
 }
