@@ -105,7 +105,9 @@ pub fn Dossier.after(self, contract: Contract) -> Dossier fails NameError | Clas
     is_written_in(contract.events(), contract.period, log, log_of(result.events, result.today))
   }
 
-  claim if succeeds { has_same_papers(result.events, @events) }
+  claim if succeeds {
+    has_same_papers(result.events, @events) and has_every_leave(result.events)
+  }
 
   names.check_events(@rulebook, contract.events())
   events = contract.add_to(@events, @today)

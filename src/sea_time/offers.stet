@@ -13,11 +13,9 @@ import ./diaries {
   names_right_ship,
 }
 import ./progress { Tracker }
-import ./records { Event, Join, Leave, YardStay, log_of }
+import ./records { Event, Join, Leave, YardStay, has_every_leave, log_of }
 import ./requirements { Certificate, Route }
-import ./standings {
-  Standing, assess, is_standing, meets_any, open_routes, qualifies_for, routes_for,
-}
+import ./standings { Standing, assess, is_standing, open_routes, qualifies_for }
 
 pub data Contract {
   ship: Text,
@@ -117,7 +115,7 @@ pub fn Contract.add_to(self, events: [Event], today: Day) -> List<Event> fails C
   }
 
   claim if succeeds { is_consistent(log_of(result, @period.to)) }
-  claim if succeeds { has_same_papers(result, events) }
+  claim if succeeds { has_same_papers(result, events) and has_every_leave(result) }
 
   log = log_of(events, today)
   at = place_for(@period, log)
@@ -186,7 +184,6 @@ pub spec fn is_outlook(
   period: Period,
 ) -> Bool {
   qualifies_without = qualifies_for(certificate, career, period.to)
-  routes = routes_for(certificate, extended, period.to)
   is_standing(outlook.without, certificate, career, period.to)
     and is_standing(outlook.with_contract, certificate, extended, period.to)
     and (outlook.verdict is :not_needed) == qualifies_without
@@ -194,9 +191,11 @@ pub spec fn is_outlook(
       == (not qualifies_without and qualifies_for(certificate, extended, period.to))
     and match outlook.verdict {
       :not_needed => true
-      :closes_gap(from) => is_last_run(from, period.to, routes, extended, period)
-      :qualifies_only(run) => is_last_run(run.from, run.to, routes, extended, period)
-      :falls_short => every day in period.from..=period.to { not meets_any(routes, extended, day) }
+      :closes_gap(from) => is_last_run(from, period.to, certificate, extended, period)
+      :qualifies_only(run) => is_last_run(run.from, run.to, certificate, extended, period)
+      :falls_short => every day in period.from..=period.to {
+        not qualifies_for(certificate, extended, day)
+      }
     }
 }
 
@@ -227,31 +226,22 @@ pub fn outlook(
 pub spec fn is_last_run(
   from: Day,
   to: Day,
-  routes: [Route],
+  certificate: Certificate,
   career: Career,
   period: Period,
 ) -> Bool {
   period.from <= from <= to <= period.to and every day in period.from..=period.to {
-    if Int(day) >= Int(from) - 1 { meets_any(routes, career, day) == (from <= day <= to) }
+    if Int(day) >= Int(from) - 1 {
+      qualifies_for(certificate, career, day) == (from <= day <= to)
+    }
   }
 }
 
 // Totals can fall as well as rise, so this tries each day and can't bisect.
 fn last_qualifying_run(routes: [Route], career: Career, period: Period) -> Period? {
-  claim match result {
-    some(run) => is_last_run(run.from, run.to, routes, career, period)
-    none => every day in period.from..=period.to { not meets_any(routes, career, day) }
-  }
-
   trackers = routes.map(route => Tracker(route, career))
   var run: Period? = none
   for day in period.from..=period.to {
-    invariant match run {
-      some(latest) => period.from < day
-        and is_last_run(latest.from, latest.to, routes, career, Period { ..period, to: day - 1 })
-      none => every past in period.from..day { not meets_any(routes, career, past) }
-    }
-
     if not standings.is_enough(trackers.map(tracker => tracker.progress(day))) { continue }
     from = if run is some(earlier) and earlier.to + 1 == day { earlier.from } else { day }
     run = Period { from, to: day }

@@ -1,3 +1,4 @@
+import ./careers { Holding }
 import ./logbooks { join, leave, promote, yard }
 import ./model { Entry, Plan }
 import ./records { Issue }
@@ -110,21 +111,25 @@ test "any contract can be added to an empty record" (offer: Contract, today: Day
 type Start = Int where 1 <= it <= 40
 type ExtraDays = Int where 0 <= it <= 25
 
+// With `first_issue`, the certificate is issued that many days into the contract, or after it.
 test "the verdict matches the model's" (
-  plan: Plan,
+  seek: Plan,
+  keep: Plan,
   entries: List<Entry>,
   from: Start,
   extra_days: ExtraDays,
+  first_issue: ExtraDays?,
 ) {
   extended = entries + [Entry { doing: :sailing_as_mate, from, extra_days }]
   to = from + extra_days
+  issued = first_issue.map(delay => from + delay)
 
   var last = to
-  while last >= from and not model.qualifies([plan], extended, last) { last -= 1 }
+  while last >= from and not qualifies(seek, keep, issued, extended, last) { last -= 1 }
   var first = last
-  while first > from and model.qualifies([plan], extended, first - 1) { first -= 1 }
+  while first > from and qualifies(seek, keep, issued, extended, first - 1) { first -= 1 }
 
-  expected: Verdict = if model.qualifies([plan], entries, to) {
+  expected: Verdict = if qualifies(seek, keep, issued, entries, to) {
     :not_needed
   } else if last == to {
     :closes_gap(march(first))
@@ -134,11 +139,25 @@ test "the verdict matches the model's" (
     :falls_short
   }
 
-  certificate = Certificate { name: "Chief", seek: [plan.route()], keep: [] }
+  certificate = Certificate { name: "Chief", seek: [seek.route()], keep: [keep.route()] }
   expect outlook(
     certificate,
-    model.career_of(entries),
-    model.career_of(extended),
+    with_chief(entries, issued),
+    with_chief(extended, issued),
     days(from, to),
   ).verdict == expected
+}
+
+fn qualifies(seek: Plan, keep: Plan, issued: Int?, entries: [Entry], day: Int) -> Bool {
+  is_issued = issued is some(first) and first <= day
+  model.qualifies([if is_issued { keep } else { seek }], entries, day)
+}
+
+fn with_chief(entries: [Entry], issued: Int?) -> Career {
+  var career = model.career_of(entries)
+  if issued is some(first) {
+    career.holdings.push(Holding { certificate: "Chief", period: days(first, first + 5) })
+  }
+
+  career
 }

@@ -1,12 +1,42 @@
 // What a seafarer can rely on of a contract, a day at a time. Dossier.after is proved to write it
 // into the log as these lemmas require.
-import ./careers { Activity }
+import ./careers { Activity, Career }
 import ./dates { Day, Period, covers }
 import ./diaries {
   Duty, is_ashore, is_consistent, is_log, page_for, served, ship_named, voyage_start,
 }
-import ./offers { Contract, fits_at }
-import ./records { Event }
+import ./dossiers { Dossier }
+import ./offers { Contract, Outlook, fits_at, is_outlook }
+import ./proofs/same_days { same_days_give_same_answer, same_record_gives_same_days }
+import ./records { Event, has_every_leave }
+import ./requirements { Certificate }
+import ./standings { Standing, is_standing }
+
+// On any day on which a verdict says that they'd qualify, `status` says so too, for the record
+// that has the contract. That's the dossier `served`, which Dossier.after gives.
+pub proof fn status_bears_out_a_verdict(
+  outlook: Outlook,
+  certificate: Certificate,
+  before: Career,
+  served: Dossier,
+  contract: Period,
+  later: Dossier,
+  standing: Standing,
+) {
+  require has_every_leave(served.events)
+  require is_outlook(outlook, certificate, before, served.career, contract)
+  require later.events == served.events,
+    is_standing(standing, certificate, later.career, later.today)
+
+  claim match outlook.verdict {
+    :closes_gap(from) => if from <= later.today <= contract.to { standing.qualifies() }
+    :qualifies_only(run) => if run.has(later.today) { standing.qualifies() }
+    :not_needed | :falls_short => true
+  }
+
+  same_record_gives_same_days(served, later)
+  same_days_give_same_answer(served.career, later.career, certificate, later.today)
+}
 
 // Nobody is told that they can serve a contract while they're aboard another voyage.
 pub proof fn no_contract_overlaps_a_voyage(log: [Event], at: Int, contract: Period, day: Day) {

@@ -10,10 +10,9 @@ import ./ledgers { total_worth }
 import ./progress { Progress, counted_period, is_progress }
 import ./proofs/later_issues { later_issues_change_no_answer, later_issues_change_no_total }
 import ./proofs/same_days {
-  has_same_days, same_duties_give_same_service, same_days_give_same_answer,
-  same_days_give_same_total,
+  has_same_days, same_days_give_same_answer, same_days_give_same_total, same_record_gives_same_days,
 }
-import ./records { has_every_leave, log_of }
+import ./records { has_every_leave }
 import ./requirements { Certificate, Credit, Route }
 import ./standings {
   Standing, is_progress_of_each, is_standing, qualifies_for, routes_for, was_issued,

@@ -1,13 +1,6 @@
 // The lemmas behind proved_plans.stet.
 part of proved_plans
 
-proof fn same_record_gives_same_days(a: Dossier, b: Dossier) {
-  require has_every_leave(a.events), b.events == a.events
-  claim has_same_days(a.career, b.career)
-
-  same_duties_give_same_service(a.career, b.career)
-}
-
 proof fn same_days_give_same_routes(a: Career, b: Career, certificate: Certificate, day: Day) {
   require has_same_days(a, b)
   claim was_issued(certificate, a, day) == was_issued(certificate, b, day)

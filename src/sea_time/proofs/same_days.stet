@@ -2,8 +2,10 @@
 import ../careers { Career, is_held, is_held_for_life }
 import ../dates { Day, covers }
 import ../diaries { Duty, has_day }
+import ../dossiers { Dossier }
 import ../ledgers { earns, has_service, total_worth, worth }
 import ../progress { counted_period, meets }
+import ../records { has_every_leave }
 import ../requirements { Certificate, Credit, Route }
 import ../standings { qualifies_for, routes_for }
 
@@ -93,4 +95,11 @@ pub proof fn same_days_give_same_answer(a: Career, b: Career, certificate: Certi
   } by {
     same_days_meet_the_same(a, b, route, day)
   }
+}
+
+pub proof fn same_record_gives_same_days(a: Dossier, b: Dossier) {
+  require has_every_leave(a.events), b.events == a.events
+  claim has_same_days(a.career, b.career)
+
+  same_duties_give_same_service(a.career, b.career)
 }
