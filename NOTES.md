@@ -20,6 +20,7 @@ None.
 14. A rulebook with no `handover_days` gives the same answers as if there were no handovers.
 15. A yard stay that names a ship never counts as another ship's.
 16. I'm never told that a certificate never expires when a later issue of it does.
+17. On each day that an offer's verdict says I'd qualify, `status` will say so too, once the contract is in my record.
 
 ## Other rules
 - A part day is a day credited at a rate below 1, such as 2/3. The record has dates and no hours, so the days of joining and of leaving are both whole days aboard.

@@ -37,7 +37,7 @@ No leave from Aurora is recorded, so that voyage is taken to end on 2027-01-08.
 
 A contract that starts before today is judged as if served from its start. The last line of the offer's heading says so, in case a year was mistyped.
 
-An offer goes by the routes that apply on the contract's last day. If the record plans a certificate's first issue after today and by then, those are the routes for keeping it, and a line under the verdict says so. To see whether the contract earns the certificate, leave that issue out of the record.
+An offer judges each of the contract's days as `status` would that day, and its figures are for the last. If the record plans a certificate's first issue after today and by then, the routes for seeking it apply until that issue. The figures are then those for keeping it, and a line under the verdict says so. To see whether the contract earns the certificate, leave that issue out of the record.
 
 It exits with 0 whatever the answer is, with 1 if it refuses what a file says or a certificate's name, and with 2 for a wrong command line or a file that can't be read.
 
@@ -207,7 +207,8 @@ Below, a berth is a ship with her tonnage, waters and the seafarer's rank. A voy
 - A contract changes no day before it. Only its first and last days can be shared with another voyage. The rest are spent in its berth, and at sea unless the contract or the record has that ship in the yard.
 - An offer's figures are those that `status` gives on the contract's last day, with the contract in the record.
 - A contract closes the gap exactly when they'd qualify on its last day with it and wouldn't without it.
-- The date given is the earliest in the contract from which they'd qualify on every day until it ends. The dates of "qualifies, but not when the contract ends" are its last unbroken run of such days. Both go by the routes that apply on the contract's last day.
+- The date given is the earliest in the contract from which they'd qualify on every day until it ends. The dates of "qualifies, but not when the contract ends" are its last unbroken run of such days. It "doesn't close the gap" only if they'd qualify on none of its days. Each day goes by the routes that apply on it.
+- On each day within those dates, `status` says that they qualify, once the contract is in the record.
 - `planned_issue` gives a day exactly when the certificate hasn't been issued by today, and will have been by the contract's last day. It's the day of the first issue.
 
 **Plans**

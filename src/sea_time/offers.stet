@@ -12,10 +12,9 @@ import ./diaries {
   berth_of, has_same_papers, is_between_voyages, is_consistent, is_in_order, is_log, latest_berth,
   names_right_ship,
 }
-import ./progress { Tracker }
 import ./records { Event, Join, Leave, YardStay, has_every_leave, log_of }
-import ./requirements { Certificate, Route }
-import ./standings { Standing, assess, is_standing, open_routes, qualifies_for }
+import ./requirements { Certificate }
+import ./standings { Assessor, Standing, assess, is_standing, qualifies_for }
 
 pub data Contract {
   ship: Text,
@@ -212,7 +211,7 @@ pub fn outlook(
   verdict: Verdict = if without.qualifies() {
     :not_needed
   } else {
-    match last_qualifying_run(open_routes(certificate, extended, period.to), extended, period) {
+    match last_qualifying_run(certificate, extended, period) {
       some(run) if run.to == period.to => :closes_gap(run.from)
       some(run) => :qualifies_only(run)
       none => :falls_short
@@ -238,11 +237,25 @@ pub spec fn is_last_run(
 }
 
 // Totals can fall as well as rise, so this tries each day and can't bisect.
-fn last_qualifying_run(routes: [Route], career: Career, period: Period) -> Period? {
-  trackers = routes.map(route => Tracker(route, career))
+fn last_qualifying_run(certificate: Certificate, career: Career, period: Period) -> Period? {
+  claim match result {
+    some(run) => is_last_run(run.from, run.to, certificate, career, period)
+    none => every day in period.from..=period.to { not qualifies_for(certificate, career, day) }
+  }
+
+  assessor = Assessor(certificate, career)
   var run: Period? = none
   for day in period.from..=period.to {
-    if not standings.is_enough(trackers.map(tracker => tracker.progress(day))) { continue }
+    invariant match run {
+      some(latest) => period.from < day
+        and is_last_run(latest.from, latest.to, certificate, career, Period {
+          ..period,
+          to: day - 1,
+        })
+      none => every past in period.from..day { not qualifies_for(certificate, career, past) }
+    }
+
+    if not assessor.answer(day).qualifies { continue }
     from = if run is some(earlier) and earlier.to + 1 == day { earlier.from } else { day }
     run = Period { from, to: day }
   }

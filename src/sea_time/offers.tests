@@ -2,7 +2,7 @@ import ./careers { Holding }
 import ./logbooks { join, leave, promote, yard }
 import ./model { Entry, Plan }
 import ./records { Issue }
-import ./requirements { Credit, DayCount, MonthCount }
+import ./requirements { Credit, DayCount, MonthCount, Route }
 import ./samples { as_mate, at_sea, cadet, days, in_yard, march, mate }
 
 fn contract(from: Int, to: Int, take yard_stays: List<Period> = []) -> Contract {

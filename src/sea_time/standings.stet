@@ -44,7 +44,7 @@ pub fn Standing.qualifies(self) -> Bool { is_enough(@routes) }
 pub fn Standing.is_short_at_expiry(self) -> Bool { not is_enough(@at_expiry) }
 
 // A certificate with no routes asks for nothing.
-internal fn is_enough(routes: [Progress]) -> Bool {
+fn is_enough(routes: [Progress]) -> Bool {
   routes.is_empty() or routes.any(route => route.is_met())
 }
 
