@@ -3,7 +3,7 @@
 set -eu
 
 python3 - <<'END'
-import json, os, resource, subprocess
+import json, os, re, resource, subprocess
 
 names = [f"C{number}" for number in range(10)]
 
@@ -65,4 +65,32 @@ near, far = still_aboard("2030-12-31", "2026"), still_aboard("9999-12-31", "0226
 near_report, far_report = compare("status", near, far)
 assert far_report == near_report
 assert compare("plan plan.json", near, far) == (expected, expected)
+
+# Every kind of event, both before today and after a contract.
+def voyage(year):
+    return [
+        dict(event="join", on=f"{year}-01-01", **berth),
+        dict(event="promotion", on=f"{year}-02-01", rank="mate"),
+        dict(event="waters", on=f"{year}-03-01", waters="ocean"),
+        dict(event="yard", **span(f"{year}-04-01", f"{year}-05-01")),
+        dict(event="training", course="radar", **span(f"{year}-06-01", f"{year}-07-01")),
+        dict(event="leave", on=f"{year}-08-01")]
+
+save("contract", period=span("2027-02-01", "2027-08-31"), **berth)
+near = voyage(2026) + voyage(2028) + [issue for issue in issues if issue["issued"] > "2023"]
+near.append(dict(event="certificate", name="C0", issued="2026-01-01", expires="2030-12-31"))
+date = r"\d{4}-\d\d-\d\d"
+
+# Moves a date and all those beyond it far from today. They stay in order, so the record is accepted.
+def moved_from(edge):
+    def move(found):
+        day = found[0]
+        years = -2000 if day <= edge < "2027" else 7900 if "2027" < edge <= day else 0
+        return f"{int(day[:4]) + years:04}{day[4:]}"
+    return json.loads(re.sub(date, move, json.dumps(near)))
+
+# So each gap between two of the record's dates takes a turn at lasting thousands of years.
+for edge in sorted(set(re.findall(date, json.dumps(near)))):
+    for command in ["status", "explain C0", "offer contract.json", "plan plan.json"]:
+        compare(command, near, moved_from(edge))
 END
