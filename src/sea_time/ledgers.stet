@@ -1,11 +1,14 @@
-// Credits a career one calendar day at a time.
+// Credits each calendar day of a career once, at its best rate.
 
 pub module
 
+part proofs/ledgers
+
 import ./amounts { Service, parts_per_day }
-import ./careers { Career, Stretch, is_held }
-import ./dates { Day, Period, covers }
+import ./careers { Career, is_held }
+import ./dates { Period, covers, earliest_day, latest_day }
 import ./requirements { Credit, is_accepted }
+import ./spells { count_before, cut_calendar, is_all_or_none, is_calendar }
 
 // Whether the day was spent in a way that the credit pays for, with any certificate that it needs.
 pub spec fn earns(credit: Credit, career: Career, day: Int) -> Bool {
@@ -48,43 +51,54 @@ pub spec fn total_worth(credits: [Credit], career: Career, start: Int, end: Int)
   range_list(start, end).sum(day => worth(credits, career, day))
 }
 
-// What a career earns under some credits. Once it's made, any period's total takes one subtraction.
+// What a career earns under some credits. Its size goes by how often the career changes, and not by
+// how many days that takes.
 pub type Ledger {
   pub readonly credits: ProofOnly<List<Credit>>,
   pub readonly career: ProofOnly<Career>,
-  start: Int,
-  running_totals: List<Int>,
+  spells: List<Period>,
+  rates: List<Int>,           // The parts that each day of a spell is worth.
+  earlier_totals: List<Int>,  // The total for all the days before a spell.
 }
-  claim @running_totals.size >= 1
-  claim is_within(@career, @start, @start + @running_totals.size - 1)
-  claim every i, total in @running_totals {
-    total == total_worth(@credits, @career, @start, @start + i)
+  claim is_calendar(@spells) and @rates.size == @spells.size
+  claim every at, spell in @spells { is_steady(@credits, @career, spell, @rates[at]) }
+  claim @earlier_totals.size == @spells.size and every at, spell in @spells {
+    @earlier_totals[at] == total_worth(@credits, @career, Int(earliest_day), Int(spell.from))
   }
 
-spec fn is_within(career: Career, start: Int, end: Int) -> Bool {
-  every stretch in career.stretches {
-    start <= Int(stretch.period.from) and Int(stretch.period.to) < end
-  }
+// Whether each day of the spell is worth this many parts.
+spec fn is_steady(credits: [Credit], career: Career, spell: Period, parts: Int) -> Bool {
+  every day in Int(spell.from)..=Int(spell.to) { worth(credits, career, day) == parts }
 }
 
 pub fn Ledger.new(credits: [Credit], career: Career) -> Ledger {
   claim result.credits == credits and result.career == career
 
-  (start, end) = span(career)
-  var running_totals = [0] + daily_worth(credits, career, start, end)
-  for i in 1..running_totals.size {
-    invariant every j in 0..i {
-      running_totals[j] == total_worth(credits, career, start, start + j)
-    }
-
-    invariant every j in i..running_totals.size {
-      running_totals[j] == worth(credits, career, start + j - 1)
-    }
-
-    running_totals[i] += running_totals[i - 1]
+  spells = cut_calendar(deciding_periods(credits, career))
+  rates = daily_worth(credits, career, spells)
+  prove every at, spell in spells { is_steady(credits, career, spell, rates[at]) } by {
+    an_uncut_spell_is_steady(credits, career, spell)
   }
 
-  Ledger { credits: proof_only(credits), career: proof_only(career), start, running_totals }
+  var earlier_totals = List<Int>(), total = 0
+  for at, spell in spells {
+    invariant total
+      == if at == 0 {
+        0
+      } else {
+        total_worth(credits, career, Int(earliest_day), Int(spells[at - 1].to) + 1)
+      }
+
+    invariant earlier_totals.size == at and every i in 0..at {
+      earlier_totals[i] == total_worth(credits, career, Int(earliest_day), Int(spells[i].from))
+    }
+
+    earlier_totals.push(total)
+    total += rates[at] * spell.day_count()
+    proof steady_days_add_up(credits, career, spell, rates[at], Int(spell.to) + 1)
+  }
+
+  Ledger { credits: proof_only(credits), career: proof_only(career), spells, rates, earlier_totals }
 }
 
 pub fn Ledger.total(self, period: Period) -> Service {
@@ -93,40 +107,60 @@ pub fn Ledger.total(self, period: Period) -> Service {
   Service { parts: @total_before(Int(period.to) + 1) - @total_before(Int(period.from)) }
 }
 
-// Nothing is earned outside the career's span, so the total stays level beyond both of its ends.
 fn Ledger.total_before(self, day: Int) -> Int {
-  @running_totals[(day - @start).clamp(0, @running_totals.size - 1)]
+  proved require Int(earliest_day) <= day <= Int(latest_day) + 1
+  claim result == total_worth(@credits, @career, Int(earliest_day), day)
+
+  if day == Int(earliest_day) { return 0 }
+  at = count_before(@spells, day) - 1
+  proof steady_days_add_up(@credits, @career, @spells[at], @rates[at], day)
+  @earlier_totals[at] + @rates[at] * (day - Int(@spells[at].from))
 }
 
-// Returns a range of days, `start..end`, that has every stretch in it.
-fn span(career: Career) -> (Int, Int) {
-  claim result.0 <= result.1 and is_within(career, result.0, result.1)
+// Returns every stretch, handover and issue. What a day earns depends only on which of them have
+// it.
+internal fn deciding_periods(credits: [Credit], career: Career) -> List<Period> {
+  claim every holding in career.holdings { result.has(holding.period) }
+  claim every stretch in career.stretches {
+    result.has(stretch.period) and every credit in credits {
+      if credit.handover(stretch) is some(period) { result.has(period) }
+    }
+  }
 
-  first = career.stretches.min_by(stretch => stretch.period.from) else return (0, 0)
-  last = career.stretches.max_by(stretch => stretch.period.to) else return (0, 0)
-  (Int(first.period.from), Int(last.period.to) + 1)
+  var periods = career.holdings.map(holding => holding.period)
+  for stretch in career.stretches {
+    periods.push(stretch.period)
+    for credit in credits {
+      if credit.handover(stretch) is some(period) { periods.push(period) }
+    }
+  }
+
+  periods
 }
 
-// Each day has one slot, which keeps its best rate, so overlapping stretches can't add up.
-fn daily_worth(credits: [Credit], career: Career, start: Int, end: Int) -> List<Int> {
-  claim result.size == end - start
-  claim every i, parts in result { parts == worth(credits, career, start + i) }
+// Each spell has one slot, which keeps its best rate, so overlapping stretches can't add up.
+fn daily_worth(credits: [Credit], career: Career, spells: [Period]) -> List<Int> {
+  proved require is_calendar(spells)
+  claim result.size == spells.size
+  claim every i, parts in result { parts == worth(credits, career, Int(spells[i].from)) }
 
-  var slots = List.filled(end - start, 0)
+  var slots = List.filled(spells.size, 0)
   for at, credit in credits {
     // Each slot has its best rate among the credits so far.
-    invariant every i, parts in slots { parts == worth(credits[..at], career, start + i) }
+    invariant every i, parts in slots { parts == worth(credits[..at], career, Int(spells[i].from)) }
 
-    apply_credit(edit slots, start, credit, career)
+    apply_credit(edit slots, spells, credit, career)
   }
 
   slots
 }
 
-fn apply_credit(edit slots: [Int], start: Int, credit: Credit, career: Career) {
+// A spell's first day stands for all of its days.
+fn apply_credit(edit slots: [Int], spells: [Period], credit: Credit, career: Career) {
+  proved require is_calendar(spells) and slots.size == spells.size
   claim every i, parts in slots {
     parts
-      == if earns(credit, career, start + i) {
+      == if earns(credit, career, Int(spells[i].from)) {
         max((old slots)[i], credit.rate.parts)
       } else {
         (old slots)[i]
@@ -135,11 +169,12 @@ fn apply_credit(edit slots: [Int], start: Int, credit: Credit, career: Career) {
 
   for stretch in career.stretches {
     if not credit.service.accepts(stretch.activity) { continue }
-    for day in stretch.period.from..=stretch.period.to {
+    for at in count_before(spells, Int(stretch.period.from))..spells.size {
+      day = spells[at].from
+      if day > stretch.period.to { break }
       if credit.is_handover(stretch, day) { continue }
       if credit.missing_certificate(career, day) is not none { continue }
-      edit slot = slots[Int(day) - start]
-      slot = max(slot, credit.rate.parts)
+      slots[at] = max(slots[at], credit.rate.parts)
     }
   }
 }

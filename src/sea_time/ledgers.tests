@@ -1,3 +1,4 @@
+import ./careers { Stretch }
 import ./model { DayNumber, Entry, Rule }
 import ./samples { as_mate, at_sea, cadet, days, in_yard, mate, on_course, stretch, watch_held }
 
@@ -45,6 +46,17 @@ test "the old ship pays for the day of changing ships, once her own handover is 
   (joined, total) = each((7, "9"), (8, "8"))
   career = Career { stretches: [stretch(joined, 10, :sea(cadet)), stretch(10, 20, :sea(mate))] }
   expect earned([Credit { ..at_sea, handover_days: 3 }], career) == total
+}
+
+test "a voyage and its handover may reach both ends of the calendar" {
+  always = Period { from: earliest_day, to: latest_day }
+  career = Career {
+    stretches: [Stretch { period: always, activity: :sea(mate), joined: earliest_day }],
+  }
+
+  (handover_days, total) =
+    each((0, "3652425"), (3_652_424, "1"), (3_652_425, "0"), (3_652_426, "0"))
+  expect "{Ledger([Credit { ..at_sea, handover_days }], career).total(always)}" == total
 }
 
 test "any period's total matches the model's" (

@@ -5,7 +5,7 @@ pub module
 import json { Json }
 import ./amounts { Rate, full_rate }
 import ./careers { Activity, Berth, Career, GrossTonnage, Stretch }
-import ./dates { Day }
+import ./dates { Day, Period, latest_day }
 
 // The first three lists have every name that may be used, so that a misspelled one is noticed.
 pub data Rulebook {
@@ -64,9 +64,15 @@ pub fn Credit.missing_certificate(self, career: Career, day: Day) -> Str? {
   if @holding is some(needed) and not career.holds(needed, day) { needed } else { none }
 }
 
-// Whether this day of the stretch is among the first of its voyage, which this credit leaves out.
+// Returns the first days of the stretch's voyage, if this credit leaves any out. They stop where
+// the calendar does.
+pub fn Credit.handover(self, stretch: Stretch) -> Period? {
+  if @handover_days == 0 { return none }
+  Period { from: stretch.joined, to: stretch.joined.plus_days(@handover_days - 1) else latest_day }
+}
+
 pub fn Credit.is_handover(self, stretch: Stretch, day: Day) -> Bool {
-  0 <= Int(day) - Int(stretch.joined) < @handover_days
+  @handover(stretch) is some(period) and period.has(day)
 }
 
 // What the claims mean by service of some kind. It mustn't call `accepts`, which it checks.

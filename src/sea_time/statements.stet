@@ -5,9 +5,10 @@ pub module
 import ./amounts { Rate, Service }
 import ./careers { Activity, Career, Stretch }
 import ./dates { Day, Period }
-import ./ledgers { Ledger }
+import ./ledgers { Ledger, deciding_periods }
 import ./progress { counted_period }
 import ./requirements { Credit, Route }
+import ./spells { count_before, cut_calendar }
 
 pub data Statement { route: Text, lines: List<Line> }
 
@@ -31,15 +32,18 @@ pub fn Line.earned(self) -> Service {
 pub fn Statement.new(route: Route, career: Career, today: Day) -> Statement {
   ledger = Ledger(route.credits, career)
   counted = counted_period(route, today)
+  spells = cut_calendar(deciding_periods(route.credits, career) + [counted])
   var lines = List<Line>(), credited_days = Set<Day>()
   for stretch in career.stretches {
-    for day in stretch.period.from..=min(stretch.period.to, today) {
-      period = Period { from: day, to: day }
+    for period in spells[count_before(spells, Int(stretch.period.from))..] {
+      day = period.from  // It stands for all of the spell's days.
+      if day > min(stretch.period.to, today) { break }
       var outcome = best_credit(route.credits, stretch, career, day)
       if outcome is :credited(_, rate) {
         if not counted.has(day) {
           outcome = :too_old
-        } else if credited_days.has(day) or rate.parts < ledger.total(period).parts {
+        } else if credited_days.has(day)
+            or rate.parts * period.day_count() < ledger.total(period).parts {
           outcome = :counted_elsewhere
         } else {
           credited_days.add(day)

@@ -60,3 +60,19 @@ test "the lines add up to the route's total" (plan: Plan, entries: List<Entry>, 
   expect Statement(route, career, march(day)).lines.sum(line => line.earned().parts)
     == Tracker(route, career).progress(march(day)).total.earned.parts
 }
+
+test "the lines are the same if each day is judged on its own" (
+  plan: Plan,
+  entries: List<Entry>,
+  day: DayNumber,
+) {
+  (route, career) = (plan.route(), model.career_of(entries))
+  var by_day = Career { ..career, stretches: [] }
+  for whole in career.stretches {
+    for served in whole.period.from..=whole.period.to {
+      by_day.stretches.push(Stretch { ..whole, period: Period { from: served, to: served } })
+    }
+  }
+
+  expect Statement(route, career, march(day)) == Statement(route, by_day, march(day))
+}
