@@ -1091,3 +1091,40 @@ test "an offer goes by the routes for seeking until a planned first issue" with 
     expect offer("Borealis", "2027-02-01", "2027-08-31") == CommandResult { stdout: expected }
   })
 }
+
+fn lapse(from: Str, to: Str) -> Text {
+  "  It isn't valid from {from} to {to}, so service on those days that needs it isn't counted.\n"
+}
+
+test "offer gives each lapse that ends during the contract" with scenarios {
+  events: List<Text> = [
+    master_issued("2022-01-01", "2026-12-31"),
+    master_issued("2027-02-11", "2027-02-28"),
+    master_issued("2027-03-01", "2027-03-31"),
+    master_issued("2027-08-01", "2032-07-31"),
+  ]
+  expected = "last day.\n\nMaster: qualifies without the contract\n"
+    + lapse("2027-02-01", "2027-02-10")
+    + lapse("2027-04-01", "2027-07-31")
+    + "\nPilot: the contract doesn't close the gap\n"
+    + "  service: 80 of 150 days, 70 short\n"
+    + "    days added by the contract: 80\n"
+  pilot = certificate("Pilot", watchkeeping(`"days": 150`, `"holding": "Master"`))
+  with_events(each(events, events.reversed()), () => {
+    write_file("rulebook", rulebook_of([certificate("Master"), pilot]))
+    expect offer("Borealis", "2027-02-01", "2027-08-31").stdout.ends_with(expected)
+  })
+}
+
+test "a lapse comes after the routes, and before the line about one that lasts" with scenarios {
+  events: List<Text> = [
+    master_issued("2022-01-01", "2027-03-31"),
+    master_issued("2027-08-01", "2027-08-30"),
+  ]
+  expected = "    days added by the contract: 212\n"
+    + lapse("2027-04-01", "2027-07-31")
+    + "  It isn't valid after 2027-08-30, so later service that needs it isn't counted.\n"
+  with_events(events, () => {
+    expect offer("Borealis", "2027-02-01", "2027-08-31").stdout.ends_with(expected)
+  })
+}
