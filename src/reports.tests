@@ -122,6 +122,36 @@ test "an offer says that it's judged as issued just if the first issue comes by 
   }
 }
 
+// This asks `status` about each of the contract's days.
+test "an offer accounts for each of its days on which a certificate has expired, and no other" (
+  plan: Plan,
+  drawn: List<Granted>,
+  today: DayNumber,
+  from: DayNumber,
+  length: DayNumber,
+) {
+  events = acceptable(drawn).map(issue => issue.event())
+  to = from + length - 1
+  report = offer(dossier(plan, events, today), contract(from, to))
+  for paper in Paper.all {
+    var expected = List<Text>(), lapsed_since: Int? = none
+    for day in from..=to {
+      if section(status(dossier(plan, events, day)), paper)[0].contains("(expired") {
+        lapsed_since = lapsed_since else day
+      } else if lapsed_since.take() is some(first) {
+        expected.push(
+          "  It isn't valid from {days(first, day - 1)}, "
+            + "so service on those days that needs it isn't counted."
+        )
+      }
+    }
+
+    lines = section(report, paper)
+    expect lines.filter(line => line.contains("isn't valid from")) == expected
+    expect lines.any(line => line.contains("isn't valid after")) == (lapsed_since is not none)
+  }
+}
+
 test "an offer's heading says just when the contract starts before today, and it's still judged" (
   plan: Plan,
   today: DayNumber,
