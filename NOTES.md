@@ -48,6 +48,7 @@ None.
 - A contract is refused if it overlaps a voyage, unless one ends on the day that the other starts. Leaving a ship and rejoining her that day or the next doesn't end a voyage, and the refusal gives the whole voyage's dates.
 - An offer is judged by writing the contract into the record. So its days are at sea apart from its own yard stays and those that the record has for that ship.
 - A one-day contract comes after any voyage that ends on its day, and before one that goes on.
+- An offer gives a lapse whether or not any credit needs that certificate, and even if it lapses again by the last day. One that began earlier is given from the contract's first day.
 - An offer assumes no new certificate or renewal that the record doesn't have.
 - A plan's tours are written into the record as an offer's contract is, in order of first day, ties as listed. Each is judged against the tours before it alone, and is checked even if it starts after `until`. So a plan may go to another ship between two tours with no days off, though `offer` refuses that once both are in the record.
 - A tour that starts before today is refused for that, even if it also overlaps a voyage.

@@ -39,6 +39,12 @@ A contract that starts before today is judged as if served from its start. The l
 
 An offer judges each of the contract's days as `status` would that day, and its figures are for the last. If the record plans a certificate's first issue after today and by then, the routes for seeking it apply until that issue. The figures are then those for keeping it, and a line under the verdict says so. To see whether the contract earns the certificate, leave that issue out of the record.
 
+Under each certificate, an offer has a line for each run of the contract's days on which it had been issued but wasn't valid, until a renewal that comes by the last day. A lapse that lasts through the last day gets "It isn't valid after" instead.
+
+```text
+  It isn't valid from 2027-04-01 to 2027-07-31, so service on those days that needs it isn't counted.
+```
+
 It exits with 0 whatever the answer is, with 1 if it refuses what a file says or a certificate's name, and with 2 for a wrong command line or a file that can't be read.
 
 ## Planning ahead
@@ -170,6 +176,7 @@ pub fn is_worth_signing(rulebook: Rulebook, record: Record, offer: Contract, tod
 These give the facts behind the reports' cautions:
 
 - `dossier.open_voyage()` gives the ship of a voyage that has no leave, and the day on which it's taken to end.
+- Each outlook's `lapses` are the runs of the contract's days on which its certificate isn't valid, until a renewal that comes by the last day.
 - `dossier.is_backdated(offer)` says whether the contract starts before today.
 - `dossier.planned_issue(certificate, offer)` gives the day of a first issue that makes the offer about keeping that certificate. It takes one of `dossier.rulebook.certificates`, which are in the same order as the outlooks.
 
@@ -209,6 +216,7 @@ Below, a berth is a ship with her tonnage, waters and the seafarer's rank. A voy
 - A contract closes the gap exactly when they'd qualify on its last day with it and wouldn't without it.
 - The date given is the earliest in the contract from which they'd qualify on every day until it ends. The dates of "qualifies, but not when the contract ends" are its last unbroken run of such days. It "doesn't close the gap" only if they'd qualify on none of its days. Each day goes by the routes that apply on it.
 - On each day within those dates, `status` says that they qualify, once the contract is in the record.
+- An offer's lapses are just the unbroken runs of the contract's days on which the certificate had been issued but wasn't valid, apart from one that lasts through the last day. They're in order of date.
 - `planned_issue` gives a day exactly when the certificate hasn't been issued by today, and will have been by the contract's last day. It's the day of the first issue.
 
 **Plans**

@@ -80,6 +80,12 @@ pub fn offer(dossier: Dossier, contract: Contract) -> List<Text> {
       lines.push("    days added by the contract: {outlook.added(at)}")
     }
 
+    for lapse in outlook.lapses {
+      lines.push(
+        "  It isn't valid from {lapse}, so service on those days that needs it isn't counted."
+      )
+    }
+
     if standing.tenure is :expired(day) {
       lines.push("  It isn't valid after {day}, so later service that needs it isn't counted.")
     } else if standing.qualifies() and standing.is_short_at_expiry() {

@@ -12,6 +12,7 @@ import ./diaries {
   berth_of, has_same_papers, is_between_voyages, is_consistent, is_in_order, is_log, latest_berth,
   names_right_ship,
 }
+import ./lapses { are_lapses, lapses_in }
 import ./records { Event, Join, Leave, YardStay, has_every_leave, log_of }
 import ./requirements { Certificate }
 import ./standings { Assessor, Standing, assess, is_standing, qualifies_for }
@@ -165,7 +166,14 @@ pub type Verdict =
   | falls_short
 
 // `without` and `with_contract` are both as of the contract's last day.
-pub data Outlook { verdict: Verdict, without: Standing, with_contract: Standing }
+pub data Outlook {
+  verdict: Verdict,
+  without: Standing,
+  with_contract: Standing,
+  // Each run of the contract's days on which the certificate has lapsed, in order of date. One that
+  // lasts through the last day isn't here, since `with_contract` then says that it has expired.
+  lapses: List<Period>,
+}
 
 // Returns what the contract adds to the route at this position. It can be less than nothing, since
 // rejoining a ship on the day of leaving her gives that day to the contract's rank and waters.
@@ -174,7 +182,7 @@ pub fn Outlook.added(self, route: Size) -> Gain {
   Gain { parts: total.parts - @without.routes[route].total.earned.parts }
 }
 
-// Whether the verdict, its dates and both standings are the right ones.
+// Whether the verdict, its dates, both standings and the lapses are the right ones.
 pub spec fn is_outlook(
   outlook: Outlook,
   certificate: Certificate,
@@ -185,6 +193,7 @@ pub spec fn is_outlook(
   qualifies_without = qualifies_for(certificate, career, period.to)
   is_standing(outlook.without, certificate, career, period.to)
     and is_standing(outlook.with_contract, certificate, extended, period.to)
+    and are_lapses(outlook.lapses, certificate, extended, period)
     and (outlook.verdict is :not_needed) == qualifies_without
     and (outlook.verdict is :closes_gap(_))
       == (not qualifies_without and qualifies_for(certificate, extended, period.to))
@@ -218,7 +227,8 @@ pub fn outlook(
     }
   }
 
-  Outlook { verdict, without, with_contract: assess(certificate, extended, period.to) }
+  with_contract = assess(certificate, extended, period.to)
+  Outlook { verdict, without, with_contract, lapses: lapses_in(period, certificate, extended) }
 }
 
 // Within `period`, they qualify on each of `from..=to`, but not the day before or on any day after.

@@ -204,7 +204,7 @@ pub fn open_routes(certificate: Certificate, career: Career, day: Day) -> List<R
   }
 }
 
-fn tenure(certificate: Certificate, career: Career, day: Day) -> Tenure {
+internal fn tenure(certificate: Certificate, career: Career, day: Day) -> Tenure {
   issues = career.holdings.filter(
     holding => holding.certificate == certificate.name and holding.period.from <= day
   )
