@@ -54,7 +54,7 @@ fn first_days(periods: [Period]) -> List<Day> {
     if period.to < latest_day { days.push(period.to + 1) }
   }
 
-  days.sort()
+  days.sort_by_int(day => Int(day))
   days.dedup()
   days
 }

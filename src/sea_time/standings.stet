@@ -3,7 +3,7 @@
 pub module
 
 import ./careers { Career, is_held, is_held_for_life }
-import ./dates { Day, latest_day }
+import ./dates { Day, Period, latest_day }
 import ./progress { Progress, Tracker, is_progress, meets }
 import ./requirements { Certificate, Route }
 
@@ -205,10 +205,7 @@ pub fn open_routes(certificate: Certificate, career: Career, day: Day) -> List<R
 }
 
 internal fn tenure(certificate: Certificate, career: Career, day: Day) -> Tenure {
-  issues = career.holdings.filter(
-    holding => holding.certificate == certificate.name and holding.period.from <= day
-  )
-  last_day = issues.map(holding => holding.period.to).max() else return :never_held
+  last_day = latest_expiry(certificate, career, day) else return :never_held
   if last_day == latest_day {
     :held_for_life
   } else if last_day >= day {
@@ -216,4 +213,26 @@ internal fn tenure(certificate: Certificate, career: Career, day: Day) -> Tenure
   } else {
     :expired(last_day)
   }
+}
+
+// An offer or a plan asks this for each of its days, so it builds no list.
+fn latest_expiry(certificate: Certificate, career: Career, day: Day) -> Day? {
+  claim match result {
+    some(last) => lasts_through(last, certificate.name, career, day)
+    none => not was_issued(certificate, career, day)
+  }
+
+  var latest: Day? = none
+  for at, holding in career.holdings {
+    invariant match latest {
+      some(last) =>
+        lasts_through(last, certificate.name, Career { holdings: career.holdings[..at] }, day)
+      none => not was_issued(certificate, Career { holdings: career.holdings[..at] }, day)
+    }
+
+    Period { from, to } = holding.period
+    if holding.certificate == certificate.name and from <= day { latest = max(latest else to, to) }
+  }
+
+  latest
 }

@@ -1,5 +1,4 @@
 import ./careers { Holding }
-import ./dates { Period }
 import ./model { DayNumber, Entry, Plan }
 import ./samples { at_sea, cadet, march, stretch, watch_held }
 
