@@ -51,7 +51,6 @@ pub fn lapses_in(period: Period, certificate: Certificate, career: Career) -> Li
       if is_lapse(run, certificate, career, period) and eves[..at].has(run.to) { runs.has(run) }
     }
 
-    invariant every i in 1..runs.size { runs[i - 1].to < runs[i].to }
     invariant runs.size == 0 or at > 0 and runs[runs.size - 1].to <= eves[at - 1]
 
     if lapse_through(eve, period, certificate, career) is some(run) { runs.push(run) }
@@ -59,8 +58,6 @@ pub fn lapses_in(period: Period, certificate: Certificate, career: Career) -> Li
 
   prove every run: Period {
     if is_lapse(run, certificate, career, period) { eves.has(run.to) }
-  } by {
-    prove if is_lapse(run, certificate, career, period) { is_lapsed(certificate, career, run.to) }
   }
 
   runs

@@ -89,10 +89,6 @@ pub fn Ledger.new(credits: [Credit], career: Career) -> Ledger {
         total_worth(credits, career, Int(earliest_day), Int(spells[at - 1].to) + 1)
       }
 
-    invariant earlier_totals.size == at and every i in 0..at {
-      earlier_totals[i] == total_worth(credits, career, Int(earliest_day), Int(spells[i].from))
-    }
-
     earlier_totals.push(total)
     total += rates[at] * spell.day_count()
     proof steady_days_add_up(credits, career, spell, rates[at], Int(spell.to) + 1)

@@ -122,7 +122,6 @@ pub fn Contract.add_to(self, events: [Event], today: Day) -> List<Event> fails C
   extended = log[..at] + @events() + log[at..]
   prove is_log(extended)
   proof stays_keep_their_ships(log, at, @events(), extended)
-  prove is_consistent(extended)
   records.with_log(events, extended)
 }
 

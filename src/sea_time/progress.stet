@@ -123,6 +123,10 @@ pub fn Tracker.progress(self, day: Day) -> Progress {
 
   period = counted_period(@route, day)
   earned = @total.total(period)
+  prove every credit in @route.credits {
+    credit.min_days == 0 or any minimum in @minimums { minimum.credit == credit }
+  }
+
   Progress {
     total: Tally { name: @route.name, needed_days: @route.days, earned },
     minimums: @minimums.map(minimum => minimum.tally(period)),

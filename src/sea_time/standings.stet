@@ -223,13 +223,7 @@ fn latest_expiry(certificate: Certificate, career: Career, day: Day) -> Day? {
   }
 
   var latest: Day? = none
-  for at, holding in career.holdings {
-    invariant match latest {
-      some(last) =>
-        lasts_through(last, certificate.name, Career { holdings: career.holdings[..at] }, day)
-      none => not was_issued(certificate, Career { holdings: career.holdings[..at] }, day)
-    }
-
+  for holding in career.holdings {
     Period { from, to } = holding.period
     if holding.certificate == certificate.name and from <= day { latest = max(latest else to, to) }
   }

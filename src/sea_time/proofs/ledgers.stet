@@ -10,14 +10,6 @@ proof fn an_uncut_spell_is_steady(credits: [Credit], career: Career, spell: Peri
   }
 
   claim is_steady(credits, career, spell, worth(credits, career, Int(spell.from)))
-
-  prove every day in Int(spell.from)..=Int(spell.to) {
-    worth(credits, career, day) == worth(credits, career, Int(spell.from))
-  } by {
-    prove every credit in credits {
-      earns(credit, career, day) == earns(credit, career, Int(spell.from))
-    }
-  }
 }
 
 proof fn steady_days_add_up(

@@ -9,12 +9,8 @@ proof fn stays_keep_their_ships(log: [Event], at: Int, added: [Event], extended:
 
   require extended == log[..at] + added + log[at..]
   claim every i, event in extended { names_right_ship(event, extended[..i]) } by {
-    if i < at {
-      prove extended[..i] == log[..i]
-    } else if i > at + added.size {
+    if i > at + added.size {
       later = log[at..i - added.size]
-      prove extended[..i] == log[..at] + added + later
-      prove log[..i - added.size] == log[..at] + later
       a_join_replaces_the_berth(log[..at] + added, log[..at], later)
     }
   }

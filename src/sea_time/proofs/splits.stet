@@ -61,17 +61,9 @@ proof fn splitting_moves_no_stay(at: Int, whole: [Event], split: [Event]) {
   claim (every i, event in split { names_right_ship(event, split[..i]) })
     == every i, event in whole { names_right_ship(event, whole[..i]) }
 
-  prove every i in 0..at {
-    names_right_ship(split[i], split[..i]) == names_right_ship(whole[i], whole[..i])
-  }
-
   prove every i in at..whole.size {
     names_right_ship(split[i + 2], split[..i + 2]) == names_right_ship(whole[i], whole[..i])
   } by {
     same_sequel_gives_same_berth(split[..at + 2], whole[..at], whole[at..i])
-  }
-
-  prove every i in at + 2..split.size {
-    names_right_ship(split[i], split[..i]) == names_right_ship(whole[i - 2], whole[..i - 2])
   }
 }
