@@ -238,7 +238,7 @@ These are about a plan that's accepted.
 - Which plans are refused, and gathering all the postings' tours in order of first day.
 - Whether a one-day contract goes before or after another voyage of that same day.
 - The days that a contract adds, and whether it starts before today.
-- That a record's far-off dates, such as a leave on 9999-12-31, take no more time than near ones.
+- That a record's far-off dates, such as a leave on 9999-12-31, take about the time that near ones do.
 - The lines of `explain`, what a refusal says, and each report's wording and warnings.
 
 The tests also generate records. They compare totals and verdicts with a slow model, and each offer with `status` on a record that the test has written the contract into itself. They compare each plan's whole report with one that's pieced together from `status`, a day at a time.
