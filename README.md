@@ -144,7 +144,7 @@ All four are JSON, and samples/ has one of each. The sample requirements are mad
 
 **An issue** with no `expires`, or with 9999-12-31, is for life. The record is refused if an issue of that certificate that does expire is dated later, even after today, since an `expires` has probably been forgotten. Two issues on one day are accepted.
 
-**A yard stay** goes to the ship that you're aboard on its first day. Name her in `ship`: the record is then refused if the stay would go to another, and the name changes nothing else. An unnamed stay can't be checked. If a stay began before you joined her, date it from the day of joining, or it would go to your last ship and its days would count as sea time.
+**A yard stay** goes to the ship that you're aboard on its first day. Name her in `ship`: the record is then refused if the stay would go to another, and the name changes nothing else. An unnamed stay can't be checked. If a stay began before you joined her, date it from the day of joining. If you were still aboard your last ship on its true first day, it would go to that one, and its days would count as sea time.
 
 The events of one day are taken in the order listed. So if a stay starts on the day of changing ships, list it after the new ship's `join` if it's hers, and before the old ship's `leave` if it's that one's. Between the two it's refused.
 
