@@ -146,7 +146,7 @@ All four are JSON, and samples/ has one of each. The sample requirements are mad
 
 **A yard stay** goes to the ship that you're aboard on its first day. Name her in `ship`: the record is then refused if the stay would go to another, and the name changes nothing else. An unnamed stay can't be checked. If a stay began before you joined her, date it from the day of joining. If you were still aboard your last ship on its true first day, it would go to that one, and its days would count as sea time.
 
-The events of one day are taken in the order listed. So if a stay starts on the day of changing ships, list it after the new ship's `join` if it's hers, and before the old ship's `leave` if it's that one's. Between the two it's refused.
+Events are taken in order of date, and those of one day in the order listed. Joining a ship without having left the last is refused. So is a promotion, a change of waters, a leave or the start of a yard stay while ashore. If a stay starts on the day of changing ships, list it after the new ship's `join` if it's hers, and before the old ship's `leave` if it's that one's. Between the two it's refused.
 
 **A contract** has a `ship`, `gross_tonnage`, `waters`, `rank`, `period` and any planned `yard_stays`. Those are her own, and take no `ship`.
 
