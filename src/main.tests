@@ -1,10 +1,10 @@
 // These run the real command on the files in samples/. The figures were worked out by hand.
+import json { Tree }
 import server/scenarios { CommandResult, run_command, write_file }
 
 const rulebook: Str = embed "../samples/rulebook.json"
 const record: Str = embed "../samples/record.json"
 const contract: Str = embed "../samples/contract.json"
-const sample_plan: Str = embed "../samples/plan.json"
 
 fn with_samples(scene: fn()) {
   scenarios.run(
@@ -19,8 +19,47 @@ fn seatime(command: Str, today: Str = "2027-01-08") -> CommandResult {
   run_command("{command} --rulebook rulebook --record record --today {today}")
 }
 
-fn refusal(message: Str) -> CommandResult {
+const usual_today: Str = "2027-01-08"
+
+// Runs one command line on a simulated machine that has just these files.
+fn run_line(line: Str, files: [(Str, Tree)]) -> CommandResult {
+  texts = files.map(((name, file)) => (name, file.json()))
+  var found = CommandResult {}
+  scenarios.run(main, autostart: false, files: texts.map(file => (file.0, file.1.bytes)), () => {
+    found = run_command(line)
+  })
+
+  found
+}
+
+fn run(
+  command: Str,
+  rules: Tree,
+  served: Tree,
+  today: Str,
+  other_files: List<(Str, Tree)> = [],
+) -> CommandResult {
+  run_line(
+    "{command} --rulebook rulebook --record record --today {today}",
+    [("rulebook", rules), ("record", served)] + other_files,
+  )
+}
+
+pub fn run_plan(rules: Tree, served: Tree, ahead: Tree, today: Str = usual_today) -> CommandResult {
+  run("plan plan", rules, served, today, [("plan", ahead)])
+}
+
+pub fn report(text: Str) -> CommandResult { CommandResult { stdout: text } }
+
+pub fn refusal(message: Str) -> CommandResult {
   CommandResult { exit_code: 1, stderr: "seatime: {message}\n" }
+}
+
+// The refusal of an issue of Master that expires, and is dated later than one for life.
+pub fn conflict(for_life: Str, later: Str) -> CommandResult {
+  refusal(
+    "the Master certificate's issue of {for_life} is for life, but its issue of {later} expires"
+  )
 }
 
 test "status shows what can be kept or sought" with scenarios {
@@ -471,332 +510,6 @@ fn certificate(name: Str, seek: Str = "", keep: Str = "") -> Text {
   `{"name": "` + name + `", "seek": [` + seek + `], "keep": [` + keep + "]}"
 }
 
-const hundred_days_in_a_year: Str = `
-  {"name": "service", "days": 100, "within_months": 12,
-   "credits": [{"name": "at sea", "service": {"sea": {}}}]}
-  `
-
-fn try_plan(certificates: List<Text>, plan: Str) -> CommandResult {
-  write_file("rulebook", rulebook_of(certificates))
-  write_file("plan", plan)
-  seatime("plan plan")
-}
-
-test "plan says when the chance to apply ends" with scenarios {
-  expected = """
-    Ana Reyes, from 2027-01-08 to 2027-04-30
-
-    Master
-      2027-01-08 to 2027-03-20: can be sought
-      2027-03-21 to 2027-04-30: can't be sought
-        on 2027-03-21:
-          service: 99 of 100 days, 1 short
-            days too old to count: 21
-        on 2027-04-30:
-          service: 59 of 100 days, 41 short
-            days too old to count: 61
-
-    """
-  with_events([join("2026-03-01", "Aurora"), leave("2026-06-28")], () => {
-    expect try_plan([certificate("Master", hundred_days_in_a_year)], `{"until": "2027-04-30"}`)
-      == CommandResult { stdout: expected }
-  })
-}
-
-test "a plan may end today, but no earlier" with scenarios {
-  expected = """
-    Ana Reyes, from 2027-01-08 to 2027-01-08
-
-    Master
-      2027-01-08 to 2027-01-08: can be sought
-
-    """
-  with_events([], () => {
-    expect try_plan([certificate("Master")], `{"until": "2027-01-08"}`)
-      == CommandResult { stdout: expected }
-    expect try_plan([certificate("Master")], `{"until": "2027-01-07"}`)
-      == refusal("the plan ends on 2027-01-07, which is before today")
-  })
-}
-
-// `more` is any further fields of the contract. With no `rotation`, it's one tour.
-fn posting(ship: Str, from: Str, to: Str, more: Str = "", rotation: (Int, Int)? = none) -> Text {
-  period = `"period": {"from": "` + from + `", "to": "` + to + `"}`
-  start = `{"contract": {` + as_mate_of(ship) + ", " + period + more + "}"
-  (tours, days_off) = rotation else return start + "}"
-  start + `, "rotation": {"tours": ` + "{tours}" + `, "days_off": ` + "{days_off}" + "}}"
-}
-
-fn plan_of(until: Str, postings: List<Text>, applications: Str = "") -> Text {
-  lists = `"postings": [` + postings.join(", ") + `], "applications": [` + applications + "]"
-  `{"until": "` + until + `", ` + lists + "}"
-}
-
-test "a rotation's yard stay doesn't repeat, but reaches into the next tour" with scenarios {
-  route = `
-    {"name": "service", "days": 60, "credits": [
-     {"name": "at sea", "service": {"sea": {}}, "min_days": 50},
-     {"name": "in the yard", "rate": "1/2", "service": {"yard": {}}}]}
-    `
-  stay = `, "yard_stays": [{"from": "2027-02-26", "to": "2027-03-16"}]`
-  plan = plan_of("2027-06-30", [posting("Polaris", "2027-02-01", "2027-03-02", stay, (3, 10))])
-  expected = """
-    Ana Reyes, from 2027-01-08 to 2027-06-30
-
-    Master
-      2027-01-08 to 2027-04-25: can't be sought
-      2027-04-26 to 2027-06-30: can be sought
-
-    """
-  with_events([], () => {
-    expect try_plan([certificate("Master", route)], plan) == CommandResult { stdout: expected }
-  })
-}
-
-test "a tour that can't be served is refused, even after the plan ends" with scenarios {
-  until = each("2027-12-31", "2027-01-08")
-  (from, rotation, message) = each(
-    (
-      "2027-02-01",
-      (3, 30),
-      "the contract overlaps service aboard Aurora, 2027-06-10 to 2027-07-31",
-    ),
-    ("2027-01-07", (1, 0), "a tour of Polaris starts on 2027-01-07, which is before today"),
-    ("2027-02-01", (500, 6000), "a tour of Polaris would end after 9999-12-31"),
-    ("2027-02-01", (0, 0), `plan: "postings[0].rotation.tours": must be 1 to 500`),
-    ("2027-02-01", (501, 0), `plan: "postings[0].rotation.tours": must be 1 to 500`),
-    ("2027-02-01", (2, -1), `plan: "postings[0].rotation.days_off": must be at least 0`),
-  )
-  plan = plan_of(until, [posting("Polaris", from, "2027-03-02", rotation: rotation)])
-  with_events([join("2027-06-10", "Aurora"), leave("2027-07-31")], () => {
-    expect try_plan([certificate("Master", hundred_days_in_a_year)], plan) == refusal(message)
-  })
-}
-
-test "of two tours that overlap, the one that starts later is refused" with scenarios {
-  postings: List<Text> = [
-    posting("Vega", "2027-02-15", "2027-02-16"),
-    posting("Polaris", "2027-02-01", "2027-02-10", rotation: (2, 0)),
-  ]
-  with_events([], () => {
-    expect try_plan([certificate("Master")], plan_of("2027-12-31", postings))
-      == refusal("the contract overlaps service aboard Polaris, 2027-02-01 to 2027-02-20")
-  })
-}
-
-test "a tour may come between two that have no days off, as the later one isn't written in yet"
-    with scenarios {
-  postings: List<Text> = [
-    posting("Polaris", "2027-02-01", "2027-02-10", rotation: (2, 0)),
-    posting("Vega", "2027-02-10", "2027-02-11"),
-  ]
-  route = hundred_days_in_a_year.replace("100", "21")
-  with_events([], () => {
-    expect try_plan([certificate("Master", route)], plan_of("2027-12-31", postings)).stdout
-      .ends_with("service: 20 of 21 days, 1 short\n")
-  })
-}
-
-test "a tour is refused for a name or a field, as a contract is" with scenarios {
-  (right, wrong, message) = each(
-    ("ocean", "deep sea", `the rulebook has no waters "deep sea"`),
-    (
-      `"days_off"`,
-      `"off"`,
-      `plan: "postings[0].rotation": line 1: the name at column 209 isn't allowed here. Did you mean days_off?`,
-    ),
-  )
-  plan = plan_of("2027-12-31", [posting("Polaris", "2027-02-01", "2027-02-10", rotation: (2, 0))])
-  with_events([], () => {
-    expect try_plan([certificate("Master")], plan.replace(right, wrong)) == refusal(message)
-  })
-}
-
-test "one application makes way for another that's listed before it" with scenarios {
-  cadetship = `
-    {"name": "cadetship", "days": 40, "credits": [{"name": "at sea", "service": {"sea": {}}}]}
-    `
-  watchkeeping = `
-    {"name": "watchkeeping", "days": 45, "prerequisites": ["Mate"],
-     "credits": [{"name": "as mate", "holding": "Mate", "service": {"sea": {"ranks": ["mate"]}}}]}
-    `
-  postings: List<Text> = [
-    posting("Polaris", "2027-02-20", "2027-03-21", rotation: (2, 14)),
-    posting("Aurora", "2027-02-01", "2027-02-14").replace("mate", "cadet"),
-  ]
-  applications = `
-    {"certificate": "Master", "wait_days": 30},
-    {"certificate": "Mate", "wait_days": 19, "valid_months": 12}
-    `
-  expected = """
-    Ana Reyes, from 2027-01-08 to 2027-05-10
-
-    Mate
-      2027-01-08 to 2027-02-09: can't be sought
-      2027-02-10 to 2027-02-28: can be sought
-      2027-03-01 to 2027-05-10: can be kept
-      apply on 2027-02-10: issued 2027-03-01, expires 2028-02-29
-
-    Master
-      2027-01-08 to 2027-04-27: can't be sought
-      2027-04-28 to 2027-05-10: can be sought
-      apply on 2027-04-28: issued 2027-05-28, never expires
-
-    """
-  with_events([join("2026-12-01", "Aurora").replace("mate", "cadet"), leave("2026-12-30")], () => {
-    certificates: List<Text> = [certificate("Mate", cadetship), certificate("Master", watchkeeping)]
-    expect try_plan(certificates, plan_of("2027-05-10", postings, applications))
-      == CommandResult { stdout: expected }
-  })
-}
-
-test "a certificate is renewed twice, and counts for nothing while it has lapsed" with scenarios {
-  recent = hundred_days_in_a_year.replace(`"service", "days": 100`, `"recent", "days": 30`)
-  watchkeeping = `
-    {"name": "watchkeeping", "days": 70, "prerequisites": ["Mate"],
-     "credits": [{"name": "as mate", "holding": "Mate", "service": {"sea": {}}}]}
-    `
-  plan = plan_of("2027-06-30", [posting("Polaris", "2027-01-10", "2027-04-30")], `
-    {"certificate": "Mate", "not_before": "2027-03-11", "wait_days": 20, "valid_months": 1},
-    {"certificate": "Mate", "not_before": "2027-05-01", "wait_days": 10, "valid_months": 60}
-    `)
-  expected = """
-    Ana Reyes, from 2027-01-08 to 2027-06-30
-
-    Mate
-      2027-01-08 to 2027-02-07: can't be kept
-      2027-02-08 to 2027-02-28: can be kept
-      2027-03-01 to 2027-03-30: can be renewed
-      2027-03-31 to 2027-04-30: can be kept
-      2027-05-01 to 2027-05-10: can be renewed
-      2027-05-11 to 2027-06-30: can be kept
-      apply on 2027-03-11: issued 2027-03-31, expires 2027-04-30
-      apply on 2027-05-01: issued 2027-05-11, expires 2032-05-10
-
-    Master
-      2027-01-08 to 2027-04-18: can't be sought
-      2027-04-19 to 2027-04-30: can be sought
-      2027-05-01 to 2027-05-10: can't be sought
-        on 2027-05-01:
-          watchkeeping: 81 of 70 days, enough
-            needs a valid Mate certificate
-      2027-05-11 to 2027-06-30: can be sought
-
-    """
-  issue =
-    `{"event": "certificate", "name": "Mate", "issued": "2022-03-01", "expires": "2027-02-28"}`
-  with_events([issue], () => {
-    expect try_plan([certificate("Mate", keep: recent), certificate("Master", watchkeeping)], plan)
-      == CommandResult { stdout: expected }
-  })
-}
-
-const master_for_five_years: Str = `{"certificate": "Master", "wait_days": 7, "valid_months": 60}`
-
-test "a posting that starts today carries on a voyage with no leave" with scenarios {
-  seek = hundred_days_in_a_year.replace(`"within_months": 12,`, "")
-  keep = `
-    {"name": "recent", "days": 20, "within_months": 60,
-     "credits": [{"name": "at sea", "service": {"sea": {}}, "holding": "Master"}]}
-    `
-  plan =
-    plan_of("2027-03-31", [posting("Aurora", "2027-01-08", "2027-03-15")], master_for_five_years)
-  expected = """
-    Ana Reyes, from 2027-01-08 to 2027-03-31
-    No leave from Aurora is recorded, so that voyage is taken to end on 2027-01-08.
-
-    Master
-      2027-01-08 to 2027-02-07: can't be sought
-      2027-02-08 to 2027-02-14: can be sought
-      2027-02-15 to 2027-03-05: can't be kept
-        on 2027-02-15:
-          recent: 1 of 20 days, 19 short
-      2027-03-06 to 2027-03-31: can be kept
-      apply on 2027-02-08: issued 2027-02-15, expires 2032-02-14
-
-    """
-  with_events([join("2026-11-01", "Aurora")], () => {
-    expect try_plan([certificate("Master", seek, keep)], plan) == CommandResult { stdout: expected }
-  })
-}
-
-test "with no posting, a voyage with no leave ends today and gives no day to apply on"
-    with scenarios {
-  plan = `
-    {"until": "2027-11-10",
-     "applications": [{"certificate": "Master", "wait_days": 30, "valid_months": 60}]}
-    `
-  expected = """
-    Ana Reyes, from 2027-01-08 to 2027-11-10
-    No leave from Aurora is recorded, so that voyage is taken to end on 2027-01-08.
-
-    Master
-      2027-01-08 to 2027-11-10: can't be sought
-        on 2027-11-10:
-          service: 59 of 100 days, 41 short
-            days too old to count: 10
-      no day to apply on
-
-    """
-  with_events([join("2026-11-01", "Aurora")], () => {
-    expect try_plan([certificate("Master", hundred_days_in_a_year)], plan)
-      == CommandResult { stdout: expected }
-  })
-}
-
-test "an application is refused for a name, a number or a date past the calendar" with scenarios {
-  (right, wrong, message) = each(
-    ("Master", "master", `the rulebook has no certificate "master"`),
-    ("7", "0", `plan: "applications[0].wait_days": must be at least 1`),
-    ("60", "0", `plan: "applications[0].valid_months": must be at least 1`),
-    ("7", "9223372036854775807", "the Master certificate would be issued after 9999-12-31"),
-    ("60", "9223372036854775807", "the Master certificate would expire after 9999-12-31"),
-  )
-  plan = plan_of("2027-12-31", [], master_for_five_years.replace(right, wrong))
-  with_events([], () => {
-    expect try_plan([certificate("Master")], plan) == refusal(message)
-  })
-}
-
-test "an issue that lasts to the calendar's last day never expires" with scenarios {
-  (application, issued) = each(
-    (`{"certificate": "Master", "wait_days": 1, "valid_months": 12}`, "9999-01-01"),
-    (`{"certificate": "Master", "wait_days": 365}`, "9999-12-31"),
-  )
-  with_events([], () => {
-    write_file("rulebook", rulebook_of([certificate("Master")]))
-    write_file("plan", plan_of("9999-12-31", [], application))
-    expect seatime("plan plan", "9998-12-31").stdout
-      .ends_with("9999-12-31: can be kept\n  apply on 9998-12-31: issued {issued}, never expires\n")
-  })
-}
-
-test "plan shows the sample rotation, and when to apply" with scenarios {
-  // Two tours give the 180 days that make up for the 118 short and the 60 that grow too old. The
-  // new certificate has no service of its own until the four tours that follow.
-  expected = """
-    Ana Reyes, from 2027-01-08 to 2030-12-31
-
-    Officer of the Watch
-      2027-01-08 to 2030-12-31: can be kept
-      apply on 2027-10-01: issued 2027-10-31, expires 2032-10-30
-
-    Chief Mate
-      2027-01-08 to 2027-10-25: can't be sought
-      2027-10-26 to 2027-11-24: can be sought
-      2027-11-25 to 2029-10-16: can't be kept
-        on 2027-11-25:
-          a year in the last five: 0 of 360 days, 360 short
-      2029-10-17 to 2030-12-31: can be kept
-      apply on 2027-10-26: issued 2027-11-25, expires 2032-11-24
-
-    """
-  with_samples(() => {
-    write_file("plan", sample_plan)
-    expect seatime("plan plan") == CommandResult { stdout: expected }
-  })
-}
-
 // Returns a route with these fields, whose "watchkeeping" credit at sea has these others.
 fn watchkeeping(route_fields: Str, credit_fields: Str, other_credit: Str? = none) -> Text {
   var credits = `{"name": "watchkeeping", "service": {"sea": {}}, ` + credit_fields + "}"
@@ -877,32 +590,6 @@ test "a contract that carries on a voyage has no new handover" with scenarios {
   with_events([join("2027-01-01", "Aurora")], () => {
     seek_master_by(watchkeeping(`"days": 60`, `"handover_days": 3`))
     expect offer(ship, from, "2027-01-20").stdout.ends_with("added by the contract: {added}\n")
-  })
-}
-
-test "plan leaves out each tour's handover, unless there are no days off" with scenarios {
-  (days_off, eve, applied, last_sought, issued) = each(
-    (28, "2027-09-24", "2027-09-25", "2027-10-24", "2027-10-25"),
-    (0, "2027-05-23", "2027-05-24", "2027-06-22", "2027-06-23"),
-  )
-  expected = """
-    Ana Reyes, from 2027-01-08 to 2027-12-31
-
-    Master
-      2027-01-08 to {eve}: can't be sought
-      {applied} to {last_sought}: can be sought
-      {issued} to 2027-12-31: can be kept
-      apply on {applied}: issued {issued}, never expires
-
-    """
-  plan = plan_of(
-    "2027-12-31",
-    [posting("Polaris", "2027-02-01", "2027-02-28", rotation: (6, days_off))],
-    `{"certificate": "Master", "wait_days": 30}`,
-  )
-  route = watchkeeping(`"days": 110`, `"handover_days": 3`)
-  with_events([], () => {
-    expect try_plan([certificate("Master", route)], plan) == CommandResult { stdout: expected }
   })
 }
 
@@ -1024,12 +711,6 @@ fn master_issued(issued: Str, expires: Str? = none) -> Text {
   start + `, "expires": "` + last + `"}`
 }
 
-fn conflict(for_life: Str, later: Str) -> CommandResult {
-  refusal(
-    "the Master certificate's issue of {for_life} is for life, but its issue of {later} expires"
-  )
-}
-
 test "an issue that expires is refused after one for life, even if it's only planned"
     with scenarios {
   (issued, expires) = each(("2021-01-01", "2025-12-31"), ("2030-01-01", "2034-12-31"))
@@ -1051,19 +732,6 @@ test "an issue for life may follow any other, or share its day" with scenarios {
   ]
   with_events(events, () => {
     expect seatime("status") == master_status("can be kept (never expires)")
-  })
-}
-
-test "a plan is refused if an issue that expires would follow one for life" with scenarios {
-  for_life = `{"certificate": "Master", "wait_days": 1}`
-  until = each("2027-12-31", "2027-01-08")
-  (events, applications, expected): (List<Text>, Text, CommandResult) = each(
-    ([master_issued("2020-01-01")], master_for_five_years, conflict("2020-01-01", "2027-01-15")),
-    ([master_issued("2030-01-01", "2034-12-31")], for_life, conflict("2027-01-09", "2030-01-01")),
-    ([], "{master_for_five_years}, {for_life}", conflict("2027-01-09", "2027-01-15")),
-  )
-  with_events(events, () => {
-    expect try_plan([certificate("Master")], plan_of(until, [], applications)) == expected
   })
 }
 
