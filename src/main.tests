@@ -45,6 +45,10 @@ fn run(
   )
 }
 
+pub fn run_offer(rules: Tree, served: Tree, offered: Tree) -> CommandResult {
+  run("offer contract", rules, served, usual_today, [("contract", offered)])
+}
+
 pub fn run_plan(rules: Tree, served: Tree, ahead: Tree, today: Str = usual_today) -> CommandResult {
   run("plan plan", rules, served, today, [("plan", ahead)])
 }
@@ -99,55 +103,6 @@ test "status warns of service that will be too old by the expiry" with scenarios
   })
 }
 
-test "offer shows what a contract would add" with scenarios {
-  // It has 198 days at sea and 14 in the yard. By its end, the 60 days on Aurora are too old.
-  expected = """
-    Ana Reyes, as second mate of Polaris, 2027-02-01 to 2027-08-31
-    The totals are for the contract's last day.
-
-    Officer of the Watch: qualifies without the contract
-      a year in the last five: 616 of 360 days, enough
-        days too old to count: 60
-        days added by the contract: 198
-      three months in the last six: 170 of 90 days, enough
-        days too old to count: 506
-        days added by the contract: 170
-
-    Chief Mate: the contract closes the gap, from 2027-08-04
-      watchkeeping: 567 1/2 of 540 days, enough
-        including large ocean ships: 402 of 360 days, enough
-        days too old to count: 60
-        days added by the contract: 205
-
-    """
-  with_samples(() => {
-    expect seatime("offer contract") == CommandResult { stdout: expected }
-  })
-}
-
-test "offer says when a contract is too short, or outlasts a certificate" with scenarios {
-  (end, expected) = each(
-    ("2027-08-03", "Chief Mate: the contract doesn't close the gap"),
-    ("2028-01-01", "Chief Mate: qualifies from 2027-08-04 to 2027-12-31, but not when"),
-    ("2028-01-01", "It isn't valid after 2027-12-31"),
-  )
-  with_samples(() => {
-    write_file("contract", contract.replace("2027-08-31", end))
-    expect seatime("offer contract").stdout.contains(expected)
-  })
-}
-
-test "offer says whether a contract leaves enough service to renew at the expiry" with scenarios {
-  (expiry, expected) = each(
-    ("2029-12-31", "enough will count with the contract, but not without"),
-    ("2031-12-31", "too little will still count"),
-  )
-  with_samples(() => {
-    write_file("record", record.replace("2027-12-31", expiry))
-    expect seatime("offer contract").stdout.contains(expected)
-  })
-}
-
 // Returns the sample rulebook with one more way to keep a certificate: a refresher course, and this
 // many days at sea.
 fn with_refresher(days: Int) -> Text {
@@ -160,7 +115,7 @@ fn with_refresher(days: Int) -> Text {
     .replace(`"certificates": [`, `"certificates": [{"name": "Refresher", "seek": [], "keep": []},`)
 }
 
-const refresher_warning: Str = """
+pub const refresher_warning: Str = """
     On the day it expires, each route with enough service will lack a certificate:
       by a course: needs a valid Refresher certificate
 
@@ -171,17 +126,6 @@ test "a route that needs a certificate she lacks doesn't hide the expiry warning
     write_file("rulebook", with_refresher(0))
     write_file("record", record.replace("2027-12-31", "2029-12-31"))
     expect seatime("status").stdout.contains(refresher_warning)
-  })
-}
-
-test "offer doesn't promise a renewal by a route that needs a certificate she lacks"
-    with scenarios {
-  with_samples(() => {
-    write_file("rulebook", with_refresher(30))
-    write_file("record", record.replace("2027-12-31", "2031-12-31"))
-    report = seatime("offer contract").stdout
-    expect not report.contains("enough will count with the contract")
-    expect report.contains(refresher_warning)
   })
 }
 
@@ -197,42 +141,6 @@ test "status warns unless a route's certificate will be valid on the day of expi
         .replace(`"events": [`, `"events": [` + refresher + last_day + `"},`),
     )
     expect seatime("status").stdout.contains(refresher_warning) == (last_day == "2029-12-30")
-  })
-}
-
-test "offer says when a contract costs the day that was just enough" with scenarios {
-  rejoining = `
-    {"ship": "Aurora", "gross_tonnage": 24000, "waters": "inland", "rank": "cadet",
-     "period": {"from": "2022-01-26", "to": "2022-01-27"}}
-    `
-  cadetship = `
-    {"seafarer": "Ana", "events": [
-     {"event": "join", "on": "2021-02-01", "ship": "Aurora", "gross_tonnage": 24000,
-      "waters": "ocean", "rank": "cadet"},
-     {"event": "leave", "on": "2022-01-26"}]}
-    `
-  with_samples(() => {
-    write_file("record", cadetship)
-    write_file("contract", rejoining)
-    report = seatime("offer contract").stdout
-    expect report.contains("Watch: qualifies without the contract, but not with it\n")
-    expect report.contains("days added by the contract: -1\n")
-  })
-}
-
-test "a contract that can't be served is refused" with scenarios {
-  (right, wrong, message) = each(
-    ("ocean", "deep sea", `the rulebook has no waters "deep sea"`),
-    (
-      "2027-02-01",
-      "2026-09-29",
-      "the contract overlaps service aboard Meridian, 2026-01-10 to 2026-09-30",
-    ),
-    ("2027-05", "2028-05", "contract: a yard stay has to start during the contract"),
-  )
-  with_samples(() => {
-    write_file("contract", contract.replace(right, wrong))
-    expect seatime("offer contract") == refusal(message)
   })
 }
 
@@ -367,26 +275,6 @@ test "a yard stay goes on if she's rejoined in other capitals, but under no othe
   })
 }
 
-test "a yard stay goes on into a contract that has her name in other capitals" with scenarios {
-  expected = """
-    Ana Reyes, as mate of AURORA, 2027-02-01 to 2027-04-30
-    The totals are for the contract's last day.
-
-    Master: the contract doesn't close the gap
-      service: 99 of 100 days, 1 short
-        days added by the contract: 79
-
-    """
-  events: List<Text> = [
-    join("2026-12-01", "Aurora"),
-    yard("2026-12-21", "2027-02-10"),
-    leave("2027-01-05"),
-  ]
-  with_events(events, () => {
-    expect offer("AURORA", "2027-02-01", "2027-04-30") == CommandResult { stdout: expected }
-  })
-}
-
 test "status and explain say that a voyage has no leave" with scenarios {
   heading = """
     Ana Reyes, on 2027-01-08
@@ -400,63 +288,6 @@ test "status and explain say that a voyage has no leave" with scenarios {
     }
 
     expect seatime("explain Master").stdout.starts_with(heading + "Master: service\n")
-  })
-}
-
-test "offer says that a voyage with no leave ends with its last planned event" with scenarios {
-  expected = """
-    Ana Reyes, as mate of Polaris, 2027-03-01 to 2027-03-31
-    The totals are for the contract's last day.
-    No leave from Aurora is recorded, so that voyage is taken to end on 2027-01-20.
-
-    Master: the contract doesn't close the gap
-      service: 82 of 100 days, 18 short
-        days added by the contract: 31
-
-    """
-  promotion = `{"event": "promotion", "on": "2027-01-20", "rank": "chief mate"}`
-  with_events([join("2026-12-01", "Aurora"), promotion], () => {
-    expect offer("Polaris", "2027-03-01", "2027-03-31") == CommandResult { stdout: expected }
-  })
-}
-
-test "offer says when it judges a certificate whose first issue is only planned" with scenarios {
-  expected = """
-    Ana Reyes, as mate of Polaris, 2027-01-08 to 2027-06-30
-    The totals are for the contract's last day.
-
-    Master: qualifies from 2027-03-17 to 2027-05-31, but not when the contract ends
-      It's judged as already issued, since the record plans that for 2027-06-01.
-      recent: 205 of 360 days, 155 short
-        days added by the contract: 174
-
-    """
-  issue =
-    `{"event": "certificate", "name": "Master", "issued": "2027-06-01", "expires": "2032-05-31"}`
-  with_events([join("2026-01-01", "Aurora"), leave("2026-01-31"), issue], () => {
-    expect offer("Polaris", "2027-01-08", "2027-06-30") == CommandResult { stdout: expected }
-  })
-}
-
-test "offer says that a contract starts before today, after any line about a leave" with scenarios {
-  expected = """
-    Ana Reyes, as mate of Polaris, 2026-02-01 to 2026-06-30
-    The totals are for the contract's last day.
-    No leave from Aurora is recorded, so that voyage is taken to end on 2027-01-08.
-    The contract starts before today, and is judged as if served from its start.
-
-    Master: the contract closes the gap, from 2026-04-10
-      service: 181 of 100 days, enough
-        days added by the contract: 150
-
-    """
-  events: List<Text> = [
-    join("2025-01-01", "Aurora"),
-    leave("2025-01-31"),
-    join("2026-12-01", "Aurora"),
-  ]
-  with_events(events, () => {
-    expect offer("Polaris", "2026-02-01", "2026-06-30") == CommandResult { stdout: expected }
   })
 }
 
@@ -564,35 +395,6 @@ test "a handover isn't among the days too old to count" with scenarios {
   })
 }
 
-test "offer leaves out the contract's handover" with scenarios {
-  expected = """
-    Ana Reyes, as mate of Polaris, 2027-02-01 to 2027-02-28
-    The totals are for the contract's last day.
-
-    Master: the contract closes the gap, from 2027-02-23
-      service: 65 of 60 days, enough
-        days added by the contract: 25
-
-    """
-  with_events([join("2026-03-01", "Aurora"), leave("2026-04-12")], () => {
-    seek_master_by(watchkeeping(`"days": 60`, `"handover_days": 3`))
-    expect offer("Polaris", "2027-02-01", "2027-02-28") == CommandResult { stdout: expected }
-  })
-}
-
-test "a contract that carries on a voyage has no new handover" with scenarios {
-  (ship, from, added) = each(
-    ("Aurora", "2027-01-08", 12),
-    ("AURORA", "2027-01-09", 12),
-    ("Aurora", "2027-01-10", 8),
-    ("Polaris", "2027-01-09", 9),
-  )
-  with_events([join("2027-01-01", "Aurora")], () => {
-    seek_master_by(watchkeeping(`"days": 60`, `"handover_days": 3`))
-    expect offer(ship, from, "2027-01-20").stdout.ends_with("added by the contract: {added}\n")
-  })
-}
-
 test "a handover is refused unless it's a whole number, and 0 for training" with scenarios {
   credit = `rulebook: "certificates[0].seek[0].credits[0]`
   (service, days, message) = each(
@@ -696,14 +498,6 @@ test "a yard stay may name its ship in any capitals" with scenarios {
   })
 }
 
-test "a contract's yard stay takes no ship" with scenarios {
-  with_samples(() => {
-    write_file("contract", contract.replace(`[{"from"`, `[{"ship": "Polaris", "from"`))
-    found = seatime("offer contract")
-    expect found.exit_code == 1 and found.stderr.contains(`"yard_stays[0]"`)
-  })
-}
-
 // With no `expires`, it's for life.
 fn master_issued(issued: Str, expires: Str? = none) -> Text {
   start = `{"event": "certificate", "name": "Master", "issued": "` + issued + `"`
@@ -732,67 +526,5 @@ test "an issue for life may follow any other, or share its day" with scenarios {
   ]
   with_events(events, () => {
     expect seatime("status") == master_status("can be kept (never expires)")
-  })
-}
-
-fn days_at_sea(name: Str, days: Int) -> Text {
-  credits = `"credits": [{"name": "at sea", "service": {"sea": {}}}]`
-  `{"name": "` + name + `", "days": ` + "{days}, {credits}" + "}"
-}
-
-test "an offer goes by the routes for seeking until a planned first issue" with scenarios {
-  (to_seek, from) = each((150, "2027-06-30"), (10, "2027-02-10"), (999, "2027-08-01"))
-  expected = """
-    Ana Reyes, as mate of Borealis, 2027-02-01 to 2027-08-31
-    The totals are for the contract's last day.
-
-    Master: the contract closes the gap, from {from}
-      It's judged as already issued, since the record plans that for 2027-08-01.
-      recent: 212 of 30 days, enough
-        days added by the contract: 212
-      On the day it expires, enough will count with the contract, but not without.
-
-    """
-  master = certificate("Master", days_at_sea("sea time", to_seek), days_at_sea("recent", 30))
-  with_events([master_issued("2027-08-01", "2032-07-31")], () => {
-    write_file("rulebook", rulebook_of([master]))
-    expect offer("Borealis", "2027-02-01", "2027-08-31") == CommandResult { stdout: expected }
-  })
-}
-
-fn lapse(from: Str, to: Str) -> Text {
-  "  It isn't valid from {from} to {to}, so service on those days that needs it isn't counted.\n"
-}
-
-test "offer gives each lapse that ends during the contract" with scenarios {
-  events: List<Text> = [
-    master_issued("2022-01-01", "2026-12-31"),
-    master_issued("2027-02-11", "2027-02-28"),
-    master_issued("2027-03-01", "2027-03-31"),
-    master_issued("2027-08-01", "2032-07-31"),
-  ]
-  expected = "last day.\n\nMaster: qualifies without the contract\n"
-    + lapse("2027-02-01", "2027-02-10")
-    + lapse("2027-04-01", "2027-07-31")
-    + "\nPilot: the contract doesn't close the gap\n"
-    + "  service: 80 of 150 days, 70 short\n"
-    + "    days added by the contract: 80\n"
-  pilot = certificate("Pilot", watchkeeping(`"days": 150`, `"holding": "Master"`))
-  with_events(each(events, events.reversed()), () => {
-    write_file("rulebook", rulebook_of([certificate("Master"), pilot]))
-    expect offer("Borealis", "2027-02-01", "2027-08-31").stdout.ends_with(expected)
-  })
-}
-
-test "a lapse comes after the routes, and before the line about one that lasts" with scenarios {
-  events: List<Text> = [
-    master_issued("2022-01-01", "2027-03-31"),
-    master_issued("2027-08-01", "2027-08-30"),
-  ]
-  expected = "    days added by the contract: 212\n"
-    + lapse("2027-04-01", "2027-07-31")
-    + "  It isn't valid after 2027-08-30, so later service that needs it isn't counted.\n"
-  with_events(events, () => {
-    expect offer("Borealis", "2027-02-01", "2027-08-31").stdout.ends_with(expected)
   })
 }

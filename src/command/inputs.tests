@@ -22,19 +22,47 @@ pub fn changed<T: Json>(take file: Tree, path: Str, value: T) -> Tree {
   file
 }
 
+// Returns the file with one more item in the list at this path.
+pub fn extended(take file: Tree, path: Str, take item: Tree) -> Tree {
+  if not file.push_at(path.split('.').list(), item) { panic("no such list") }
+  file
+}
+
 // The files in samples/.
 
 pub fn sample_rulebook() -> Tree { parsed(sample_rulebook_text) }
 
 pub fn sample_record() -> Tree { parsed(sample_record_text) }
 
+pub fn sample_contract() -> Tree { parsed(sample_contract_text) }
+
 pub fn sample_plan() -> Tree { parsed(sample_plan_text) }
 
 const sample_rulebook_text: Str = embed "../../samples/rulebook.json"
 const sample_record_text: Str = embed "../../samples/record.json"
+const sample_contract_text: Str = embed "../../samples/contract.json"
 const sample_plan_text: Str = embed "../../samples/plan.json"
 
+// Returns the sample record, with this expiry for Officer of the Watch in place of 2027-12-31.
+pub fn sample_record_expiring(on: Str) -> Tree { changed(sample_record(), "events.2.expires", on) }
+
+// Returns the sample rulebook with one more way to keep each certificate: a refresher course, and
+// this many days at sea.
+pub fn sample_rulebook_with_refresher(days: Int) -> Tree {
+  by_course = route("by a course", days, within_months: 60, prerequisites: ["Refresher"])
+  var rules = extended(sample_rulebook(), "certificates", certificate("Refresher"))
+  for at in 0..2 { rules = extended(rules, "certificates.{at}.keep", by_course) }
+  rules
+}
+
 // A rulebook, and its parts.
+
+// Master is sought with 100 days at sea, and kept with 360 in the last five years.
+pub fn usual_rules() -> Tree {
+  rulebook([
+    certificate("Master", [route("service", 100)], [route("recent", 360, within_months: 60)]),
+  ])
+}
 
 pub fn rulebook(certificates: List<Tree>, courses: List<Text>? = none) -> Tree {
   object(
@@ -101,6 +129,14 @@ fn with_berth(take members: json.Writer, ship: Str, rank: Str) -> json.Writer {
 
 pub fn join(on: Str, ship: Str, rank: Str = "mate") -> Tree {
   object(with_berth(event("join").text("on", on), ship, rank))
+}
+
+pub fn promotion(on: Str, rank: Str) -> Tree {
+  object(event("promotion").text("on", on).text("rank", rank))
+}
+
+pub fn yard(from: Str, to: Str, ship: Text? = none) -> Tree {
+  object(event("yard").text("from", from).text("to", to).put("ship", ship))
 }
 
 pub fn leave(on: Str) -> Tree { object(event("leave").text("on", on)) }
