@@ -45,6 +45,19 @@ fn run(
   )
 }
 
+pub fn run_status(rules: Tree, served: Tree, today: Str = usual_today) -> CommandResult {
+  run("status", rules, served, today)
+}
+
+pub fn run_explain(
+  name: Str,
+  rules: Tree,
+  served: Tree,
+  today: Str = usual_today,
+) -> CommandResult {
+  run("explain '{name}'", rules, served, today)
+}
+
 pub fn run_offer(rules: Tree, served: Tree, offered: Tree) -> CommandResult {
   run("offer contract", rules, served, usual_today, [("contract", offered)])
 }
@@ -66,122 +79,11 @@ pub fn conflict(for_life: Str, later: Str) -> CommandResult {
   )
 }
 
-test "status shows what can be kept or sought" with scenarios {
-  // With the certificate, she has 60 days on Aurora, 184 on Kittiwake, and on Meridian 204 on the
-  // ocean, 30 on the coast and 30 in the yard, of which 5 were on a course.
-  expected = """
-    Ana Reyes, on 2027-01-08
-
-    Officer of the Watch: can be kept (expires 2027-12-31)
-      a year in the last five: 478 of 360 days, enough
-      three months in the last six: 84 of 90 days, 6 short
-        days too old to count: 394
-
-    Chief Mate: can't be sought
-      watchkeeping: 422 1/2 of 540 days, 118 short
-        including large ocean ships: 264 of 360 days, 96 short
-
-    """
-  with_samples(() => {
-    expect seatime("status") == CommandResult { stdout: expected }
-  })
-}
-
-test "status answers for other days" with scenarios {
-  with_samples(() => {
-    expect seatime("status", "2022-01-25").stdout.contains("Watch: can't be sought\n")
-    expect seatime("status", "2022-01-26").stdout.contains("Watch: can be sought\n")
-    expect seatime("status", "2022-01-26").stdout.contains("needs a valid Officer of the Watch")
-    expect seatime("status", "2028-01-01").stdout.contains("can be renewed (expired 2027-12-31)")
-  })
-}
-
-test "status warns of service that will be too old by the expiry" with scenarios {
-  with_samples(() => {
-    write_file("record", record.replace("2027-12-31", "2029-12-31"))
-    expect seatime("status").stdout.contains("too little will still count")
-  })
-}
-
-// Returns the sample rulebook with one more way to keep a certificate: a refresher course, and this
-// many days at sea.
-fn with_refresher(days: Int) -> Text {
-  route = `
-    {"name": "by a course", "days": DAYS, "within_months": 60, "prerequisites": ["Refresher"],
-     "credits": [{"name": "at sea", "service": {"sea": {}}}]},
-    `
-  rulebook
-    .replace(`"keep": [`, `"keep": [` + route.replace("DAYS", "{days}"))
-    .replace(`"certificates": [`, `"certificates": [{"name": "Refresher", "seek": [], "keep": []},`)
-}
-
 pub const refresher_warning: Str = """
     On the day it expires, each route with enough service will lack a certificate:
       by a course: needs a valid Refresher certificate
 
   """
-
-test "a route that needs a certificate she lacks doesn't hide the expiry warning" with scenarios {
-  with_samples(() => {
-    write_file("rulebook", with_refresher(0))
-    write_file("record", record.replace("2027-12-31", "2029-12-31"))
-    expect seatime("status").stdout.contains(refresher_warning)
-  })
-}
-
-test "status warns unless a route's certificate will be valid on the day of expiry" with scenarios {
-  last_day = each("2029-12-30", "2029-12-31")
-  refresher = `{"event": "certificate", "name": "Refresher", "issued": "2026-12-01", "expires": "`
-  with_samples(() => {
-    write_file("rulebook", with_refresher(0))
-    write_file(
-      "record",
-      record
-        .replace("2027-12-31", "2029-12-31")
-        .replace(`"events": [`, `"events": [` + refresher + last_day + `"},`),
-    )
-    expect seatime("status").stdout.contains(refresher_warning) == (last_day == "2029-12-30")
-  })
-}
-
-test "explain accounts for every day served" with scenarios {
-  expected = """
-    Ana Reyes, on 2027-03-01
-
-    Chief Mate: watchkeeping
-      2021-02-01 to 2022-01-31, cadet of Aurora (24000 GT), ocean
-        365 days of a kind that isn't accepted
-      2022-02-01 to 2022-02-14, third mate of Aurora (24000 GT), ocean
-        14 days without a valid Officer of the Watch certificate
-      2022-02-15 to 2022-03-01, third mate of Aurora (24000 GT), ocean
-        15 days too old to count
-      2022-03-02 to 2022-04-15, third mate of Aurora (24000 GT), ocean
-        45 days x 1 = 45 (large ocean ships)
-      2023-03-01 to 2023-08-31, third mate of Kittiwake (1600 GT), coastal
-        184 days x 2/3 = 122 2/3 (other seagoing ships)
-      2026-01-10 to 2026-03-31, third mate of Meridian (41000 GT), ocean
-        81 days x 1 = 81 (large ocean ships)
-      2026-04-01 to 2026-04-12, third mate of Meridian (41000 GT), in the yard
-        12 days x 1/2 = 6 (in the yard)
-      2026-04-13 to 2026-04-17, bridge simulator
-        5 days x 2/3 = 3 1/3 (simulator)
-      2026-04-13 to 2026-04-17, third mate of Meridian (41000 GT), in the yard
-        5 days counted on another line
-      2026-04-18 to 2026-04-30, third mate of Meridian (41000 GT), in the yard
-        13 days x 1/2 = 6 1/2 (in the yard)
-      2026-05-01 to 2026-05-31, third mate of Meridian (41000 GT), ocean
-        31 days x 1 = 31 (large ocean ships)
-      2026-06-01 to 2026-08-31, second mate of Meridian (41000 GT), ocean
-        92 days x 1 = 92 (large ocean ships)
-      2026-09-01 to 2026-09-30, second mate of Meridian (41000 GT), coastal
-        30 days x 2/3 = 20 (other seagoing ships)
-
-    """
-  with_samples(() => {
-    expect seatime("explain 'Chief Mate'", "2027-03-01") == CommandResult { stdout: expected }
-    expect seatime("explain Master") == refusal(`the rulebook has no certificate "Master"`)
-  })
-}
 
 test "a name can't forge a line of the report" with scenarios {
   with_samples(() => {
@@ -304,32 +206,6 @@ test "a certificate that's held for life can be kept with no service" with scena
   })
 }
 
-test "explain asks no service of a certificate that's held for life" with scenarios {
-  expected = """
-    Ana Reyes, on 2027-01-08
-    No leave from Aurora is recorded, so that voyage is taken to end on 2027-01-08.
-
-    Master: no service is needed
-
-    """
-  with_events([master_for_life, join("2026-12-01", "Aurora")], () => {
-    expect seatime("explain Master") == CommandResult { stdout: expected }
-  })
-}
-
-test "status doesn't warn of an expiry if an issue for life is planned by then" with scenarios {
-  issued = each("2029-12-31", "2030-01-01")
-  for_life = `{"event": "certificate", "name": "Officer of the Watch", "issued": "` + issued + `"},`
-  with_samples(() => {
-    write_file(
-      "record",
-      record.replace("2027-12-31", "2029-12-31").replace(`"events": [`, `"events": [` + for_life),
-    )
-    expect seatime("status").stdout.contains("too little will still count")
-      == (issued == "2030-01-01")
-  })
-}
-
 // Returns a rulebook of these certificates, each of which is written by `certificate`.
 fn rulebook_of(certificates: List<Text>) -> Text {
   `{"ranks": ["cadet", "mate"], "waters": ["ocean"], "certificates": [`
@@ -348,51 +224,8 @@ fn watchkeeping(route_fields: Str, credit_fields: Str, other_credit: Str? = none
   `{"name": "service", ` + route_fields + `, "credits": [` + credits + "]}"
 }
 
-fn seek_master_by(route: Str) {
-  write_file("rulebook", rulebook_of([certificate("Master", route)]))
-}
-
-fn master_status(lines: Str) -> CommandResult {
+pub fn master_status(lines: Str) -> CommandResult {
   CommandResult { stdout: "Ana Reyes, on 2027-01-08\n\nMaster: {lines}\n" }
-}
-
-test "a promotion starts no handover, and a short voyage is all handover" with scenarios {
-  events: List<Text> = [
-    join("2026-03-01", "Aurora").replace("mate", "cadet"),
-    `{"event": "promotion", "on": "2026-04-01", "rank": "mate"}`,
-    leave("2026-04-30"),
-    join("2026-06-01", "Kittiwake"),
-    leave("2026-06-02"),
-  ]
-  with_events(events, () => {
-    seek_master_by(watchkeeping(`"days": 60`, `"handover_days": 3`))
-    expect seatime("status") == master_status("can't be sought\n  service: 58 of 60 days, 2 short")
-  })
-}
-
-test "another credit may pay for a handover, but not toward the minimum" with scenarios {
-  aboard = `{"name": "aboard", "service": {"sea": {}}, "rate": "1/2"}`
-  expected = """
-    can't be sought
-      service: 29 1/2 of 29 days, enough
-        including watchkeeping: 28 of 30 days, 2 short
-    """
-  with_events([join("2026-03-01", "Aurora"), leave("2026-03-31")], () => {
-    seek_master_by(watchkeeping(`"days": 29`, `"handover_days": 3, "min_days": 30`, aboard))
-    expect seatime("status") == master_status(expected)
-  })
-}
-
-test "a handover isn't among the days too old to count" with scenarios {
-  expected = """
-    can be sought
-      service: 23 of 20 days, enough
-        days too old to count: 3
-    """
-  with_events([join("2026-01-01", "Aurora"), leave("2026-01-31")], () => {
-    seek_master_by(watchkeeping(`"days": 20, "within_months": 12`, `"handover_days": 5`))
-    expect seatime("status") == master_status(expected)
-  })
 }
 
 test "a handover is refused unless it's a whole number, and 0 for training" with scenarios {
@@ -411,63 +244,6 @@ test "a handover is refused unless it's a whole number, and 0 for training" with
     expect seatime("status") == master_status("can't be sought\n  service: 0 of 60 days, 60 short")
     write_file("rulebook", text.replace("DAYS", days))
     expect seatime("status") == refusal(credit + message)
-  })
-}
-
-test "explain shows each credit's handover, even on a day that the old ship pays for"
-    with scenarios {
-  in_the_yard =
-    `{"name": "in the yard", "service": {"yard": {}}, "rate": "1/2", "handover_days": 1}`
-  events: List<Text> = [
-    join("2026-03-01", "Aurora"),
-    yard("2026-03-01", "2026-03-02"),
-    leave("2026-03-10"),
-    join("2026-03-10", "Kittiwake"),
-    leave("2026-03-20"),
-  ]
-  expected = """
-    Ana Reyes, on 2027-01-08
-
-    Master: service
-      2026-03-01 to 2026-03-01, mate of Aurora (5000 GT), in the yard
-        1 day of handover
-      2026-03-02 to 2026-03-02, mate of Aurora (5000 GT), in the yard
-        1 day x 1/2 = 1/2 (in the yard)
-      2026-03-03 to 2026-03-03, mate of Aurora (5000 GT), ocean
-        1 day of handover
-      2026-03-04 to 2026-03-10, mate of Aurora (5000 GT), ocean
-        7 days x 1 = 7 (watchkeeping)
-      2026-03-10 to 2026-03-12, mate of Kittiwake (5000 GT), ocean
-        3 days of handover
-      2026-03-13 to 2026-03-20, mate of Kittiwake (5000 GT), ocean
-        8 days x 1 = 8 (watchkeeping)
-
-    """
-  with_events(events, () => {
-    seek_master_by(watchkeeping(`"days": 60`, `"handover_days": 3`, in_the_yard))
-    expect seatime("explain Master") == CommandResult { stdout: expected }
-  })
-}
-
-test "explain names a missing certificate, and not the handover that passes meanwhile"
-    with scenarios {
-  issue = `{"event": "certificate", "name": "Mate", "issued": "2026-03-04"}`
-  route = watchkeeping(`"days": 60`, `"handover_days": 5, "holding": "Mate"`)
-  expected = """
-    Ana Reyes, on 2027-01-08
-
-    Master: service
-      2026-03-01 to 2026-03-03, mate of Aurora (5000 GT), ocean
-        3 days without a valid Mate certificate
-      2026-03-04 to 2026-03-05, mate of Aurora (5000 GT), ocean
-        2 days of handover
-      2026-03-06 to 2026-03-10, mate of Aurora (5000 GT), ocean
-        5 days x 1 = 5 (watchkeeping)
-
-    """
-  with_events([join("2026-03-01", "Aurora"), issue, leave("2026-03-10")], () => {
-    write_file("rulebook", rulebook_of([certificate("Mate"), certificate("Master", route)]))
-    expect seatime("explain Master") == CommandResult { stdout: expected }
   })
 }
 
