@@ -1,9 +1,10 @@
 // The `explain` command.
+import json { Tree }
 import server/scenarios
 import ../main { refusal, report, run_explain }
 import ./inputs {
-  certificate, credit, issue, join, leave, record, route, rulebook, sample_record, sample_rulebook,
-  usual_rules, yard,
+  certificate, changed, credit, issue, join, leave, new_waters, record, route, rulebook,
+  sample_record, sample_rulebook, training, usual_rules, yard,
 }
 
 with scenarios
@@ -45,6 +46,51 @@ test "explain accounts for every day served" {
     == report(expected)
   expect run_explain("Master", sample_rulebook(), sample_record())
     == refusal(`the rulebook has no certificate "Master"`)
+}
+
+test "explain goes by waters, tonnage and age, and gives a shared day to the better rate" {
+  credits: List<Tree> = [
+    credit("ocean", `{"sea": {"waters": ["ocean"]}}`),
+    credit("small coasters", `{"sea": {"waters": ["coastal"], "max_gross_tonnage": 3000}}`, "2/3"),
+    changed(credit("simulator", `{"training": ["radar"]}`), "rate", 0.75),
+  ]
+  rules = rulebook(
+    [certificate("Master", [route("service", 60, credits, within_months: 12)])],
+    courses: ["radar"],
+  )
+  served = record([
+    join("2026-01-01", "Aurora", tons: 3000),
+    new_waters("2026-01-21", "coastal"),
+    training("radar", "2026-01-28", "2026-02-02"),
+    leave("2026-01-31"),
+    join("2026-03-01", "Borealis", tons: 3001, waters: "coastal"),
+    leave("2026-03-05"),
+  ])
+  expected = """
+    Ana Reyes, on 2027-01-08
+
+    Master: service
+      2026-01-01 to 2026-01-08, mate of Aurora (3000 GT), ocean
+        8 days too old to count
+      2026-01-09 to 2026-01-20, mate of Aurora (3000 GT), ocean
+        12 days x 1 = 12 (ocean)
+      2026-01-21 to 2026-01-27, mate of Aurora (3000 GT), coastal
+        7 days x 2/3 = 4 2/3 (small coasters)
+      2026-01-28 to 2026-02-02, radar
+        6 days x 3/4 = 4 1/2 (simulator)
+      2026-01-28 to 2026-01-31, mate of Aurora (3000 GT), coastal
+        4 days counted on another line
+      2026-03-01 to 2026-03-05, mate of Borealis (3001 GT), coastal
+        5 days of a kind that isn't accepted
+
+    """
+  expect run_explain("Master", rules, served) == report(expected)
+}
+
+test "explain refuses a certificate that the rulebook doesn't list" {
+  served = record([join("2026-03-01", "Aurora"), leave("2026-06-28")])
+  expect run_explain("Pilot", rulebook([certificate("Master", [route("service", 100)])]), served)
+    == refusal(`the rulebook has no certificate "Pilot"`)
 }
 
 test "explain asks no service of a certificate that's held for life" {

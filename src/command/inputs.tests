@@ -68,7 +68,7 @@ pub fn rulebook(certificates: List<Tree>, courses: List<Text>? = none) -> Tree {
   object(
     json.object()
       .texts("ranks", ["cadet", "mate", "chief mate"])
-      .texts("waters", ["ocean"])
+      .texts("waters", ["coastal", "ocean"])
       .put("courses", courses)
       .put("certificates", certificates)
   )
@@ -123,16 +123,32 @@ pub fn record(events: List<Tree>) -> Tree {
 
 fn event(kind: Str) -> json.Writer { json.object().text("event", kind) }
 
-fn with_berth(take members: json.Writer, ship: Str, rank: Str) -> json.Writer {
-  members.text("ship", ship).put("gross_tonnage", 5000).text("waters", "ocean").text("rank", rank)
+fn with_berth(
+  take members: json.Writer,
+  ship: Str,
+  rank: Str,
+  tons: Int,
+  waters: Str,
+) -> json.Writer {
+  members.text("ship", ship).put("gross_tonnage", tons).text("waters", waters).text("rank", rank)
 }
 
-pub fn join(on: Str, ship: Str, rank: Str = "mate") -> Tree {
-  object(with_berth(event("join").text("on", on), ship, rank))
+pub fn join(
+  on: Str,
+  ship: Str,
+  rank: Str = "mate",
+  tons: Int = 5000,
+  waters: Str = "ocean",
+) -> Tree {
+  object(with_berth(event("join").text("on", on), ship, rank, tons, waters))
 }
 
 pub fn promotion(on: Str, rank: Str) -> Tree {
   object(event("promotion").text("on", on).text("rank", rank))
+}
+
+pub fn new_waters(on: Str, waters: Str) -> Tree {
+  object(event("waters").text("on", on).text("waters", waters))
 }
 
 pub fn yard(from: Str, to: Str, ship: Text? = none) -> Tree {
@@ -140,6 +156,10 @@ pub fn yard(from: Str, to: Str, ship: Text? = none) -> Tree {
 }
 
 pub fn leave(on: Str) -> Tree { object(event("leave").text("on", on)) }
+
+pub fn training(course: Str, from: Str, to: Str) -> Tree {
+  object(event("training").text("course", course).text("from", from).text("to", to))
+}
 
 // With no `expires`, it's for life.
 pub fn issue(name: Str, issued: Str, expires: Text? = none) -> Tree {
@@ -160,7 +180,7 @@ pub fn contract(
   yard_stays: List<Tree>? = none,
 ) -> Tree {
   object(
-    with_berth(json.object(), ship, rank)
+    with_berth(json.object(), ship, rank, 5000, "ocean")
       .put("period", period(from, to))
       .put("yard_stays", yard_stays)
   )

@@ -54,6 +54,23 @@ test "offer says when a contract costs the day that was just enough" {
   expect found.contains("days added by the contract: -1\n")
 }
 
+test "rejoining as cadet on the day of leaving takes that day from service as mate" {
+  as_mate = credit("as mate", `{"sea": {"ranks": ["mate"]}}`)
+  rules = rulebook([certificate("Master", [route("service", 39, [as_mate])])])
+  served = record([join("2026-12-01", "Aurora"), leave("2027-01-08")])
+  expected = """
+    Ana Reyes, as cadet of Aurora, 2027-01-08 to 2027-01-31
+    The totals are for the contract's last day.
+
+    Master: qualifies without the contract, but not with it
+      service: 38 of 39 days, 1 short
+        days added by the contract: -1
+
+    """
+  expect run_offer(rules, served, contract("Aurora", "2027-01-08", "2027-01-31", "cadet"))
+    == report(expected)
+}
+
 test "a yard stay goes on into a contract that has her name in other capitals" {
   expected = """
     Ana Reyes, as mate of AURORA, 2027-02-01 to 2027-04-30
@@ -235,6 +252,30 @@ test "a lapse comes after the routes, and before the line about one that lasts" 
     .ends_with(expected)
 }
 
+test "a prerequisite that lapses twice leaves only a while in which to qualify" {
+  watchkeeping =
+    route("watchkeeping", 40, [credit("at sea", holding: "Mate")], prerequisites: ["Mate"])
+  rules = rulebook([certificate("Mate"), certificate("Master", [watchkeeping])])
+  served =
+    record([issue("Mate", "2022-03-01", "2027-02-28"), issue("Mate", "2027-03-11", "2027-04-10")])
+  expected = """
+    Ana Reyes, as mate of Polaris, 2027-02-01 to 2027-04-30
+    The totals are for the contract's last day.
+
+    Mate: qualifies without the contract
+      It isn't valid from 2027-03-01 to 2027-03-10, so service on those days that needs it isn't counted.
+      It isn't valid after 2027-04-10, so later service that needs it isn't counted.
+
+    Master: qualifies from 2027-03-22 to 2027-04-10, but not when the contract ends
+      watchkeeping: 59 of 40 days, enough
+        needs a valid Mate certificate
+        days added by the contract: 59
+
+    """
+  expect run_offer(rules, served, contract("Polaris", "2027-02-01", "2027-04-30"))
+    == report(expected)
+}
+
 // Refusals.
 
 test "a contract that can't be served is refused" {
@@ -250,6 +291,13 @@ test "a contract that can't be served is refused" {
     ),
   )
   expect run_offer(sample_rulebook(), sample_record(), offered) == refusal(message)
+}
+
+test "a planned split lengthens a voyage that has no leave, so a contract from today is refused" {
+  rules = rulebook([certificate("Master", [route("service", 100)])])
+  served = record([join("2026-12-01", "Aurora"), leave("2027-01-08"), join("2027-01-09", "Aurora")])
+  expect run_offer(rules, served, contract("Polaris", "2027-01-08", "2027-03-31"))
+    == refusal("the contract overlaps service aboard Aurora, 2026-12-01 to 2027-01-09")
 }
 
 test "a contract's yard stay takes no ship" {

@@ -290,6 +290,34 @@ test "a certificate is renewed twice, and counts for nothing while it has lapsed
     == report(expected)
 }
 
+test "a renewal is never made if too much has grown old by its first allowed day" {
+  mate = certificate("Mate", [route("service", 100)], [route("recent", 100, within_months: 12)])
+  served = record([join("2026-03-01", "Aurora"), leave("2026-06-28")])
+  ahead = plan("2027-03-31", applications: [
+    application("Mate", 23, valid_months: 1),
+    application("Mate", 5, valid_months: 60, not_before: "2027-03-21"),
+  ])
+  expected = """
+    Ana Reyes, from 2027-01-08 to 2027-03-31
+
+    Mate
+      2027-01-08 to 2027-01-30: can be sought
+      2027-01-31 to 2027-02-28: can be kept
+      2027-03-01 to 2027-03-20: can be renewed
+      2027-03-21 to 2027-03-31: can't be renewed
+        on 2027-03-21:
+          recent: 99 of 100 days, 1 short
+            days too old to count: 21
+        on 2027-03-31:
+          recent: 89 of 100 days, 11 short
+            days too old to count: 31
+      apply on 2027-01-08: issued 2027-01-31, expires 2027-02-28
+      no day to apply on
+
+    """
+  expect run_plan(rulebook([mate]), served, ahead) == report(expected)
+}
+
 test "an issue that lasts to the calendar's last day never expires" {
   (applying, issued) = each(
     (application("Master", 1, valid_months: 12), "9999-01-01"),

@@ -79,6 +79,55 @@ test "a handover isn't among the days too old to count" {
 
 // The warning about expiry.
 
+test "status warns of a certificate that can be kept, and not of one that has expired" {
+  rules = rulebook([
+    certificate("Mate", keep: [route("recent", 100, within_months: 12)]),
+    certificate("Tanker", keep: [route("recent", 30, within_months: 6)]),
+  ])
+  served = record([
+    join("2026-03-01", "Aurora"),
+    leave("2026-06-28"),
+    issue("Mate", "2022-07-01", "2027-06-30"),
+    issue("Tanker", "2022-01-01", "2026-12-31"),
+  ])
+  expected = """
+    Ana Reyes, on 2027-01-08
+
+    Mate: can be kept (expires 2027-06-30)
+      recent: 120 of 100 days, enough
+      Without more service, too little will still count on the day it expires.
+
+    Tanker: can't be renewed (expired 2026-12-31)
+      recent: 0 of 30 days, 30 short
+        days too old to count: 120
+
+    """
+  expect run_status(rules, served) == report(expected)
+}
+
+test "status warns of a prerequisite that is valid today, but expires first" {
+  by_course = route("by a course", 100, within_months: 60, prerequisites: ["Refresher"])
+  rules = rulebook([certificate("Refresher"), certificate("Mate", keep: [by_course])])
+  served = record([
+    join("2026-03-01", "Aurora"),
+    leave("2026-06-28"),
+    issue("Mate", "2022-07-01", "2027-06-30"),
+    issue("Refresher", "2022-06-30", "2027-06-29"),
+  ])
+  expected = """
+    Ana Reyes, on 2027-01-08
+
+    Refresher: can be kept (expires 2027-06-29)
+
+    Mate: can be kept (expires 2027-06-30)
+      by a course: 120 of 100 days, enough
+      On the day it expires, each route with enough service will lack a certificate:
+        by a course: needs a valid Refresher certificate
+
+    """
+  expect run_status(rules, served) == report(expected)
+}
+
 test "status warns of service that will be too old by the expiry" {
   expect run_status(sample_rulebook(), sample_record_expiring("2029-12-31")).stdout
     .contains("too little will still count")
