@@ -75,7 +75,7 @@ pub fn Ledger.new(credits: [Credit], career: Career) -> Ledger {
   claim result.credits == credits and result.career == career
 
   spells = cut_calendar(deciding_periods(credits, career))
-  rates = daily_worth(credits, career, spells)
+  rates = rates_by_spell(credits, career, spells)
   prove every at, spell in spells { is_steady(credits, career, spell, rates[at]) } by {
     an_uncut_spell_is_steady(credits, career, spell)
   }
@@ -134,8 +134,9 @@ internal fn deciding_periods(credits: [Credit], career: Career) -> List<Period> 
   periods
 }
 
-// Each spell has one slot, which keeps its best rate, so overlapping stretches can't add up.
-fn daily_worth(credits: [Credit], career: Career, spells: [Period]) -> List<Int> {
+// Returns the parts that a day of each spell is worth. Each spell has one slot, which keeps its
+// best rate, so overlapping stretches can't add up.
+fn rates_by_spell(credits: [Credit], career: Career, spells: [Period]) -> List<Int> {
   proved require is_calendar(spells)
   claim result.size == spells.size
   claim every i, parts in result { parts == worth(credits, career, Int(spells[i].from)) }

@@ -241,19 +241,20 @@ fn stretches_aboard(log: [Event]) -> List<Stretch> fails RecordError {
     fold.apply(event, proof_only(log[..at]))
   }
 
-  if fold.posting is some(posting) {
-    fold.add_stretches(posting, Int(posting.left else panic("a log ends with a leave")))
+  if fold.stint is some(stint) {
+    fold.add_stretches(stint, Int(stint.left else panic("a log ends with a leave")))
   }
 
   fold.stretches
 }
 
-// The latest berth, whose days aren't in the stretches yet. Its voyage began on `joined`.
-data Posting { berth: Berth, joined: Day, since: Day, left: Day? = none }
+// The time in the latest berth, whose days aren't in the stretches yet. Its voyage began on
+// `joined`.
+data Stint { berth: Berth, joined: Day, since: Day, left: Day? = none }
 
 type Fold {
   stretches: List<Stretch> = [],
-  posting: Posting? = none,
+  stint: Stint? = none,
   // A yard stay belongs to the ship, so leaving and rejoining her doesn't end it. The keys are
   // from `ship_key`.
   last_yard_days: Map<Text, Day> = Map(),
@@ -282,20 +283,20 @@ fn Fold.apply(edit self, event: Event, done: ProofOnly<List<Event>>) fails Recor
       edit last = @last_yard_days.get_or_insert(ship_key(berth.ship), stay.to)
       last = max(last, stay.to)
     }
-    :leave(Leave { on }) => @posting = Posting { ..@aboard(on), left: on }
+    :leave(Leave { on }) => @stint = Stint { ..@aboard(on), left: on }
     :training(_) | :certificate(_) => {}
   }
 }
 
-fn Fold.aboard(self, day: Day) -> Posting fails RecordError {
-  if @posting is some(posting) and posting.left is none { return posting }
+fn Fold.aboard(self, day: Day) -> Stint fails RecordError {
+  if @stint is some(stint) and stint.left is none { return stint }
   fail :not_aboard(day)
 }
 
 fn Fold.join(edit self, join: Join) fails RecordError {
   Join { on, ship, gross_tonnage, waters, rank } = join
   var joined = on
-  if @posting is some(earlier) {
+  if @stint is some(earlier) {
     left = earlier.left else fail :still_aboard(on, earlier.berth.ship)
     is_same_voyage = join.resumes(earlier.berth.ship, left)
     if is_same_voyage { joined = earlier.joined }
@@ -305,33 +306,33 @@ fn Fold.join(edit self, join: Join) fails RecordError {
     @add_stretches(earlier, if is_same_voyage and left == on { Int(on) - 1 } else { Int(left) })
   }
 
-  @posting = Posting { berth: Berth { ship, gross_tonnage, waters, rank }, joined, since: on }
+  @stint = Stint { berth: Berth { ship, gross_tonnage, waters, rank }, joined, since: on }
 }
 
 fn Fold.change_berth(edit self, day: Day, take berth: Berth) fails RecordError {
   earlier = @aboard(day)
   @add_stretches(earlier, Int(day) - 1)
-  @posting = Posting { berth, joined: earlier.joined, since: day }
+  @stint = Stint { berth, joined: earlier.joined, since: day }
 }
 
-// Adds a posting's days through `last`. A yard stay starts a new posting, so any days in the yard
+// Adds a stint's days through `last`. A yard stay starts a new stint, so any days in the yard
 // come first.
-fn Fold.add_stretches(edit self, posting: Posting, last: Int) {
+fn Fold.add_stretches(edit self, stint: Stint, last: Int) {
   claim every day: Day {
     every duty: Duty {
       has_day(@stretches, day, duty)
         == (has_day(old @stretches, day, duty)
-          or posting.since <= day and Int(day) <= last and duty == @duty_on(day, posting))
+          or stint.since <= day and Int(day) <= last and duty == @duty_on(day, stint))
     }
   }
 
-  var first = Int(posting.since)
-  if @last_yard_days.get(ship_key(posting.berth.ship)) is some(last_in_yard) {
-    @add_if_any_days(first, min(last, Int(last_in_yard)), :yard(posting.berth), posting.joined)
+  var first = Int(stint.since)
+  if @last_yard_days.get(ship_key(stint.berth.ship)) is some(last_in_yard) {
+    @add_if_any_days(first, min(last, Int(last_in_yard)), :yard(stint.berth), stint.joined)
     first = max(first, Int(last_in_yard) + 1)
   }
 
-  @add_if_any_days(first, last, :sea(posting.berth), posting.joined)
+  @add_if_any_days(first, last, :sea(stint.berth), stint.joined)
 }
 
 fn Fold.add_if_any_days(edit self, first: Int, last: Int, take activity: Activity, joined: Day) {
