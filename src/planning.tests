@@ -6,7 +6,7 @@ import ./sea_time/dates { Day, latest_day, months_ending }
 import ./sea_time/dossiers { Dossier }
 import ./sea_time/issues { IssueConflict }
 import ./sea_time/logbooks { Length, Logbook, Rank, Ship, Steps, berth_of, join, leave }
-import ./sea_time/model
+import ./sea_time/model { ModelRoute }
 import ./sea_time/offers { Contract }
 import ./sea_time/plans { Application, Plan, Posting, Rotation }
 import ./sea_time/records { Event, Issue, Record }
@@ -77,14 +77,14 @@ fn issue_for(application: Application, applied: Day) -> Issue {
   Issue { name: application.certificate, issued, expires }
 }
 
-fn dossier(routes: [model.Plan], events: [Event], today: Day) -> Dossier {
+fn dossier(routes: [ModelRoute], events: [Event], today: Day) -> Dossier {
   rulebook = Rulebook {
     ranks: ["cadet", "mate"],
     waters: ["ocean"],
     courses: ["radar"],
     certificates: [
-      Certificate { name: "Chief", seek: [routes[0].route()], keep: [routes[1].route()] },
-      Certificate { name: "Watch", seek: [routes[2].route()], keep: [routes[3].route()] },
+      Certificate { name: "Chief", seek: [routes[0].to_route()], keep: [routes[1].to_route()] },
+      Certificate { name: "Watch", seek: [routes[2].to_route()], keep: [routes[3].to_route()] },
     ],
   }
 
@@ -102,7 +102,7 @@ fn said_of(name: Str, on: Dossier) -> (Text, List<Text>) {
 
 fn run_lines(
   name: Str,
-  routes: [model.Plan],
+  routes: [ModelRoute],
   events: [Event],
   from: Day,
   until: Day,
@@ -129,7 +129,7 @@ fn run_lines(
 // Returns the report below its heading, given a record that has the plan's tours. It fails if the
 // plan's issues make that a record that's refused.
 fn expected_lines(
-  routes: [model.Plan],
+  routes: [ModelRoute],
   take events: List<Event>,
   plan: Plan,
   today: Day,
@@ -159,7 +159,7 @@ fn expected_lines(
 }
 
 test "a plan is refused as its tours' offers would be, and else says what status will each day" (
-  routes: [model.Plan; 4],
+  routes: [ModelRoute; 4],
   steps: Steps,
   jobs: Jobs,
   wishes: Wishes,

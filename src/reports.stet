@@ -4,7 +4,7 @@ import ./sea_time/dates { latest_day }
 import ./sea_time/dossiers { Dossier }
 import ./sea_time/filings { Filing }
 import ./sea_time/offers { Contract, Outlook }
-import ./sea_time/plans
+import ./sea_time/plans { Plan }
 import ./sea_time/progress { Progress, Tally }
 import ./sea_time/records { OpenVoyage }
 import ./sea_time/standings { Standing }
@@ -108,7 +108,7 @@ fn verdict_text(outlook: Outlook) -> Text {
   }
 }
 
-pub fn plan(dossier: Dossier, planned: plans.Plan) -> List<Text> {
+pub fn plan(dossier: Dossier, planned: Plan) -> List<Text> {
   var lines = heading(dossier, ["{dossier.seafarer}, from {dossier.today} to {planned.until}"])
   forecast = dossier.try_plan(planned)
   for timeline in forecast.timelines {

@@ -3,7 +3,7 @@ import ./sea_time/careers { Berth }
 import ./sea_time/dates { latest_day }
 import ./sea_time/issues { IssueConflict }
 import ./sea_time/logbooks { Length, Logbook, Steps, dossier, leave }
-import ./sea_time/model { Plan }
+import ./sea_time/model { ModelRoute }
 import ./sea_time/records { Event, Issue }
 import ./sea_time/samples { days, march, mate }
 
@@ -15,7 +15,7 @@ fn contract(from: Int, to: Int) -> Contract {
 }
 
 fn all_reports(of: Dossier, offered: Contract) -> List<List<Text>> {
-  ahead = plans.Plan { until: offered.period.to }
+  ahead = Plan { until: offered.period.to }
   [status(of), offer(of, offered), plan(of, ahead), explain(of, "Chief")]
 }
 
@@ -28,13 +28,13 @@ fn with_notice(report: [Text], take notice: Text) -> List<Text> {
 }
 
 test "each report names a missing leave, and is otherwise as if it were on the day given" (
-  plan: Plan,
+  route: ModelRoute,
   steps: Steps,
   days_ago: DaysAgo,
 ) {
   book = Logbook(steps)
   (today, offered) = (book.today - days_ago, contract(book.today, book.today + 5))
-  found = all_reports(dossier(plan, book.whole, today), offered)
+  found = all_reports(dossier(route, book.whole, today), offered)
   some((ship, _)) = book.aboard else {
     expect not found.any(report => report.any(line => line.contains("leave")))
     return
@@ -42,17 +42,17 @@ test "each report names a missing leave, and is otherwise as if it were on the d
 
   end = max(today, book.last_shipboard_event)
   notice = "No leave from {ship.name} is recorded, so that voyage is taken to end on {march(end)}."
-  for at, report in all_reports(dossier(plan, book.whole + [leave(end)], today), offered) {
+  for at, report in all_reports(dossier(route, book.whole + [leave(end)], today), offered) {
     expect found[at] == with_notice(report, notice)
   }
 }
 
 // There are so few days that an issue often falls on today, or on an end of the contract.
-type DayNumber = Int where 1 <= it <= 8
+type EarlyDay = Int where 1 <= it <= 8
 type Paper = chief | watch
 
 // With no length, it never expires.
-data Granted { paper: Paper, on: DayNumber, length: Length? }
+data Granted { paper: Paper, on: EarlyDay, length: Length? }
 
 fn Paper.title(self) -> Text {
   if self is :chief { "Chief" } else { "Watch" }
@@ -77,17 +77,17 @@ fn acceptable(issues: [Granted]) -> List<Granted> {
 }
 
 test "a record is refused just if an issue expires after one for life, and the earliest is named" (
-  plan: Plan,
+  route: ModelRoute,
   issues: List<Granted>,
-  today: DayNumber,
+  today: EarlyDay,
 ) {
   events = issues.map(issue => issue.event())
   later = issues.filter(issue => issue.expires_after_life(issues)).min_by(issue => issue.on) else {
-    expect dossier(plan, events, today).events == events
+    expect dossier(route, events, today).events == events
     return
   }
 
-  expect dossier(plan, events, today) fails IssueConflict { certificate, for_life, expiring }
+  expect dossier(route, events, today) fails IssueConflict { certificate, for_life, expiring }
     and (certificate, expiring) == (later.paper.title(), march(later.on))
     and first_for_life(later.paper, issues).map(first => march(first)) == for_life
 }
@@ -99,15 +99,15 @@ fn section(report: [Text], paper: Paper) -> List<Text> {
 }
 
 test "an offer says that it's judged as issued just if the first issue comes by the contract's end" (
-  plan: Plan,
+  route: ModelRoute,
   drawn: List<Granted>,
-  today: DayNumber,
-  from: DayNumber,
+  today: EarlyDay,
+  from: EarlyDay,
   length: Length,
 ) {
   issues = acceptable(drawn)
   report =
-    offer(dossier(plan, issues.map(issue => issue.event()), today), contract(from, from + length))
+    offer(dossier(route, issues.map(issue => issue.event()), today), contract(from, from + length))
   for paper in Paper.all {
     lines = section(report, paper)
     notices = lines.filter(line => line.contains("already issued"))
@@ -124,19 +124,19 @@ test "an offer says that it's judged as issued just if the first issue comes by 
 
 // This asks `status` about each of the contract's days.
 test "an offer accounts for each of its days on which a certificate has expired, and no other" (
-  plan: Plan,
+  route: ModelRoute,
   drawn: List<Granted>,
-  today: DayNumber,
-  from: DayNumber,
-  length: DayNumber,
+  today: EarlyDay,
+  from: EarlyDay,
+  length: EarlyDay,
 ) {
   events = acceptable(drawn).map(issue => issue.event())
   to = from + length - 1
-  report = offer(dossier(plan, events, today), contract(from, to))
+  report = offer(dossier(route, events, today), contract(from, to))
   for paper in Paper.all {
     var expected = List<Text>(), lapsed_since: Int? = none
     for day in from..=to {
-      if section(status(dossier(plan, events, day)), paper)[0].contains("(expired") {
+      if section(status(dossier(route, events, day)), paper)[0].contains("(expired") {
         lapsed_since = lapsed_since else day
       } else if lapsed_since.take() is some(first) {
         expected.push(
@@ -153,28 +153,28 @@ test "an offer accounts for each of its days on which a certificate has expired,
 }
 
 test "an offer's heading says just when the contract starts before today, and it's still judged" (
-  plan: Plan,
-  today: DayNumber,
-  from: DayNumber,
+  route: ModelRoute,
+  today: EarlyDay,
+  from: EarlyDay,
   length: Length,
 ) {
   offered = contract(from, from + length)
-  on_its_first_day = offer(dossier(plan, [], from), offered)
+  on_its_first_day = offer(dossier(route, [], from), offered)
   notice = "The contract starts before today, and is judged as if served from its start."
   expect not on_its_first_day.has(notice)
-  expect offer(dossier(plan, [], today), offered)
+  expect offer(dossier(route, [], today), offered)
     == if from < today { with_notice(on_its_first_day, notice) } else { on_its_first_day }
 }
 
 test "from the day of an issue for life, no report asks for service to keep it" (
-  plan: Plan,
+  route: ModelRoute,
   drawn: List<Granted>,
-  today: DayNumber,
-  last_day: DayNumber,
+  today: EarlyDay,
+  last_day: EarlyDay,
 ) {
   issues = acceptable(drawn)
   first = first_for_life(:watch, issues) else return
-  held = dossier(plan, issues.map(issue => issue.event()), today)
+  held = dossier(route, issues.map(issue => issue.event()), today)
   expect (section(status(held), :watch) == ["Watch: can be kept (never expires)"])
     == (first <= today)
   if first <= today {

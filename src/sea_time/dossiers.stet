@@ -14,7 +14,7 @@ import ./filings { Filing, file_all, is_first_chance, is_with_issues, with_issue
 import ./issues { IssueConflict, check_issues }
 import ./names { NameError, has_known_names }
 import ./offers { Clash, Contract, Outlook, are_written_in, has_room, is_outlook, is_written_in }
-import ./plans { PlanError }
+import ./plans { Plan, PlanError }
 import ./records { Event, OpenVoyage, Record, RecordError, has_every_leave, is_open_voyage, log_of }
 import ./requirements { Certificate, Rulebook }
 import ./standings { Standing, is_standing, was_issued }
@@ -165,7 +165,7 @@ pub data Forecast {
 }
 
 // Returns where the seafarer would stand on each day from today until the plan ends.
-pub fn Dossier.try_plan(self, plan: plans.Plan) -> Forecast
+pub fn Dossier.try_plan(self, plan: Plan) -> Forecast
     fails PlanError | NameError | Clash | IssueConflict {
   claim if succeeds {
     @today <= plan.until

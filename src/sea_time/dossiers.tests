@@ -2,36 +2,39 @@
 import ./amounts { parts_per_day }
 import ./careers { Berth }
 import ./logbooks { Length, Logbook, Rank, Ship, Steps, berth_of, dossier, join, leave }
-import ./model { Plan }
+import ./model { ModelRoute }
 import ./records { Join, YardStay }
 import ./samples { days }
 
 type DaysAgo = Int where 0 <= it <= 6
 
 test "the status matches the model's, whatever is planned for later" (
-  plan: Plan,
+  route: ModelRoute,
   steps: Steps,
   days_ago: DaysAgo,
 ) {
   book = Logbook(steps)
   today = book.today - days_ago
-  standing = dossier(plan, book.split, today).status()[0]
-  expect standing.qualifies() == model.qualifies([plan], book.entries, today)
+  standing = dossier(route, book.split, today).status()[0]
+  expect standing.qualifies() == model.qualifies([route], book.entries, today)
   expect standing.routes[0].total.earned.parts * 6
-    == plan.sixths_counted(plan.rules + [plan.featured], book.entries, today) * parts_per_day
+    == route.sixths_counted(route.rules + [route.featured], book.entries, today) * parts_per_day
 }
 
-test "splitting voyages changes neither the status nor its explanation" (plan: Plan, steps: Steps) {
+test "splitting voyages changes neither the status nor its explanation" (
+  route: ModelRoute,
+  steps: Steps,
+) {
   book = Logbook(steps)
-  (whole, split) = (dossier(plan, book.whole, book.today), dossier(plan, book.split, book.today))
+  (whole, split) = (dossier(route, book.whole, book.today), dossier(route, book.split, book.today))
   expect split.status() == whole.status()
   expect split.statements("Chief") == whole.statements("Chief")
 }
 
-test "a course after a split doesn't break the voyage's line in two" (plan: Plan) {
+test "a course after a split doesn't break the voyage's line in two" (route: ModelRoute) {
   book = Logbook([:split_overnight, :course(0)])
-  expect dossier(plan, book.split, book.today).statements("Chief")
-    == dossier(plan, book.whole, book.today).statements("Chief")
+  expect dossier(route, book.split, book.today).statements("Chief")
+    == dossier(route, book.whole, book.today).statements("Chief")
 }
 
 // A contract that could start on any day. Its yard stay may outlast it.
@@ -51,7 +54,7 @@ fn Offer.starting(self, from: Int) -> Contract {
 // Returns the status on the contract's last day, for each place in the record where the agency
 // could write it in and have that accepted.
 fn statuses_once_served(
-  plan: Plan,
+  route: ModelRoute,
   events: [Event],
   offer: Offer,
   from: Int,
@@ -63,7 +66,7 @@ fn statuses_once_served(
 
   var statuses = List<List<Standing>>()
   for at in 0..=events.size {
-    written = dossier(plan, events[..at] + served + events[at..], to) catch _ { continue }
+    written = dossier(route, events[..at] + served + events[at..], to) catch _ { continue }
     statuses.push_unique(written.status())
   }
 
@@ -71,13 +74,13 @@ fn statuses_once_served(
 }
 
 test "an offer is refused if it overlaps a voyage, and else agrees with status once it's served" (
-  plan: Plan,
+  route: ModelRoute,
   steps: Steps,
   offer: Offer,
 ) {
   set_time_limit(120s)
   book = Logbook(steps)
-  before = dossier(plan, book.whole, book.today)
+  before = dossier(route, book.whole, book.today)
   for from in -1..=book.today + 1 {
     to = from + offer.extra_days
     if book.voyages.first_where(voyage => voyage.from < to and from < voyage.to) is some(voyage) {
@@ -88,8 +91,8 @@ test "an offer is refused if it overlaps a voyage, and else agrees with status o
 
     outlooks = before.try_offer(offer.starting(from))
     with_contract = outlooks.map(outlook => outlook.with_contract)
-    statuses = statuses_once_served(plan, book.closed(), offer, from)
-    without = dossier(plan, book.closed(), to).status()
+    statuses = statuses_once_served(route, book.closed(), offer, from)
+    without = dossier(route, book.closed(), to).status()
 
     // Only a one-day contract could be written either before or after a voyage of that same day.
     expect statuses.has(with_contract) and (statuses.size == 1 or from == to)
@@ -105,9 +108,13 @@ fn answer(dossier: Dossier, contract: Contract) -> (List<Outlook>, Text) {
   (dossier.try_offer(contract), "accepted") catch refusal { ([], "{refusal}") }
 }
 
-test "splitting voyages changes no answer to an offer" (plan: Plan, steps: Steps, offer: Offer) {
+test "splitting voyages changes no answer to an offer" (
+  route: ModelRoute,
+  steps: Steps,
+  offer: Offer,
+) {
   book = Logbook(steps)
-  (whole, split) = (dossier(plan, book.whole, book.today), dossier(plan, book.split, book.today))
+  (whole, split) = (dossier(route, book.whole, book.today), dossier(route, book.split, book.today))
   for from in -1..=book.today + 1 {
     expect answer(split, offer.starting(from)) == answer(whole, offer.starting(from))
   }
@@ -137,15 +144,15 @@ fn respelled(take events: List<Event>, capitals: [Capitals]) -> List<Event> {
 }
 
 test "the capitals in a ship's name change no total, explanation, verdict or refusal" (
-  plan: Plan,
+  route: ModelRoute,
   steps: Steps,
   offer: Offer,
   in_record: [Capitals; 5],
   in_contract: Capitals,
 ) {
   book = Logbook(steps)
-  plain = dossier(plan, book.split, book.today)
-  varied = dossier(plan, respelled(book.split, in_record), book.today)
+  plain = dossier(route, book.split, book.today)
+  varied = dossier(route, respelled(book.split, in_record), book.today)
   expect varied.status() == plain.status()
   expect "{varied.statements("Chief")}".lower_ascii() == "{plain.statements("Chief")}".lower_ascii()
   for from in -1..=book.today + 1 {
@@ -157,7 +164,7 @@ test "the capitals in a ship's name change no total, explanation, verdict or ref
 }
 
 test "naming a yard stay's ship changes nothing if it's hers, and is refused if it isn't" (
-  plan: Plan,
+  route: ModelRoute,
   steps: Steps,
   ships: [Ship?; 3],
   capitals: Capitals,
@@ -179,10 +186,10 @@ test "naming a yard stay's ship changes nothing if it's hers, and is refused if 
     event = :yard(YardStay { ..stay, ship: name })
   }
 
-  found = dossier(plan, named, book.today) catch refusal {
+  found = dossier(route, named, book.today) catch refusal {
     expect mistakes.first() == "{refusal}"
     return
   }
 
-  expect mistakes.is_empty() and found.career == dossier(plan, book.split, book.today).career
+  expect mistakes.is_empty() and found.career == dossier(route, book.split, book.today).career
 }

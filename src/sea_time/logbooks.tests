@@ -2,7 +2,7 @@
 // each day, which shares no logic with the library's fold.
 import ./careers { Berth }
 import ./dossiers { Dossier }
-import ./model { Doing, Entry, Plan }
+import ./model { Doing, Entry, ModelRoute }
 import ./records { Event, Issue, Join, Leave, Promotion, Record, Training }
 import ./requirements { Certificate, Rulebook }
 import ./samples { cadet, days, march }
@@ -153,15 +153,15 @@ pub fn Logbook.closed(self) -> List<Event> {
   if @aboard is none { @whole } else { @whole + [leave(@today)] }
 }
 
-// The plan is the one route to "Chief", and the one for keeping "Watch".
-pub fn dossier(plan: Plan, events: [Event], today: Int) -> Dossier {
+// The route is the one route to "Chief", and the one for keeping "Watch".
+pub fn dossier(route: ModelRoute, events: [Event], today: Int) -> Dossier {
   rulebook = Rulebook {
     ranks: ["cadet", "mate"],
     waters: ["ocean"],
     courses: ["radar"],
     certificates: [
-      Certificate { name: "Chief", seek: [plan.route()], keep: [] },
-      Certificate { name: "Watch", seek: [], keep: [plan.route()] },
+      Certificate { name: "Chief", seek: [route.to_route()], keep: [] },
+      Certificate { name: "Watch", seek: [], keep: [route.to_route()] },
     ],
   }
 

@@ -7,9 +7,12 @@ import ./samples {
 
 // There are so few days that entries often overlap.
 pub type DayNumber = Int where 1 <= it <= 95
-type ExtraDays = Int where 0 <= it <= 25
+pub type ExtraDays = Int where 0 <= it <= 25
 type DaysAboard = Int where 0 <= it <= 95
 type HandoverDays = Int where 0 <= it <= 5
+
+// The first day of a contract or a timeline. It leaves room for the rest in the model's calendar.
+pub type FirstDay = Int where 1 <= it <= 40
 
 pub type Doing =
   | sailing_as_cadet
@@ -105,8 +108,9 @@ type NeededDays = Int where 0 <= it <= 12
 type MinDays = Int where 0 <= it <= 2
 type Months = Int where 1 <= it <= 3
 
-// A route. It accepts each of `rules`, and `featured`, of which it needs `min_days`.
-pub data Plan {
+// A route, as the model sees it. It accepts each of `rules`, and `featured`, of which it needs
+// `min_days`.
+pub data ModelRoute {
   days: NeededDays,
   rules: List<Rule>,
   featured: Rule,
@@ -115,7 +119,7 @@ pub data Plan {
   needs_watch: Bool,
 }
 
-pub fn Plan.route(self) -> Route {
+pub fn ModelRoute.to_route(self) -> Route {
   Route {
     name: "route",
     days: @days,
@@ -145,15 +149,15 @@ fn months_back(day: Int, months: Int) -> Int {
   first
 }
 
-// What these rules earn on the days that the plan counts, for someone who applies on `day`.
-pub fn Plan.sixths_counted(self, rules: [Rule], entries: [Entry], day: Int) -> Int {
+// What these rules earn on the days that the route counts, for someone who applies on `day`.
+pub fn ModelRoute.sixths_counted(self, rules: [Rule], entries: [Entry], day: Int) -> Int {
   sixths_earned(rules, entries, @within_months.map(months => months_back(day, months)) else 1, day)
 }
 
-pub fn qualifies(plans: [Plan], entries: [Entry], day: Int) -> Bool {
-  plans.is_empty() or plans.any(plan => {
-    plan.sixths_counted(plan.rules + [plan.featured], entries, day) >= 6 * plan.days
-      and plan.sixths_counted([plan.featured], entries, day) >= 6 * plan.min_days
-      and (not plan.needs_watch or has_watch(entries, day))
+pub fn qualifies(routes: [ModelRoute], entries: [Entry], day: Int) -> Bool {
+  routes.is_empty() or routes.any(route => {
+    route.sixths_counted(route.rules + [route.featured], entries, day) >= 6 * route.days
+      and route.sixths_counted([route.featured], entries, day) >= 6 * route.min_days
+      and (not route.needs_watch or has_watch(entries, day))
   })
 }

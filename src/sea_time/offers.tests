@@ -1,6 +1,6 @@
 import ./careers { Holding }
 import ./logbooks { join, leave, promote, yard }
-import ./model { Entry, Plan }
+import ./model { Entry, ExtraDays, FirstDay, ModelRoute }
 import ./records { Issue }
 import ./requirements { Credit, DayCount, MonthCount, Route }
 import ./samples { as_mate, at_sea, cadet, days, in_yard, march, mate }
@@ -108,15 +108,12 @@ test "any contract can be added to an empty record" (offer: Contract, today: Day
   expect career.stretches.sum(added => added.period.day_count()) == offer.period.day_count()
 }
 
-type Start = Int where 1 <= it <= 40
-type ExtraDays = Int where 0 <= it <= 25
-
 // With `first_issue`, the certificate is issued that many days into the contract, or after it.
 test "the verdict matches the model's" (
-  seek: Plan,
-  keep: Plan,
+  seek: ModelRoute,
+  keep: ModelRoute,
   entries: List<Entry>,
-  from: Start,
+  from: FirstDay,
   extra_days: ExtraDays,
   first_issue: ExtraDays?,
 ) {
@@ -139,7 +136,7 @@ test "the verdict matches the model's" (
     :falls_short
   }
 
-  certificate = Certificate { name: "Chief", seek: [seek.route()], keep: [keep.route()] }
+  certificate = Certificate { name: "Chief", seek: [seek.to_route()], keep: [keep.to_route()] }
   expect outlook(
     certificate,
     with_chief(entries, issued),
@@ -148,7 +145,7 @@ test "the verdict matches the model's" (
   ).verdict == expected
 }
 
-fn qualifies(seek: Plan, keep: Plan, issued: Int?, entries: [Entry], day: Int) -> Bool {
+fn qualifies(seek: ModelRoute, keep: ModelRoute, issued: Int?, entries: [Entry], day: Int) -> Bool {
   is_issued = issued is some(first) and first <= day
   model.qualifies([if is_issued { keep } else { seek }], entries, day)
 }

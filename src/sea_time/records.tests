@@ -92,11 +92,11 @@ test "training and certificates are read from JSON" {
   expect career.holds("Rating", latest_day)
 }
 
-type Step = next_day | promote(Bool) | yard(Length) | split_overnight | split_same_day
+type VoyageStep = next_day | promote(Bool) | yard(Length) | split_overnight | split_same_day
 type Length = Int where 0 <= it <= 4
 
 test "a voyage has one activity for each day, as a diary would, wherever it's split" (
-  steps: List<Step>,
+  steps: List<VoyageStep>,
 ) {
   var events: List<Event> = [join(1, cadet)], diary = List<Activity>()
   var berth = copy cadet, yard_days = Set<Int>()

@@ -1,5 +1,5 @@
 import ./careers { Holding }
-import ./model { DayNumber, Entry, Plan }
+import ./model { DayNumber, Entry, ModelRoute }
 import ./samples { at_sea, cadet, march, stretch, watch_held }
 
 const watch: Certificate = Certificate {
@@ -38,15 +38,15 @@ test "service that's enough today may be too old when the certificate expires" {
 }
 
 test "who qualifies matches the model" (
-  seek: [Plan; 2],
-  keep: Plan,
+  seek: [ModelRoute; 2],
+  keep: ModelRoute,
   entries: List<Entry>,
   day: DayNumber,
 ) {
   certificate = Certificate {
     name: "Watch",
-    seek: seek.map(plan => plan.route()),
-    keep: [keep.route()],
+    seek: seek.map(route => route.to_route()),
+    keep: [keep.to_route()],
   }
 
   is_issued = entries.any(entry => entry.doing is :holding_watch and entry.from <= day)

@@ -1,6 +1,6 @@
 import ./amounts { full_rate }
 import ./careers { Berth }
-import ./model { DayNumber, Entry, Plan }
+import ./model { DayNumber, Entry, ModelRoute }
 import ./progress { Tracker }
 import ./samples { as_mate, at_sea, cadet, days, march, mate, on_course, rate, stretch, watch_held }
 
@@ -55,18 +55,22 @@ test "two runs of days share a line if their berths differ only in the capitals 
   expect Statement(route, career, march(4)).lines.size == line_count
 }
 
-test "the lines add up to the route's total" (plan: Plan, entries: List<Entry>, day: DayNumber) {
-  (route, career) = (plan.route(), model.career_of(entries))
+test "the lines add up to the route's total" (
+  drawn: ModelRoute,
+  entries: List<Entry>,
+  day: DayNumber,
+) {
+  (route, career) = (drawn.to_route(), model.career_of(entries))
   expect Statement(route, career, march(day)).lines.sum(line => line.earned().parts)
     == Tracker(route, career).progress(march(day)).total.earned.parts
 }
 
 test "the lines are the same if each day is judged on its own" (
-  plan: Plan,
+  drawn: ModelRoute,
   entries: List<Entry>,
   day: DayNumber,
 ) {
-  (route, career) = (plan.route(), model.career_of(entries))
+  (route, career) = (drawn.to_route(), model.career_of(entries))
   var by_day = Career { ..career, stretches: [] }
   for whole in career.stretches {
     for served in whole.period.from..=whole.period.to {

@@ -1,6 +1,6 @@
 import ./careers { Holding }
 import ./dates { latest_day }
-import ./model { Entry, Plan }
+import ./model { Entry, FirstDay, ModelRoute }
 import ./requirements { Route }
 import ./samples { at_sea, days, march, mate, stretch, watch_for_life, watch_held }
 
@@ -53,19 +53,18 @@ test "a period may be the calendar's last day" {
   expect runs([], last).map(run => run.period) == [last]
 }
 
-type Start = Int where 1 <= it <= 40
-type ExtraDays = Int where 0 <= it <= 50
+type DaysAhead = Int where 0 <= it <= 50
 
 test "each day's answer matches the model's" (
-  seek: Plan,
-  keep: Plan,
+  seek: ModelRoute,
+  keep: ModelRoute,
   entries: List<Entry>,
-  from: Start,
-  extra_days: ExtraDays,
+  from: FirstDay,
+  days_ahead: DaysAhead,
 ) {
-  certificate = Certificate { name: "Watch", seek: [seek.route()], keep: [keep.route()] }
-  found = Timeline(certificate, model.career_of(entries), days(from, from + extra_days)).runs
-  for day in from..=from + extra_days {
+  certificate = Certificate { name: "Watch", seek: [seek.to_route()], keep: [keep.to_route()] }
+  found = Timeline(certificate, model.career_of(entries), days(from, from + days_ahead)).runs
+  for day in from..=from + days_ahead {
     expected = if model.has_watch_for_life(entries, day) {
       Answer { qualifies: true, goal: :kept }
     } else if model.was(entries, :holding_watch, day) {
