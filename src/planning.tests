@@ -5,13 +5,15 @@ import ./sea_time/careers { Berth }
 import ./sea_time/dates { Day, latest_day, months_ending }
 import ./sea_time/dossiers { Dossier }
 import ./sea_time/issues { IssueConflict }
-import ./sea_time/logbooks { Length, Logbook, Rank, Ship, Steps, berth_of, join, leave }
+import ./sea_time/logbooks {
+  Length, Logbook, Rank, Ship, Steps, berth_of, dossier_for, join, leave,
+}
 import ./sea_time/model { ModelRoute }
 import ./sea_time/offers { Contract }
 import ./sea_time/plans { Application, Plan, Posting, Rotation }
-import ./sea_time/records { Event, Issue, Record }
-import ./sea_time/requirements { Certificate, Rulebook }
-import ./sea_time/samples { days, march }
+import ./sea_time/records { Event, Issue }
+import ./sea_time/requirements { Certificate }
+import ./sea_time/samples { contract, days, march }
 
 type Delay = Int where 0 <= it <= 20
 type Few = Int where 1 <= it <= 3
@@ -31,9 +33,8 @@ data Job {
 type Jobs = List<Job> where it.size <= 3
 
 fn Job.tour(self, start: Int, number: Int) -> Contract {
-  Berth { ship, gross_tonnage, waters, rank } = berth_of(@ship, @rank)
   from = start + @delay + number * (@extra_days + 1 + @days_off)
-  var tour = Contract { ship, gross_tonnage, waters, rank, period: days(from, from + @extra_days) }
+  var tour = contract(from, from + @extra_days, berth: berth_of(@ship, @rank))
   if number == 0 and @yard is some(length) { tour.yard_stays.push(days(from, from + length)) }
   tour
 }
@@ -77,20 +78,6 @@ fn issue_for(application: Application, applied: Day) -> Issue {
   Issue { name: application.certificate, issued, expires }
 }
 
-fn dossier(routes: [ModelRoute], events: [Event], today: Day) -> Dossier {
-  rulebook = Rulebook {
-    ranks: ["cadet", "mate"],
-    waters: ["ocean"],
-    courses: ["radar"],
-    certificates: [
-      Certificate { name: "Chief", seek: [routes[0].to_route()], keep: [routes[1].to_route()] },
-      Certificate { name: "Watch", seek: [routes[2].to_route()], keep: [routes[3].to_route()] },
-    ],
-  }
-
-  Dossier(rulebook, Record { seafarer: "Ana", events }, today)
-}
-
 // Returns the words that `status` has for a certificate, such as "can be kept", and its routes.
 fn said_of(name: Str, on: Dossier) -> (Text, List<Text>) {
   lines = reports.status(on)
@@ -102,13 +89,15 @@ fn said_of(name: Str, on: Dossier) -> (Text, List<Text>) {
 
 fn run_lines(
   name: Str,
-  routes: [ModelRoute],
+  certificates: [Certificate],
   events: [Event],
   from: Day,
   until: Day,
 ) -> List<Text> {
   var said = Map<Day, (Text, List<Text>)>()
-  for day in from..=until { said[day] = said_of(name, dossier(routes, events, day)) }
+  for day in from..=until {
+    said[day] = said_of(name, dossier_for(certificates, events, day))
+  }
 
   var lines = List<Text>(), follows_can = false
   for run in said.entry_list().chunks_by(entry => entry.value.0) {
@@ -129,7 +118,7 @@ fn run_lines(
 // Returns the report below its heading, given a record that has the plan's tours. It fails if the
 // plan's issues make that a record that's refused.
 fn expected_lines(
-  routes: [ModelRoute],
+  certificates: [Certificate],
   take events: List<Event>,
   plan: Plan,
   today: Day,
@@ -138,7 +127,7 @@ fn expected_lines(
   for day in today..=plan.until {
     for at, application in plan.applications {
       if outcomes[at].contains("issued") or day < (application.not_before else today) { continue }
-      (words, _) = said_of(application.certificate, dossier(routes, events, day))
+      (words, _) = said_of(application.certificate, dossier_for(certificates, events, day))
       if words.starts_with("can't") { continue }
       issue = issue_for(application, day)
       expiry = if issue.expires == latest_day { "never expires" } else { "expires {issue.expires}" }
@@ -149,7 +138,7 @@ fn expected_lines(
 
   var lines = List<Text>()
   for name in ["Chief", "Watch"] {
-    lines += ["", name] + run_lines(name, routes, events, today, plan.until)
+    lines += ["", name] + run_lines(name, certificates, events, today, plan.until)
     for at, application in plan.applications {
       if application.certificate == name { lines.push(outcomes[at]) }
     }
@@ -167,6 +156,10 @@ test "a plan is refused as its tours' offers would be, and else says what status
   span: Span,
 ) {
   set_time_limit(120s)
+  certificates = [
+    Certificate { name: "Chief", seek: [routes[0].to_route()], keep: [routes[1].to_route()] },
+    Certificate { name: "Watch", seek: [routes[2].to_route()], keep: [routes[3].to_route()] },
+  ]
   book = Logbook(steps)
   today = book.today - days_ago
   plan = Plan {
@@ -182,9 +175,9 @@ test "a plan is refused as its tours' offers would be, and else says what status
   }
 
   tours.sort_by(tour => tour.period.from)
-  start = dossier(routes, book.whole, march(today))
+  start = dossier_for(certificates, book.whole, march(today))
   for at, tour in tours {
-    _ = dossier(routes, with_tours(closed, tours[..at]), march(today))
+    _ = dossier_for(certificates, with_tours(closed, tours[..at]), march(today))
         .try_offer(tour) catch refusal {
       expect (reports.plan(start, plan) catch found { ["{found}"] }) == ["{refusal}"]
       return
@@ -194,7 +187,7 @@ test "a plan is refused as its tours' offers would be, and else says what status
   heading = ["Ana, from {march(today)} to {plan.until}"]
     + reports.status(start).filter(line => line.starts_with("No leave"))
   expected = expected_lines(
-    routes,
+    certificates,
     with_tours(closed, tours),
     plan,
     march(today),

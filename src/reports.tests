@@ -1,18 +1,10 @@
 // These try the reports on generated records.
-import ./sea_time/careers { Berth }
 import ./sea_time/dates { latest_day }
 import ./sea_time/issues { IssueConflict }
-import ./sea_time/logbooks { Length, Logbook, Steps, dossier, leave }
+import ./sea_time/logbooks { DaysAgo, Length, Logbook, Steps, dossier, leave }
 import ./sea_time/model { ModelRoute }
 import ./sea_time/records { Event, Issue }
-import ./sea_time/samples { days, march, mate }
-
-type DaysAgo = Int where 0 <= it <= 6
-
-fn contract(from: Int, to: Int) -> Contract {
-  Berth { gross_tonnage, waters, rank, .. } = mate
-  Contract { ship: "Polaris", gross_tonnage, waters, rank, period: days(from, to) }
-}
+import ./sea_time/samples { contract, days, march }
 
 fn all_reports(of: Dossier, offered: Contract) -> List<List<Text>> {
   ahead = Plan { until: offered.period.to }

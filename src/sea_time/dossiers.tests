@@ -1,12 +1,9 @@
 // These start from a record's events, as a user does.
 import ./amounts { parts_per_day }
-import ./careers { Berth }
-import ./logbooks { Length, Logbook, Rank, Ship, Steps, berth_of, dossier, join, leave }
+import ./logbooks { DaysAgo, Length, Logbook, Rank, Ship, Steps, berth_of, dossier, join, leave }
 import ./model { ModelRoute }
 import ./records { Join, YardStay }
-import ./samples { days }
-
-type DaysAgo = Int where 0 <= it <= 6
+import ./samples { contract, days }
 
 test "the status matches the model's, whatever is planned for later" (
   route: ModelRoute,
@@ -41,14 +38,12 @@ test "a course after a split doesn't break the voyage's line in two" (route: Mod
 data Offer { ship: Ship, rank: Rank, extra_days: Length, yard: (Length, Length)? }
 
 fn Offer.starting(self, from: Int) -> Contract {
-  Berth { ship, gross_tonnage, waters, rank } = berth_of(@ship, @rank)
-  period = days(from, from + @extra_days)
-  var contract = Contract { ship, gross_tonnage, waters, rank, period }
+  var offered = contract(from, from + @extra_days, berth: berth_of(@ship, @rank))
   if @yard is some((delay, length)) and delay <= @extra_days {
-    contract.yard_stays.push(days(from + delay, from + delay + length))
+    offered.yard_stays.push(days(from + delay, from + delay + length))
   }
 
-  contract
+  offered
 }
 
 // Returns the status on the contract's last day, for each place in the record where the agency
@@ -104,8 +99,8 @@ test "an offer is refused if it overlaps a voyage, and else agrees with status o
   }
 }
 
-fn answer(dossier: Dossier, contract: Contract) -> (List<Outlook>, Text) {
-  (dossier.try_offer(contract), "accepted") catch refusal { ([], "{refusal}") }
+fn answer(dossier: Dossier, offered: Contract) -> (List<Outlook>, Text) {
+  (dossier.try_offer(offered), "accepted") catch refusal { ([], "{refusal}") }
 }
 
 test "splitting voyages changes no answer to an offer" (
@@ -156,10 +151,10 @@ test "the capitals in a ship's name change no total, explanation, verdict or ref
   expect varied.status() == plain.status()
   expect "{varied.statements("Chief")}".lower_ascii() == "{plain.statements("Chief")}".lower_ascii()
   for from in -1..=book.today + 1 {
-    contract = offer.starting(from)
+    offered = offer.starting(from)
     (outlooks, refusal) =
-      answer(varied, Contract { ..contract, ship: in_contract.spell(contract.ship) })
-    expect (outlooks, refusal.lower_ascii()) == answer(plain, contract)
+      answer(varied, Contract { ..offered, ship: in_contract.spell(offered.ship) })
+    expect (outlooks, refusal.lower_ascii()) == answer(plain, offered)
   }
 }
 

@@ -1,6 +1,7 @@
 // Generates records, as an agency would write them. It keeps its own account of what happened on
 // each day, which shares no logic with the library's fold.
 import ./careers { Berth }
+import ./dates { Day }
 import ./dossiers { Dossier }
 import ./model { Doing, Entry, ModelRoute }
 import ./records { Event, Issue, Join, Leave, Promotion, Record, Training }
@@ -10,6 +11,7 @@ import ./samples { cadet, days, march }
 pub type Ship = aurora | borealis
 pub type Rank = cadet | mate
 pub type Length = Int where 0 <= it <= 4
+pub type DaysAgo = Int where 0 <= it <= 6
 
 pub fn berth_of(ship: Ship, rank: Rank) -> Berth {
   Berth { ..cadet, ship: ship.name, rank: rank.name }
@@ -153,17 +155,21 @@ pub fn Logbook.closed(self) -> List<Event> {
   if @aboard is none { @whole } else { @whole + [leave(@today)] }
 }
 
-// The route is the one route to "Chief", and the one for keeping "Watch".
-pub fn dossier(route: ModelRoute, events: [Event], today: Int) -> Dossier {
+// The rulebook lists every other name that a logbook uses.
+pub fn dossier_for(certificates: [Certificate], events: [Event], today: Day) -> Dossier {
   rulebook = Rulebook {
     ranks: ["cadet", "mate"],
     waters: ["ocean"],
     courses: ["radar"],
-    certificates: [
-      Certificate { name: "Chief", seek: [route.to_route()], keep: [] },
-      Certificate { name: "Watch", seek: [], keep: [route.to_route()] },
-    ],
+    certificates,
   }
 
-  Dossier(rulebook, Record { seafarer: "Ana", events }, march(today))
+  Dossier(rulebook, Record { seafarer: "Ana", events }, today)
+}
+
+// The route is the only one to "Chief", and the only one for keeping "Watch".
+pub fn dossier(route: ModelRoute, events: [Event], today: Int) -> Dossier {
+  chief = Certificate { name: "Chief", seek: [route.to_route()], keep: [] }
+  watch = Certificate { name: "Watch", seek: [], keep: [route.to_route()] }
+  dossier_for([chief, watch], events, march(today))
 }

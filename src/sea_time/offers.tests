@@ -3,18 +3,7 @@ import ./logbooks { join, leave, promote, yard }
 import ./model { Entry, ExtraDays, FirstDay, ModelRoute }
 import ./records { Issue }
 import ./requirements { Credit, DayCount, MonthCount, Route }
-import ./samples { as_mate, at_sea, cadet, days, in_yard, march, mate }
-
-fn contract(from: Int, to: Int, take yard_stays: List<Period> = []) -> Contract {
-  Contract {
-    ship: "Polaris",
-    gross_tonnage: 5000,
-    waters: "ocean",
-    rank: "mate",
-    period: days(from, to),
-    yard_stays,
-  }
-}
+import ./samples { as_mate, at_sea, cadet, contract, days, in_yard, march, mate }
 
 fn try_offer(take routes: List<Route>, events: [Event], offer: Contract) -> Outlook {
   certificate = Certificate { name: "Chief", seek: routes, keep: [] }
@@ -88,7 +77,7 @@ test "a contract can't run over a planned join, or a voyage that's still going t
 test "a yard stay in the record goes on if the contract rejoins that ship" {
   routes: List<Route> = [Route { name: "route", days: 21, credits: [at_sea] }]
   events: List<Event> = [join(1, mate), yard(11, 42), leave(11)]
-  found = try_offer(routes, events, Contract { ..contract(11, 21), ship: "Aurora" })
+  found = try_offer(routes, events, contract(11, 21, berth: mate))
   expect found.verdict == :falls_short
   expect "{found.with_contract.routes[0].total.earned}" == "10"
 }
@@ -97,8 +86,7 @@ test "rejoining on the day of leaving gives that day to the contract's rank" {
   routes: List<Route> = [
     Route { name: "route", days: 10, credits: [Credit { ..as_mate, holding: none }] },
   ]
-  found =
-    try_offer(routes, ten_days, Contract { ..contract(10, 20), ship: "Aurora", rank: "cadet" })
+  found = try_offer(routes, ten_days, contract(10, 20, berth: cadet))
   expect "{found.added(0)}" == "-1"
   expect found.without.qualifies() and not found.with_contract.qualifies()
 }

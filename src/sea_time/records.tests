@@ -1,4 +1,4 @@
-import ./logbooks { join, leave, promote, yard }
+import ./logbooks { Length, join, leave, promote, yard }
 import ./samples { cadet, days, march, mate, stretch }
 
 fn folded(events: [Event]) -> List<Stretch> { career_of(events, march(31)).stretches }
@@ -93,7 +93,6 @@ test "training and certificates are read from JSON" {
 }
 
 type VoyageStep = next_day | promote(Bool) | yard(Length) | split_overnight | split_same_day
-type Length = Int where 0 <= it <= 4
 
 test "a voyage has one activity for each day, as a diary would, wherever it's split" (
   steps: List<VoyageStep>,

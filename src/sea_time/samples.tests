@@ -2,6 +2,7 @@
 import ./amounts { Rate }
 import ./careers { Activity, Berth, Holding, Stretch }
 import ./dates { Day, Period, latest_day }
+import ./offers { Contract }
 import ./requirements { BerthFilter, Credit }
 
 pub fn day(text: Str) -> Day { Day.read(text) else panic("not a date") }
@@ -36,6 +37,17 @@ pub const cadet: Berth = Berth {
 }
 
 pub const mate: Berth = Berth { ..cadet, rank: "mate" }
+
+// Unless it's given a berth, it's as mate of another ship than `cadet` and `mate` are in.
+pub fn contract(
+  from: Int,
+  to: Int,
+  take yard_stays: List<Period> = [],
+  berth: Berth = Berth { ..mate, ship: "Polaris" },
+) -> Contract {
+  Berth { ship, gross_tonnage, waters, rank } = berth
+  Contract { ship, gross_tonnage, waters, rank, period: days(from, to), yard_stays }
+}
 
 pub const at_sea: Credit = Credit { name: "at sea", service: :sea(BerthFilter {}) }
 
