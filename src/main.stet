@@ -6,9 +6,9 @@ import printf
 import system
 import time
 import ./reports
+import ./sea_time/contracts { Contract }
 import ./sea_time/dates { Day }
 import ./sea_time/dossiers { Dossier }
-import ./sea_time/offers { Contract }
 import ./sea_time/plans { Plan }
 import ./sea_time/records { Record }
 import ./sea_time/requirements { Rulebook }

@@ -2,6 +2,7 @@
 // `status` about each day.
 import ./reports
 import ./sea_time/careers { Berth }
+import ./sea_time/contracts { Contract }
 import ./sea_time/dates { Day, latest_day, months_ending }
 import ./sea_time/dossiers { Dossier }
 import ./sea_time/issues { IssueConflict }
@@ -9,7 +10,6 @@ import ./sea_time/logbooks {
   Length, Logbook, Rank, Ship, Steps, berth_of, dossier_for, join, leave,
 }
 import ./sea_time/model { ModelRoute }
-import ./sea_time/offers { Contract }
 import ./sea_time/plans { Application, Plan, Posting, Rotation }
 import ./sea_time/records { Event, Issue }
 import ./sea_time/requirements { Certificate }

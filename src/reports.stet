@@ -1,9 +1,10 @@
 // Words the library's answers, as lines for the command to print.
 import ./sea_time/careers { Activity }
+import ./sea_time/contracts { Contract }
 import ./sea_time/dates { latest_day }
 import ./sea_time/dossiers { Dossier }
 import ./sea_time/filings { Filing }
-import ./sea_time/offers { Contract, Outlook }
+import ./sea_time/offers { Outlook }
 import ./sea_time/plans { Plan }
 import ./sea_time/progress { Progress, Tally }
 import ./sea_time/records { OpenVoyage }

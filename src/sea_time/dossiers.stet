@@ -5,6 +5,7 @@ pub module
 part proofs/dossiers
 
 import ./careers { Career, is_held, is_held_for_life }
+import ./contracts { Clash, Contract, are_written_in, has_room, is_written_in }
 import ./dates { Day, Period, latest_day }
 import ./diaries {
   do_issues_agree, expires_later, has_same_papers, is_career_of, is_consistent, was_certified,
@@ -13,7 +14,7 @@ import ./diaries {
 import ./filings { Filing, file_all, is_first_chance, is_with_issues, with_issues }
 import ./issues { IssueConflict, check_issues }
 import ./names { NameError, has_known_names }
-import ./offers { Clash, Contract, Outlook, are_written_in, has_room, is_outlook, is_written_in }
+import ./offers { Outlook, is_outlook }
 import ./plans { Plan, PlanError }
 import ./records { Event, OpenVoyage, Record, RecordError, has_every_leave, is_open_voyage, log_of }
 import ./requirements { Certificate, Rulebook }

@@ -1,7 +1,7 @@
 import ./careers { Holding }
-import ./logbooks { join, leave, promote, yard }
+import ./logbooks { join, leave, yard }
 import ./model { Entry, ExtraDays, FirstDay, ModelRoute }
-import ./records { Issue }
+import ./records { Event, Issue }
 import ./requirements { Credit, DayCount, MonthCount, Route }
 import ./samples { as_mate, at_sea, cadet, contract, days, in_yard, march, mate }
 
@@ -55,25 +55,6 @@ test "a contract may share the day of changing ships, which counts once, but no 
     .add_to(ten_days, march(1)) fails Clash { ship: "Aurora", .. }
 }
 
-test "a contract in the middle of a voyage is refused, however that is split" {
-  cut: List<Event> = each(
-    [],
-    [leave(5), join(5, mate)],
-    [leave(4), join(5, mate)],
-    [leave(5), join(6, mate)],
-    [promote(6, "cadet")],
-  )
-  expect contract(5, each(5, 6)).add_to(ten_days + cut, march(1)) fails Clash { ship, period }
-    and (ship, period) == ("Aurora", days(1, 10))
-}
-
-test "a contract can't run over a planned join, or a voyage that's still going today" {
-  expect contract(35, 50).add_to([join(40, mate)], march(31)) fails Clash { .. }
-  expect contract(30, 50).add_to([join(1, mate)], march(31)) fails Clash { .. }
-  expect contract(35, 50).add_to([join(1, mate)], march(31))
-    == [join(1, mate), leave(31)] + contract(35, 50).events()
-}
-
 test "a yard stay in the record goes on if the contract rejoins that ship" {
   routes: List<Route> = [Route { name: "route", days: 21, credits: [at_sea] }]
   events: List<Event> = [join(1, mate), yard(11, 42), leave(11)]
@@ -89,11 +70,6 @@ test "rejoining on the day of leaving gives that day to the contract's rank" {
   found = try_offer(routes, ten_days, contract(10, 20, berth: cadet))
   expect "{found.added(0)}" == "-1"
   expect found.without.qualifies() and not found.with_contract.qualifies()
-}
-
-test "any contract can be added to an empty record" (offer: Contract, today: Day) {
-  career = records.career_of(offer.add_to([], today), today)
-  expect career.stretches.sum(added => added.period.day_count()) == offer.period.day_count()
 }
 
 // With `first_issue`, the certificate is issued that many days into the contract, or after it.

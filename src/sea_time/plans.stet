@@ -3,8 +3,8 @@
 pub module
 
 import json { Json }
+import ./contracts { Contract }
 import ./dates { Day, Period, latest_day }
-import ./offers { Contract }
 import ./requirements { DayCount, MonthCount }
 
 pub data Plan { until: Day, postings: List<Posting> = [], applications: List<Application> = [] }

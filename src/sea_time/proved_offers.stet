@@ -1,12 +1,13 @@
 // What a seafarer can rely on of a contract, a day at a time. Dossier.after is proved to write it
 // into the log as these lemmas require.
 import ./careers { Activity, Career }
+import ./contracts { Contract, fits_at }
 import ./dates { Day, Period, covers }
 import ./diaries {
   Duty, is_ashore, is_consistent, is_log, page_for, served, ship_named, voyage_start,
 }
 import ./dossiers { Dossier }
-import ./offers { Contract, Outlook, fits_at, is_outlook }
+import ./offers { Outlook, is_outlook }
 import ./proofs/same_days { same_days_give_same_answer, same_record_gives_same_days }
 import ./records { Event, has_every_leave }
 import ./requirements { Certificate }

@@ -2,6 +2,7 @@
 part proofs/spellings
 
 import ./careers { Activity, Berth, Career }
+import ./contracts { fits_at, has_room }
 import ./dates { Day, Period }
 import ./diaries {
   Duty, Page, berth_of, has_day, has_same_papers, is_career_of, is_consistent, latest_berth,
@@ -9,7 +10,6 @@ import ./diaries {
 }
 import ./dossiers { Dossier }
 import ./ledgers { has_service, total_worth }
-import ./offers { fits_at, has_room }
 import ./proofs/same_days {
   has_same_days, stretches_have_their_days, same_days_give_same_answer, same_days_give_same_total,
 }

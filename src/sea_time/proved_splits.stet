@@ -2,6 +2,7 @@
 part proofs/splits
 
 import ./careers { Activity, Career, is_held }
+import ./contracts { fits_at, has_room }
 import ./dates { Day, Period, covers }
 import ./diaries {
   berth_of, has_day, has_same_papers, is_ashore, is_career_of, is_consistent, is_in_order, is_log,
@@ -9,7 +10,6 @@ import ./diaries {
 }
 import ./dossiers { Dossier }
 import ./ledgers { earns, total_worth, worth }
-import ./offers { fits_at, has_room }
 import ./proofs/same_days {
   has_same_days, same_duties_give_same_service, same_days_give_same_answer,
   same_days_give_same_total,

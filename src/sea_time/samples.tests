@@ -1,8 +1,8 @@
 // Short ways to write the values that the library's tests share.
 import ./amounts { Rate }
 import ./careers { Activity, Berth, Holding, Stretch }
+import ./contracts { Contract }
 import ./dates { Day, Period, latest_day }
-import ./offers { Contract }
 import ./requirements { BerthFilter, Credit }
 
 pub fn day(text: Str) -> Day { Day.read(text) else panic("not a date") }

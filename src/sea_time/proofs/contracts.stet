@@ -1,5 +1,5 @@
 // Writing a contract into a log takes no yard stay away from its ship.
-part of offers
+part of contracts
 
 proof fn stays_keep_their_ships(log: [Event], at: Int, added: [Event], extended: [Event]) {
   require is_consistent(log), is_between_voyages(log, at)
