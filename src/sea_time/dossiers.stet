@@ -2,7 +2,7 @@
 
 pub module
 
-part proofs/dossiers
+part plan_steps, proofs/dossiers
 
 import ./careers { Career, is_held, is_held_for_life }
 import ./contracts { Clash, Contract, are_written_in, has_room, is_written_in }
@@ -11,7 +11,7 @@ import ./diaries {
   do_issues_agree, expires_later, has_same_papers, is_career_of, is_consistent, was_certified,
   was_certified_for_life,
 }
-import ./filings { Filing, file_all, is_first_chance, is_with_issues, with_issues }
+import ./filings { Filing, file_all, has_papers_of, is_first_chance, is_with_issues, with_issues }
 import ./issues { IssueConflict, check_issues }
 import ./names { NameError, has_known_names }
 import ./offers { Outlook, is_outlook }
@@ -216,65 +216,6 @@ pub fn Dossier.try_plan(self, plan: Plan) -> Forecast
   timelines =
     @rulebook.certificates.map(certificate => Timeline(certificate, at_end.career, period))
   Forecast { timelines, filings: filed, at_end }
-}
-
-// Writes each tour into the record in turn, just as an offer's contract is.
-fn Dossier.after_tours(self, tours: [Contract]) -> Dossier fails PlanError | NameError | Clash {
-  claim if succeeds {
-    result.rulebook == @rulebook and has_same_papers(result.events, @events)
-  }
-
-  claim if succeeds {
-    are_written_in(tours, log_of(@events, @today), log_of(result.events, result.today))
-      and every tour in tours { @today <= tour.period.from }
-  }
-
-  var served = self
-  for tour in tours {
-    if @is_backdated(tour) { fail :tour_before_today(tour.ship, tour.period.from) }
-    served = served.after(tour)
-  }
-
-  served
-}
-
-// Returns the dossier as of another day. A voyage with no leave is given one first, so that it
-// doesn't run on to that day.
-fn Dossier.moved_to(self, day: Day) -> Dossier {
-  claim result.rulebook == @rulebook and result.today == day
-  claim has_same_papers(result.events, @events) and has_every_leave(result.events)
-  claim log_of(result.events, day) == log_of(@events, @today)
-
-  Dossier { ..self, today: day, events: records.with_log(@events, log_of(@events, @today)) }
-}
-
-// Returns the dossier with an event for each issue.
-fn Dossier.after_filings(self, filed: [Filing?]) -> Dossier fails IssueConflict {
-  claim if succeeds {
-    result.rulebook == @rulebook
-      and result.today == @today
-      and result.career == with_issues(@career, filed)
-      and has_papers_of(result.events, @events, filed)
-      and result.events.filter(event => event.is_shipboard())
-        == @events.filter(event => event.is_shipboard())
-  }
-
-  issues = filed.filter_map(filing => filing.map(made => Event.certificate(made.issue)))
-  (events, career) = (@events + issues, with_issues(@career, filed))
-  check_issues(events)
-  proof issues_fit_their_events(@career, @events, career, events, filed, log_of(@events, @today))
-  Dossier { ..self, events, career }
-}
-
-// Whether the courses and certificates in `events` are those in `own`, and the filings' issues.
-pub spec fn has_papers_of(events: [Event], own: [Event], filed: [Filing?]) -> Bool {
-  every event: Event {
-    if not event.is_shipboard() {
-      events.has(event)
-        == (own.has(event)
-          or any filing in filed { filing is some(made) and event == :certificate(made.issue) })
-    }
-  }
 }
 
 // Explains today's total for each route to keeping or seeking the certificate with this name.

@@ -7,7 +7,7 @@ import ./dates { Day, Period, is_within_months, latest_day, months_starting }
 import ./names { NameError }
 import ./plans { Application, PlanError }
 import ./proofs/later_issues { is_same_through, later_issues_change_no_answer }
-import ./records { Issue }
+import ./records { Event, Issue }
 import ./requirements { Certificate }
 import ./standings { Assessor, qualifies_for }
 
@@ -48,6 +48,17 @@ pub spec fn is_with_issues(planned: Career, career: Career, filings: [Filing?]) 
     planned.holdings.has(holding)
       == (career.holdings.has(holding)
         or any filing in filings { filing is some(made) and made.issue.holding() == holding })
+  }
+}
+
+// Whether the courses and certificates in `events` are those in `own`, and the filings' issues.
+pub spec fn has_papers_of(events: [Event], own: [Event], filed: [Filing?]) -> Bool {
+  every event: Event {
+    if not event.is_shipboard() {
+      events.has(event)
+        == (own.has(event)
+          or any filing in filed { filing is some(made) and event == :certificate(made.issue) })
+    }
   }
 }
 
