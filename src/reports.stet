@@ -1,7 +1,6 @@
 // Words the library's answers, as lines for the command to print.
-import ./sea_time/careers { Activity }
+import ./sea_time/careers { Activity, is_for_life }
 import ./sea_time/contracts { Contract }
-import ./sea_time/dates { latest_day }
 import ./sea_time/dossiers { Dossier }
 import ./sea_time/filings { Filing }
 import ./sea_time/offers { Outlook }
@@ -138,7 +137,7 @@ fn run_lines(run: Run) -> List<Text> {
 
 fn filing_text(filing: Filing?) -> Text {
   Filing { applied, issue } = filing else return "no day to apply on"
-  expiry = if issue.expires == latest_day { "never expires" } else { "expires {issue.expires}" }
+  expiry = if is_for_life(issue.expires) { "never expires" } else { "expires {issue.expires}" }
   "apply on {applied}: issued {issue.issued}, {expiry}"
 }
 

@@ -35,8 +35,12 @@ pub data Stretch {
   joined: Day,  // The first day of the voyage or the course that it's part of.
 }
 
-// One issue of a certificate, and the days for which it's valid. If it never expires, they run to
-// the calendar's latest day.
+// An issue for life has the calendar's last day as its expiry, so that it's valid as any other is.
+pub const expiry_for_life: Day = latest_day
+
+pub fn is_for_life(expiry: Day) -> Bool { expiry == expiry_for_life }
+
+// One issue of a certificate, and the days for which it's valid.
 pub data Holding { certificate: Text, period: Period }
 
 pub data Career { stretches: List<Stretch> = [], holdings: List<Holding> = [] }

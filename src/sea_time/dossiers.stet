@@ -220,8 +220,7 @@ pub fn Dossier.try_plan(self, plan: Plan) -> Forecast
 
 // Explains today's total for each route to keeping or seeking the certificate with this name.
 pub fn Dossier.statements(self, name: Str) -> List<Statement> fails NameError {
-  certificate = @rulebook.certificates.first_where(certificate => certificate.name == name)
-    else fail :unknown(:certificate, name)
+  certificate = @rulebook.certificates[names.position_of(name, @rulebook.certificates)]
   standings.open_routes(certificate, @career, @today)
     .map(route => Statement(route, @career, @today))
 }

@@ -2,9 +2,9 @@
 
 pub module
 
-import ./careers { Career, Holding }
+import ./careers { Career, Holding, expiry_for_life }
 import ./dates { Day, Period, is_within_months, latest_day, months_starting }
-import ./names { NameError }
+import ./names { NameError, position_of }
 import ./plans { Application, PlanError }
 import ./proofs/later_issues { is_same_through, later_issues_change_no_answer }
 import ./records { Event, Issue }
@@ -36,7 +36,7 @@ pub fn Filing.new(application: Application, applied: Day) -> Filing fails PlanEr
   issued = applied.plus_days(application.wait_days) else fail :issued_too_late(name)
   expires = match application.valid_months {
     some(months) => months_starting(issued, months)?.to else fail :expires_too_late(name)
-    none => latest_day
+    none => expiry_for_life
   }
 
   Filing { applied, issue: Issue { name, issued, expires } }
@@ -170,11 +170,6 @@ proof fn a_filing_adds_only_its_issue(
   require every i in 0..filings.size { i == at or filings[i] == earlier[i] }
   require earlier[at] is none, filings[at] is some(made) and made.issue.issued > day
   claim is_same_through(day, before, after)
-}
-
-fn position_of(name: Str, certificates: [Certificate]) -> Size fails NameError {
-  certificates.find_where(certificate => certificate.name == name)
-    else fail :unknown(:certificate, name)
 }
 
 spec fn are_assessing(assessors: [Assessor], certificates: [Certificate], career: Career) -> Bool {

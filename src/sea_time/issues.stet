@@ -2,7 +2,8 @@
 
 pub module
 
-import ./dates { Day, latest_day }
+import ./careers { is_for_life }
+import ./dates { Day }
 import ./diaries { do_issues_agree, was_certified_for_life }
 import ./records { Event }
 
@@ -32,7 +33,7 @@ internal fn check_issues(events: [Event]) fails IssueConflict {
 fn conflict_of(event: Event, firsts: Map<Text, Day>) -> IssueConflict? {
   :certificate(issue) = event else return none
   for_life = try firsts.get(issue.name)
-  if issue.expires == latest_day or issue.issued <= for_life { return none }
+  if is_for_life(issue.expires) or issue.issued <= for_life { return none }
   IssueConflict { certificate: issue.name, for_life, expiring: issue.issued }
 }
 
@@ -47,7 +48,7 @@ fn first_days_for_life(events: [Event]) -> Map<Text, Day> {
 
   var firsts = Map<Text, Day>()
   for event in events {
-    if event is :certificate(issue) and issue.expires == latest_day {
+    if event is :certificate(issue) and is_for_life(issue.expires) {
       edit first = firsts.get_or_insert(issue.name, issue.issued)
       first = min(first, issue.issued)
     }

@@ -4,7 +4,7 @@
 pub module
 
 import ./records { Event }
-import ./requirements { Credit, Rulebook }
+import ./requirements { Certificate, Credit, Rulebook }
 
 pub type NameKind = rank | waters | course | certificate
 pub type NameError = unknown(kind: NameKind, name: Text) | repeated_certificate(name: Text)
@@ -75,8 +75,17 @@ fn check_name(rulebook: Rulebook, kind: NameKind, name: Str) fails NameError {
     :rank => rulebook.ranks.has(name)
     :waters => rulebook.waters.has(name)
     :course => rulebook.courses.has(name)
-    :certificate => rulebook.certificates.any(certificate => certificate.name == name)
+    :certificate => {
+      _ = position_of(name, rulebook.certificates)
+      return
+    }
   }
 
   if not is_known { fail :unknown(kind, name) }
+}
+
+// Finds the certificate with this name, and refuses one that isn't listed.
+internal fn position_of(name: Str, certificates: [Certificate]) -> Size fails NameError {
+  certificates.find_where(certificate => certificate.name == name)
+    else fail :unknown(:certificate, name)
 }

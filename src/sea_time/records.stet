@@ -6,8 +6,8 @@ part proofs/records
 
 import json { Json }
 import ./careers {
-  Activity, Berth, Career, GrossTonnage, Holding, Stretch, is_held, is_held_for_life, is_same_ship,
-  ship_key,
+  Activity, Berth, Career, GrossTonnage, Holding, Stretch, expiry_for_life, is_held,
+  is_held_for_life, is_same_ship, ship_key,
 }
 import ./dates { Day, Period, latest_day }
 import ./diaries {
@@ -39,7 +39,7 @@ pub data YardStay { from: Day, to: Day, ship: Text? = none }
 pub data Training { course: Text, from: Day, to: Day }
   where from <= to, "can't end before it starts"
 
-pub data Issue { name: Text, issued: Day, expires: Day = latest_day }
+pub data Issue { name: Text, issued: Day, expires: Day = expiry_for_life }
   where issued <= expires, "can't expire before it's issued"
 
 pub Record is Json

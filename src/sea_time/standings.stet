@@ -2,7 +2,7 @@
 
 pub module
 
-import ./careers { Career, is_held, is_held_for_life }
+import ./careers { Career, is_for_life, is_held, is_held_for_life }
 import ./dates { Day, Period, latest_day }
 import ./progress { Progress, Tracker, is_progress, meets }
 import ./requirements { Certificate, Route }
@@ -174,11 +174,7 @@ pub fn Assessor.routes(self, day: Day) -> List<Progress> {
   claim is_progress_of_each(result, routes_for(@certificate, @career, day), @career, day)
   claim is_enough(result) == qualifies_for(@certificate, @career, day)
 
-  match tenure(@certificate, @career, day) {
-    :never_held => progress_on(day, @seek)
-    :held_for_life => []
-    :held_through(_) | :expired(_) => progress_on(day, @keep)
-  }
+  progress_on(day, applying_to(tenure(@certificate, @career, day), @seek, @keep))
 }
 
 pub fn Assessor.answer(self, day: Day) -> Answer {
@@ -197,16 +193,22 @@ pub fn Assessor.answer(self, day: Day) -> Answer {
 pub fn open_routes(certificate: Certificate, career: Career, day: Day) -> List<Route> {
   claim result == routes_for(certificate, career, day)
 
-  match tenure(certificate, career, day) {
-    :never_held => certificate.seek
+  copy applying_to(tenure(certificate, career, day), certificate.seek, certificate.keep)
+}
+
+// Decides which routes someone with this tenure is judged by. The lists may hold the routes
+// themselves, or their trackers.
+fn applying_to<T>(held: Tenure, seek: [T], keep: [T]) -> [T] {
+  match held {
+    :never_held => seek
     :held_for_life => []
-    :held_through(_) | :expired(_) => certificate.keep
+    :held_through(_) | :expired(_) => keep
   }
 }
 
 internal fn tenure(certificate: Certificate, career: Career, day: Day) -> Tenure {
   last_day = latest_expiry(certificate, career, day) else return :never_held
-  if last_day == latest_day {
+  if is_for_life(last_day) {
     :held_for_life
   } else if last_day >= day {
     :held_through(last_day)

@@ -33,7 +33,11 @@ pub fn Statement.new(route: Route, career: Career, today: Day) -> Statement {
   ledger = Ledger(route.credits, career)
   counted = counted_period(route, today)
   spells = cut_calendar(deciding_periods(route.credits, career) + [counted])
-  var lines = List<Line>(), credited_days = Set<Day>()
+  var lines = List<Line>()
+
+  // The spells that a line has been paid for, each by its first day. Every stretch is cut into the
+  // same spells, so a stretch that has any day of a spell has its first.
+  var paid_spells = Set<Day>()
   for stretch in career.stretches {
     for period in spells[count_before(spells, Int(stretch.period.from))..] {
       day = period.from  // It stands for all of the spell's days.
@@ -42,11 +46,10 @@ pub fn Statement.new(route: Route, career: Career, today: Day) -> Statement {
       if outcome is :credited(_, rate) {
         if not counted.has(day) {
           outcome = :too_old
-        } else if credited_days.has(day)
-            or rate.parts * period.day_count() < ledger.total(period).parts {
+        } else if paid_spells.has(day) or has_better_rate(ledger, period, rate) {
           outcome = :counted_elsewhere
         } else {
-          credited_days.add(day)
+          paid_spells.add(day)
         }
       }
 
@@ -55,6 +58,13 @@ pub fn Statement.new(route: Route, career: Career, today: Day) -> Statement {
   }
 
   Statement { route: route.name, lines: lines.sorted_by(line => line.period.from) }
+}
+
+// Whether some stretch earns more than this rate during the spell. The ledger gives each of its
+// days the best rate of any stretch, so it has more than this rate would give just if another's is
+// better. In a tie, the stretch that comes first is the one that's paid.
+fn has_better_rate(ledger: Ledger, spell: Period, rate: Rate) -> Bool {
+  ledger.total(spell).parts > rate.parts * spell.day_count()
 }
 
 // Returns what a day of this stretch would earn if it were recent, and had no rival.
