@@ -11,6 +11,7 @@ import ./diaries {
   berth_of, has_same_papers, is_between_voyages, is_consistent, is_in_order, is_log, latest_berth,
   names_right_ship,
 }
+import ./proofs/logs { same_sequel_gives_same_berth }
 import ./records { Event, Join, Leave, YardStay, has_every_leave, log_of }
 
 pub data Contract {

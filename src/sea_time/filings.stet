@@ -2,6 +2,8 @@
 
 pub module
 
+part proofs/filings
+
 import ./careers { Career, Holding, expiry_for_life }
 import ./dates { Day, Period, is_within_months, latest_day, months_starting }
 import ./names { NameError, position_of }
@@ -154,22 +156,6 @@ pub fn file_all(
   }
 
   filings
-}
-
-proof fn a_filing_adds_only_its_issue(
-  career: Career,
-  before: Career,
-  earlier: [Filing?],
-  after: Career,
-  filings: [Filing?],
-  at: Size,
-  day: Day,
-) {
-  require is_with_issues(before, career, earlier), is_with_issues(after, career, filings)
-  require at < filings.size, filings.size == earlier.size
-  require every i in 0..filings.size { i == at or filings[i] == earlier[i] }
-  require earlier[at] is none, filings[at] is some(made) and made.issue.issued > day
-  claim is_same_through(day, before, after)
 }
 
 spec fn are_assessing(assessors: [Assessor], certificates: [Certificate], career: Career) -> Bool {

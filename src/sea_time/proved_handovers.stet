@@ -6,8 +6,8 @@ import ./dates { Day, covers }
 import ./diaries { Duty, is_between_voyages, is_consistent, is_log, page_for, served, voyage_start }
 import ./dossiers { Dossier }
 import ./ledgers { earns, has_service }
+import ./proofs/logs { nothing_is_left_earlier }
 import ./proofs/same_days { stretches_have_their_days }
-import ./proved_offers { nothing_is_left_earlier }
 import ./records { Event, log_of }
 import ./requirements { Credit, is_accepted }
 

@@ -3,11 +3,12 @@
 import ./careers { Activity, Career }
 import ./contracts { Contract, fits_at }
 import ./dates { Day, Period, covers }
-import ./diaries {
-  Duty, is_ashore, is_consistent, is_log, page_for, served, ship_named, voyage_start,
-}
+import ./diaries { Duty, is_consistent, is_log, page_for, served, ship_named, voyage_start }
 import ./dossiers { Dossier }
 import ./offers { Outlook, is_outlook }
+import ./proofs/logs {
+  later_events_change_no_page, nothing_is_left_earlier, yard_stays_change_only_the_yard,
+}
 import ./proofs/same_days { same_days_give_same_answer, same_record_gives_same_days }
 import ./records { Event, has_every_leave }
 import ./requirements { Certificate }
@@ -107,30 +108,4 @@ pub proof fn a_contract_gives_its_own_days(
   nothing_is_left_earlier(log[..at], day)
   yard_stays_change_only_the_yard(joined, stays, contract.ship, day)
   later_events_change_no_page(joined + stays, rest, day)
-}
-
-proof fn later_events_change_no_page(log: [Event], later: [Event], day: Day) {
-  require every event in later { event.day() > day }
-  claim page_for(log + later, day) == page_for(log, day)
-}
-
-internal proof fn nothing_is_left_earlier(log: [Event], day: Day) {
-  require is_consistent(log), every event in log { event.day() < day }
-  claim page_for(log, day).earlier.size == 0
-  claim if is_ashore(log, log.size) { page_for(log, day).berth is none }
-}
-
-proof fn yard_stays_change_only_the_yard(log: [Event], stays: [Event], ship: Text, day: Day) {
-  spec before = page_for(log, day)
-  spec after = page_for(log + stays, day)
-
-  require before.berth is some(berth) and berth.ship == ship
-  require every event in stays { event is :yard(_) }
-
-  claim after.berth == before.berth
-    and after.joined == before.joined
-    and after.earlier == before.earlier
-  claim after.ships_in_yard.has(ship_named(ship))
-    == (before.ships_in_yard.has(ship_named(ship))
-      or any event in stays { event is :yard(stay) and stay.from <= day <= stay.to })
 }

@@ -10,6 +10,9 @@ import ./diaries {
 }
 import ./dossiers { Dossier }
 import ./ledgers { earns, total_worth, worth }
+import ./proofs/logs {
+  page_has_latest_berth, same_sequel_gives_same_berth, same_sequel_gives_same_page,
+}
 import ./proofs/same_days {
   has_same_days, same_duties_give_same_service, same_days_give_same_answer,
   same_days_give_same_total,

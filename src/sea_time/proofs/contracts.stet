@@ -11,14 +11,7 @@ proof fn stays_keep_their_ships(log: [Event], at: Int, added: [Event], extended:
   claim every i, event in extended { names_right_ship(event, extended[..i]) } by {
     if i > at + added.size {
       later = log[at..i - added.size]
-      a_join_replaces_the_berth(log[..at] + added, log[..at], later)
+      same_sequel_gives_same_berth(log[..at] + added, log[..at], later)
     }
   }
-}
-
-proof fn a_join_replaces_the_berth(a: [Event], b: [Event], sequel: [Event]) {
-  require sequel.first() is some(:join(_))
-  claim latest_berth(a + sequel) == latest_berth(b + sequel)
-
-  if sequel.size > 1 { a_join_replaces_the_berth(a, b, sequel[..sequel.size - 1]) }
 }

@@ -9,37 +9,6 @@ proof fn splitting_changes_no_page(at: Int, whole: [Event], split: [Event], day:
   same_sequel_gives_same_page(split[..at + 2], whole[..at], whole[at..], day)
 }
 
-proof fn page_has_latest_berth(log: [Event], day: Day) {
-  require is_consistent(log), every event in log { event.day() <= day }
-  claim if not is_ashore(log, log.size) { page_for(log, day).berth == latest_berth(log) }
-  claim page_for(log, day).joined == voyage_start(log)
-}
-
-// Whether both logs leave the seafarer aboard, in one berth, on a voyage that began on one day.
-spec fn is_same_voyage(a: [Event], b: [Event]) -> Bool {
-  not is_ashore(a, a.size)
-    and not is_ashore(b, b.size)
-    and latest_berth(a) == latest_berth(b)
-    and voyage_start(a) == voyage_start(b)
-}
-
-proof fn same_sequel_gives_same_page(a: [Event], b: [Event], sequel: [Event], day: Day) {
-  require is_same_voyage(a, b), page_for(a, day) == page_for(b, day)
-  claim voyage_start(a + sequel) == voyage_start(b + sequel)
-  claim page_for(a + sequel, day) == page_for(b + sequel, day)
-
-  if sequel.size > 0 {
-    earlier = sequel[..sequel.size - 1]
-    same_sequel_gives_same_berth(a, b, earlier)
-    same_sequel_gives_same_page(a, b, earlier, day)
-  }
-}
-
-proof fn same_sequel_gives_same_berth(a: [Event], b: [Event], sequel: [Event]) {
-  require latest_berth(a) == latest_berth(b)
-  claim latest_berth(a + sequel) == latest_berth(b + sequel)
-}
-
 proof fn same_pages_give_same_days(
   a: Career,
   a_events: [Event],
