@@ -3,7 +3,7 @@ part proofs/handovers
 
 import ./careers { Career }
 import ./dates { Day, covers }
-import ./diaries { Duty, is_between_voyages, is_consistent, is_log, page_for, served, voyage_start }
+import ./diaries { is_between_voyages, is_consistent, is_log, page_for, voyage_start }
 import ./dossiers { Dossier }
 import ./ledgers { earns, has_service }
 import ./proofs/logs { nothing_is_left_earlier }

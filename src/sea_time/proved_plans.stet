@@ -1,22 +1,18 @@
 // What a seafarer can rely on of a plan. Dossier.try_plan is proved to give a record and timelines
 // as these lemmas require.
-part proofs/plans
-
-import ./careers { Career, is_held }
-import ./dates { Day, Period, earliest_day }
+import ./careers { Career }
+import ./dates { Day, Period }
 import ./dossiers { Dossier }
 import ./filings { Filing, is_with_issues }
 import ./ledgers { total_worth }
-import ./progress { Progress, counted_period, is_progress }
 import ./proofs/later_issues { later_issues_change_no_answer, later_issues_change_no_total }
 import ./proofs/same_days {
-  has_same_days, same_days_give_same_answer, same_days_give_same_total, same_record_gives_same_days,
+  same_days_give_same_answer, same_days_give_same_figures, same_days_give_same_routes,
+  same_record_gives_same_days,
 }
 import ./records { has_every_leave }
-import ./requirements { Certificate, Credit, Route }
-import ./standings {
-  Standing, is_progress_of_each, is_standing, qualifies_for, routes_for, was_issued,
-}
+import ./requirements { Certificate, Credit }
+import ./standings { Standing, is_standing, qualifies_for, routes_for }
 import ./timelines { Run, Timeline, is_run, is_timeline }
 
 // No day of a plan is left without an answer.

@@ -5,7 +5,7 @@ import ./careers { Activity, Berth, Career }
 import ./contracts { fits_at, has_room }
 import ./dates { Day, Period }
 import ./diaries {
-  Duty, Page, berth_of, has_day, has_same_papers, is_career_of, is_consistent, latest_berth,
+  Page, berth_of, has_day, has_same_papers, is_career_of, is_consistent, latest_berth,
   names_right_ship, page_for, ship_named, voyage_start,
 }
 import ./dossiers { Dossier }

@@ -1,25 +1,23 @@
 // Splitting a voyage in the record, with a leave and a join, changes nothing.
 part proofs/splits
 
-import ./careers { Activity, Career, is_held }
 import ./contracts { fits_at, has_room }
-import ./dates { Day, Period, covers }
+import ./dates { Day, Period }
 import ./diaries {
-  berth_of, has_day, has_same_papers, is_ashore, is_career_of, is_consistent, is_in_order, is_log,
-  latest_berth, names_right_ship, page_for, served, trained, voyage_start, was_certified,
+  berth_of, has_same_papers, is_ashore, is_consistent, is_log, latest_berth, names_right_ship,
+  page_for,
 }
 import ./dossiers { Dossier }
-import ./ledgers { earns, total_worth, worth }
+import ./ledgers { total_worth }
 import ./proofs/logs {
   page_has_latest_berth, same_sequel_gives_same_berth, same_sequel_gives_same_page,
 }
 import ./proofs/same_days {
-  has_same_days, same_duties_give_same_service, same_days_give_same_answer,
-  same_days_give_same_total,
+  same_days_give_same_answer, same_days_give_same_total, same_pages_give_same_days,
 }
 import ./records { Event, log_of }
 import ./requirements { Certificate, Credit }
-import ./standings { qualifies_for, routes_for, was_issued }
+import ./standings { qualifies_for }
 
 // Whether `split` is `whole`, except that at this position the seafarer leaves, and rejoins in the
 // same berth that day or the next.

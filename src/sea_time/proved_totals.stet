@@ -2,7 +2,7 @@
 import ./amounts { parts_per_day }
 import ./careers { Career, Stretch }
 import ./dates { covers }
-import ./ledgers { earns, total_worth, worth }
+import ./ledgers { total_worth }
 import ./requirements { Credit }
 
 // Nobody is credited with more days than the calendar days on which they served.
@@ -32,7 +32,10 @@ pub proof fn nothing_counts_before_the_certificate(
 }
 
 // Cutting a stretch in two changes no total, even if both pieces have the day of the cut.
-pub proof fn splitting_changes_nothing(
+// `splitting_changes_no_answer` is only about a leave and a join in a dossier's record. This also
+// covers the other cuts that the fold makes, as at a promotion to the same rank or a yard stay
+// within another, and any career that a caller builds for a Ledger.
+pub proof fn cutting_a_stretch_changes_no_total(
   credits: [Credit],
   whole: Career,
   split: Career,

@@ -1,9 +1,9 @@
 // What a seafarer can rely on of a yard stay that names its ship.
 part proofs/yards
 
-import ./careers { Activity, Stretch }
+import ./careers { Stretch }
 import ./dates { Day, covers }
-import ./diaries { Duty, is_ashore, is_consistent, is_log, latest_berth, page_for, ship_named }
+import ./diaries { is_consistent, is_log, latest_berth, page_for, ship_named }
 import ./dossiers { Dossier }
 import ./proofs/same_days { stretches_have_their_days }
 import ./records { Event, log_of }

@@ -1,5 +1,5 @@
 // An issue changes nothing on the days before it.
-import ../careers { Career, is_held }
+import ../careers { Career }
 import ../dates { Day }
 import ../ledgers { earns, total_worth, worth }
 import ../progress { counted_period, meets }

@@ -9,22 +9,6 @@ proof fn splitting_changes_no_page(at: Int, whole: [Event], split: [Event], day:
   same_sequel_gives_same_page(split[..at + 2], whole[..at], whole[at..], day)
 }
 
-proof fn same_pages_give_same_days(
-  a: Career,
-  a_events: [Event],
-  a_log: [Event],
-  b: Career,
-  b_events: [Event],
-  b_log: [Event],
-) {
-  require is_career_of(a, a_events, a_log), is_career_of(b, b_events, b_log)
-  require has_same_papers(a_events, b_events)
-  require every day: Day { page_for(a_log, day) == page_for(b_log, day) }
-  claim has_same_days(a, b)
-
-  same_duties_give_same_service(a, b)
-}
-
 proof fn splitting_moves_no_stay(at: Int, whole: [Event], split: [Event]) {
   require is_split_at(at, whole, split)
   claim (every i, event in split { names_right_ship(event, split[..i]) })
