@@ -190,10 +190,10 @@ pub fn Assessor.answer(self, day: Day) -> Answer {
 }
 
 // Returns the routes that the seafarer is judged by on this day.
-pub fn open_routes(certificate: Certificate, career: Career, day: Day) -> List<Route> {
+pub fn open_routes(certificate: Certificate, career: Career, day: Day) -> [Route] {
   claim result == routes_for(certificate, career, day)
 
-  copy applying_to(tenure(certificate, career, day), certificate.seek, certificate.keep)
+  applying_to(tenure(certificate, career, day), certificate.seek, certificate.keep)
 }
 
 // Decides which routes someone with this tenure is judged by. The lists may hold the routes
